@@ -1,0 +1,87 @@
+// A simulated file with a sound track and a picture track, and the index that seeking needs.
+
+import ./codec
+
+pub type Track = video | audio
+
+pub fn Track.other(self) -> Track {
+  match self {
+    :video => :audio
+    :audio => :video
+  }
+}
+
+// One frame, as it's stored. It starts when the track's previous frame ends.
+pub data Packet {
+  track: Track,
+  duration: Duration,
+  is_key: Bool,  // whether it's self-contained, and so can be decoded without the frames before it
+  content: u64,  // stands for the frame's pixels or samples
+}
+
+// Each case holds the position of the packet at fault.
+pub type MediaError = no_duration(Size) | starts_without_key(Size) | too_long(Size)
+
+MediaError is Shown {
+  fn text(self) -> Text {
+    match self {
+      :no_duration(at) => "packet {at} doesn't have a positive duration"
+      :starts_without_key(at) => "packet {at} starts its track, but isn't self-contained"
+      :too_long(at) => "packet {at} ends later than a Duration can express"
+    }
+  }
+}
+
+// Where one frame is, in time and in the file. A position counts packets.
+pub data Entry { start: Duration, end: Duration, position: Size, is_key: Bool }
+
+// The frames of one track, in order.
+pub type Timeline { pub readonly frames: List<Entry> = [], keys: List<Size> = [] }
+
+pub fn Timeline.duration(self) -> Duration {
+  if @frames.last() is some(last) { last.end } else { 0s }
+}
+
+// Returns the number of the frame that contains `time`, or the number of frames if the track has
+// ended by then.
+pub fn Timeline.frame_at(self, time: Duration) -> Size {
+  @frames.partition_point(frame => frame.end <= time)
+}
+
+// Returns the nearest self-contained frame at or before `frame`.
+pub fn Timeline.key_before(self, frame: Size) -> Size {
+  require frame < @frames.size
+
+  @keys[@keys.partition_point(key => key <= frame) - 1]
+}
+
+fn Timeline.add(edit self, packet: Packet, position: Size) fails MediaError {
+  start = @duration()
+  end = start + packet.duration
+  if packet.duration <= 0s { fail :no_duration(position) }
+  if end - start != packet.duration { fail :too_long(position) }
+  if @frames.is_empty() and not packet.is_key { fail :starts_without_key(position) }
+
+  if packet.is_key { @keys.push(@frames.size) }
+  @frames.push(Entry { start, end, position, is_key: packet.is_key })
+}
+
+pub type Media { internal timelines: [Timeline; 2], internal file: List<u8> }
+
+// Builds a file that holds `packets` in the given order, however they're interleaved.
+pub fn Media.new(packets: [Packet]) -> Media fails MediaError {
+  var timelines = [Timeline {}, Timeline {}], previous = [u64(0); 2], file = List<u8>()
+  for position, packet in packets {
+    slot = Int(packet.track)
+    timelines[slot].add(packet, position)
+    file.extend(codec.encode(packet.content, if packet.is_key { none } else { previous[slot] }))
+    previous[slot] = packet.content
+  }
+
+  Media { timelines, file }
+}
+
+// Returns the length of the longer track.
+pub fn Media.duration(self) -> Duration { max(@timelines[0].duration(), @timelines[1].duration()) }
+
+pub fn Media.frame_count(self, track: Track) -> Size { @timelines[Int(track)].frames.size }
