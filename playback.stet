@@ -2,8 +2,10 @@
 
 pub module
 
+import ./core/clip
 import ./core/media
 
+pub type Clip = clip.Clip
 pub type Media = media.Media
 pub type MediaError = media.MediaError
 pub type Packet = media.Packet
