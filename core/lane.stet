@@ -1,0 +1,126 @@
+// A lane joins two stages. It's a queue together with the pool of buffers that it's filled from,
+// so the queue is full when the pool is empty.
+//
+// A stage gets its empty buffer before it starts work, and so never waits for room while it holds
+// one. Buffers move between pool, stage and queue, and are never copied.
+
+// A buffer that a stage is working on. The compiler refuses code that drops or copies one, so every
+// path through a stage has to hand it back to a lane.
+pub unique type Buffer {
+  pub bytes: List<u8>,
+  pub readonly number: Size,   // the block or frame that it's for
+  pub readonly segment: Size,  // the lane's segment when it was handed out
+} must finish
+
+type Filled { bytes: List<u8>, number: Size, segment: Size }
+
+// Free buffers.
+pub type Pool { buffers: List<List<u8>> }
+
+pub fn Pool.new(count: Size, buffer_size: Size) -> Pool {
+  claim result.size() == count
+
+  Pool { buffers: List.filled_by(count, _ => List.filled(buffer_size, u8(0))) }
+}
+
+pub fn Pool.size(self) -> Size { @buffers.size }
+
+fn Pool.add(edit self, take bytes: List<u8>) { @buffers.push(bytes) }
+
+fn Pool.remove(edit self) -> List<u8> { @buffers.pop() else panic("the pool is empty") }
+
+pub type Lane {
+  pool: Pool,
+  queue: Deque<Filled> = Deque(),
+  pub readonly share: Size,  // how many buffers are its own
+  pub readonly borrowed: Size = 0,
+  pub readonly in_use: Size = 0,   // how many buffers stages are holding
+  pub readonly segment: Size = 0,  // how often it has been flushed
+}
+  // No buffer is lost or made up.
+  claim @pool.size() + @queue.size + @in_use == @share + @borrowed
+  // Nothing from before a flush is ever in the queue.
+  claim every filled in @queue { filled.segment == @segment }
+
+pub fn Lane.new(share: Size, buffer_size: Size) -> Lane {
+  Lane { pool: Pool.new(share, buffer_size), share }
+}
+
+pub fn Lane.free(self) -> Size { @pool.size() }
+
+pub fn Lane.queued(self) -> Size { @queue.size }
+
+// Returns the number of the buffer at the front of the queue.
+pub fn Lane.next_number(self) -> Size? { (try @queue.first()).number }
+
+// Hands a free buffer to the stage that fills this lane.
+pub fn Lane.take_empty(edit self, number: Size) -> Buffer {
+  require @free() > 0
+
+  @in_use += 1
+  Buffer { bytes: @pool.remove(), number, segment: @segment }
+}
+
+// Hands the front of the queue to the stage that empties this lane.
+pub fn Lane.take_next(edit self) -> Buffer {
+  require @queued() > 0
+  claim result.segment == @segment
+
+  Filled { bytes, number, segment } = @queue.pop_front() else panic("the queue is empty")
+  @in_use += 1
+  Buffer { bytes, number, segment }
+}
+
+// Where a stage puts a buffer that it's done with.
+pub type Destination = back | front | pool
+
+// Takes a buffer back from a stage. One from before a flush goes to the pool whatever was asked.
+pub fn Lane.put(edit self, take buffer: Buffer, to: Destination) {
+  claim @in_use == old @in_use - 1
+  claim @queued() == old @queued() + Int(to is not :pool and old buffer.segment == @segment)
+
+  Buffer { bytes, number, segment } = take buffer
+  @in_use -= 1
+  match if segment == @segment { to } else { Destination.pool } {
+    :back => @queue.push_back(Filled { bytes, number, segment })
+    :front => @queue.push_front(Filled { bytes, number, segment })
+    :pool => @pool.add(bytes)
+  }
+}
+
+// Empties the queue and starts a new segment, which makes the buffers in stages' hands stale.
+pub fn Lane.flush(edit self) {
+  claim @queued() == 0 and @segment == old @segment + 1
+  claim @in_use == old @in_use and @borrowed == old @borrowed and @share == old @share
+
+  while take @queue.pop_front() is some(filled) {
+    invariant @pool.size() + @queue.size == old @pool.size() + old @queue.size
+
+    @pool.add(filled.bytes)
+  }
+
+  @segment += 1
+}
+
+pub fn Lane.borrow(edit self, edit spare: Pool) {
+  require spare.size() > 0
+  claim @free() == old @free() + 1
+  claim @borrowed + spare.size() == old @borrowed + old spare.size()
+
+  @pool.add(spare.remove())
+  @borrowed += 1
+}
+
+// Returns as much of what was borrowed as is free.
+pub fn Lane.repay(edit self, edit spare: Pool) {
+  claim @borrowed == 0 or @free() == 0
+  claim @borrowed + spare.size() == old @borrowed + old spare.size()
+
+  while @borrowed > 0 and @pool.size() > 0 {
+    invariant @borrowed + spare.size() == old @borrowed + old spare.size()
+    invariant @pool.size() - @borrowed == old @pool.size() - old @borrowed
+
+    spare.add(@pool.remove())
+    @borrowed -= 1
+  }
+}
