@@ -1,0 +1,61 @@
+// Decides which track the splitter serves next.
+//
+// It follows the file for as long as there's room. When a full queue stands between a starving
+// track and its next packet, the full queue borrows spare buffers. If those wouldn't be enough, the
+// splitter jumps to the starving track's packet, and comes back later for what it passed over. So
+// memory is bounded and nothing is dropped, however the file is interleaved.
+
+import ./media { Track }
+
+// What the splitter knows about one track.
+pub data Demand {
+  position: Size?,  // where its next packet is, or none if they've all been split
+  has_room: Bool,
+  is_low: Bool,  // whether its decoder is about to run out of packets
+}
+
+// A track can only be called starving if a packet for it would have somewhere to go.
+fn Demand.is_starving(self) -> Bool { @position is not none and @has_room and @is_low }
+
+// The packet to split next. If its track has no room, it borrows a buffer.
+pub data Route { track: Track, position: Size }
+
+// Returns the next packet to split, or none if the splitter should wait. `cursor` is the position
+// that it last went to, and `spare` is how many buffers can still be borrowed.
+pub fn choose(video: Demand, audio: Demand, cursor: Size, spare: Size) -> Route? {
+  // The splitter never waits while a track is starving.
+  claim if video.is_starving() or audio.is_starving() { result is not none }
+
+  claim if result is some(route) {
+    (chosen, other) = if route.track is :video { (video, audio) } else { (audio, video) }
+
+    // No packet is skipped, and space is only borrowed if it's there and the other track needs it.
+    chosen.position == route.position and (chosen.has_room or (spare > 0 and other.is_starving()))
+  }
+
+  (track, near, far) = if comes_first(video.position, audio.position, cursor) {
+    (Track.video, video, audio)
+  } else {
+    (Track.audio, audio, video)
+  }
+
+  position = try near.position
+  if near.has_room { return Route { track, position } }
+  if not far.is_starving() { return none }
+
+  // Each packet in the gap needs one buffer at most.
+  far_position = try far.position
+  if 0 < far_position - position <= spare {
+    Route { track, position }
+  } else {
+    Route { track: track.other(), position: far_position }
+  }
+}
+
+// Returns whether `a` is the first to be reached by going on from `cursor`, and then starting over.
+// A track that was passed over thus waits until it starves, which keeps the jumps few.
+fn comes_first(a: Size?, b: Size?, cursor: Size) -> Bool {
+  first = a else return false
+  second = b else return true
+  if (first < cursor) == (second < cursor) { first < second } else { second < cursor }
+}
