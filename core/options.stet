@@ -1,0 +1,11 @@
+// The sizes and timing of a pipeline.
+
+pub type Count = Size where it > 0
+
+// Every buffer is allocated when the pipeline is made, and none afterward.
+pub data Options {
+  blocks: Count = 4,  // how far the reader reads ahead
+  packets_per_block: Count = 64,
+  packets: Count = 32,        // each track's own share of packet buffers
+  spare_packets: Size = 256,  // what either track may borrow when the other would starve
+}
