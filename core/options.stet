@@ -6,6 +6,10 @@ pub type Count = Size where it > 0
 pub data Options {
   blocks: Count = 4,  // how far the reader reads ahead
   packets_per_block: Count = 64,
-  packets: Count = 32,        // each track's own share of packet buffers
-  spare_packets: Size = 256,  // what either track may borrow when the other would starve
-}
+  packets: Count = 32,                 // each track's own share of packet buffers
+  spare_packets: Size = 256,           // what either track may borrow when the other would starve
+  frames: Count = 8,                   // each track's buffers for decoded frames
+  video_frame_size: Size = 320 * 180,  // in bytes
+  audio_frame_size: Size = 3840,
+  prime_frames: Count = 2,  // how many frames of each track are decoded before playback resumes
+} where prime_frames <= frames

@@ -1,0 +1,125 @@
+// The end of the pipeline: the lanes of decoded frames, and which frame is presented next.
+
+import ./lane { Buffer, Lane }
+import ./media { Media, Track }
+import ./options { Count, Options }
+
+pub data Frame {
+  track: Track,
+  number: Size,  // its place in its track, from 0
+  start: Duration,
+  end: Duration,
+  segment: Size,  // the number of the seek that it follows, or 0 before the first
+}
+
+// What became of a frame that was offered. One that was interrupted is offered again, unless a seek
+// or a stop has made it stale.
+pub type Outcome = presented | interrupted
+
+pub type Presenter {
+  media: Frozen<Media>,
+  prime_frames: Count,
+  pub readonly frames: [Lane; 2],               // by track
+  pub readonly target: Duration = 0s,           // where this segment starts
+  pub readonly next_frame: [Size; 2] = [0, 0],  // for each track, the frame to present next
+  pub readonly is_primed: Bool,
+  pub readonly offered: Frame? = none,  // the frame that the presentation stage is holding
+}
+  claim @frames[0].segment == @frames[1].segment
+
+pub fn Presenter.new(take media: Frozen<Media>, options: Options) -> Presenter {
+  frames = [
+    Lane.new(options.frames, options.video_frame_size),
+    Lane.new(options.frames, options.audio_frame_size),
+  ]
+
+  Presenter { is_primed: media.duration() == 0s, media, prime_frames: options.prime_frames, frames }
+}
+
+pub fn Presenter.segment(self) -> Size { @frames[0].segment }
+
+// Drops all that's queued, and starts a new segment at the frames that contain `time`.
+pub fn Presenter.restart(edit self, time: Duration) {
+  @frames[0].flush()
+  @frames[1].flush()
+  @target = time
+  @next_frame = [@media.timelines[0].frame_at(time), @media.timelines[1].frame_at(time)]
+  @is_primed = @has_enough_to_start()
+}
+
+// Hands a decoder the buffer for a frame. Frames before the target get none, since they're only
+// decoded for the sake of those that follow.
+pub fn Presenter.take_empty(edit self, track: Track, number: Size) -> Buffer? {
+  require @frames[Int(track)].free() > 0
+
+  if number < @next_frame[Int(track)] { return none }
+  @frames[Int(track)].take_empty(number)
+}
+
+pub fn Presenter.add(edit self, track: Track, take frame: Buffer) {
+  @frames[Int(track)].put(frame, :back)
+  if @has_enough_to_start() { @is_primed = true }
+}
+
+fn Presenter.has_enough_to_start(self) -> Bool { @has_enough_of(:video) and @has_enough_of(:audio) }
+
+fn Presenter.has_enough_of(self, track: Track) -> Bool {
+  left = @media.frame_count(track) - @next_frame[Int(track)]
+  @frames[Int(track)].queued() >= min(@prime_frames, left)
+}
+
+// Returns the frame that comes next, whether or not it's decoded yet, or none at the end. A picture
+// goes before a sound that's due at the same time.
+pub fn Presenter.upcoming(self) -> Frame? {
+  video = @upcoming_in(:video) else return @upcoming_in(:audio)
+  audio = @upcoming_in(:audio) else return video
+  if @due(video) <= @due(audio) { video } else { audio }
+}
+
+fn Presenter.upcoming_in(self, track: Track) -> Frame? {
+  number = @next_frame[Int(track)]
+  entry = try @media.timelines[Int(track)].frames.get(number)
+  Frame { track, number, start: entry.start, end: entry.end, segment: @segment() }
+}
+
+// A frame that contains the target is due at the target, though it may start earlier.
+fn Presenter.due(self, frame: Frame) -> Duration { max(frame.start, @target) }
+
+// Returns whether a frame may be presented, as things stand.
+pub fn Presenter.allows(self, frame: Frame) -> Bool { frame.segment == @segment() }
+
+// Returns whether the commands so far have taken effect, which is when the presentation stage has
+// let go of any frame that they forbid.
+pub fn Presenter.has_acknowledged(self) -> Bool {
+  if @offered is some(frame) { @allows(frame) } else { true }
+}
+
+// Returns the next frame, if it's decoded and may be presented.
+pub fn Presenter.ready_frame(self) -> Frame? {
+  if not @is_primed or @offered is not none { return none }
+  frame = try @upcoming()
+  if @allows(frame) and @frames[Int(frame.track)].queued() > 0 { frame } else { none }
+}
+
+// The presentation stage's job is to offer a frame to the output.
+pub unique data Offer { frame: Frame, buffer: Buffer } must finish
+
+pub fn Presenter.start_offer(edit self) -> Offer? {
+  frame = try @ready_frame()
+  if @frames[Int(frame.track)].next_number() != frame.number { panic("frames are out of order") }
+  @offered = frame
+  Offer { frame, buffer: @frames[Int(frame.track)].take_next() }
+}
+
+pub fn Presenter.finish_offer(edit self, take job: Offer, outcome: Outcome) {
+  Offer { frame, buffer } = take job
+  slot = Int(frame.track)
+  @offered = none
+  match outcome {
+    :interrupted => @frames[slot].put(buffer, :front)
+    :presented => {
+      @frames[slot].put(buffer, :pool)
+      if frame.segment == @segment() { @next_frame[slot] += 1 }
+    }
+  }
+}
