@@ -12,4 +12,7 @@ pub data Options {
   video_frame_size: Size = 320 * 180,  // in bytes
   audio_frame_size: Size = 3840,
   prime_frames: Count = 2,  // how many frames of each track are decoded before playback resumes
-} where prime_frames <= frames
+  is_paced: Bool = true,    // Without pacing, each frame is presented as soon as it's decoded.
+  // A frame that's later than this sets the clock back, so that the next ones don't rush after it.
+  max_lateness: Duration = 50ms,
+} where prime_frames <= frames and max_lateness >= 0s

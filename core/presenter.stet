@@ -1,8 +1,8 @@
-// The end of the pipeline: the lanes of decoded frames, and which frame is presented next.
+// The end of the pipeline: the lanes of decoded frames, and which frame is presented when.
 
 import ./lane { Buffer, Lane }
 import ./media { Media, Track }
-import ./options { Count, Options }
+import ./options { Options }
 
 pub data Frame {
   track: Track,
@@ -16,13 +16,23 @@ pub data Frame {
 // or a stop has made it stale.
 pub type Outcome = presented | interrupted
 
+// Read `position` at the time `since`. After a seek or a pause it stands still, until there's a
+// frame to present.
+type MediaClock { position: Duration, since: MonotonicTime? = none }
+
+fn MediaClock.read(self, now: MonotonicTime) -> Duration {
+  if @since is some(since) { @position + (now - since) } else { @position }
+}
+
 pub type Presenter {
   media: Frozen<Media>,
-  prime_frames: Count,
+  options: Options,
   pub readonly frames: [Lane; 2],               // by track
   pub readonly target: Duration = 0s,           // where this segment starts
   pub readonly next_frame: [Size; 2] = [0, 0],  // for each track, the frame to present next
   pub readonly is_primed: Bool,
+  pub readonly is_paused: Bool = false,
+  clock: MediaClock = MediaClock { position: 0s },
   pub readonly offered: Frame? = none,  // the frame that the presentation stage is holding
 }
   claim @frames[0].segment == @frames[1].segment
@@ -33,7 +43,7 @@ pub fn Presenter.new(take media: Frozen<Media>, options: Options) -> Presenter {
     Lane.new(options.frames, options.audio_frame_size),
   ]
 
-  Presenter { is_primed: media.duration() == 0s, media, prime_frames: options.prime_frames, frames }
+  Presenter { is_primed: media.duration() == 0s, media, options, frames }
 }
 
 pub fn Presenter.segment(self) -> Size { @frames[0].segment }
@@ -43,8 +53,21 @@ pub fn Presenter.restart(edit self, time: Duration) {
   @frames[0].flush()
   @frames[1].flush()
   @target = time
+  @clock = MediaClock { position: time }
   @next_frame = [@media.timelines[0].frame_at(time), @media.timelines[1].frame_at(time)]
   @is_primed = @has_enough_to_start()
+}
+
+pub fn Presenter.pause(edit self, now: MonotonicTime) {
+  @clock = MediaClock { position: @position(now) }
+  @is_paused = true
+}
+
+pub fn Presenter.resume(edit self) { @is_paused = false }
+
+// Returns how far playback has got, which is never past a frame that's still to be presented.
+pub fn Presenter.position(self, now: MonotonicTime) -> Duration {
+  min(@clock.read(now), if @upcoming() is some(frame) { @due(frame) } else { @media.duration() })
 }
 
 // Hands a decoder the buffer for a frame. Frames before the target get none, since they're only
@@ -65,7 +88,7 @@ fn Presenter.has_enough_to_start(self) -> Bool { @has_enough_of(:video) and @has
 
 fn Presenter.has_enough_of(self, track: Track) -> Bool {
   left = @media.frame_count(track) - @next_frame[Int(track)]
-  @frames[Int(track)].queued() >= min(@prime_frames, left)
+  @frames[Int(track)].queued() >= min(@options.prime_frames, left)
 }
 
 // Returns the frame that comes next, whether or not it's decoded yet, or none at the end. A picture
@@ -85,8 +108,16 @@ fn Presenter.upcoming_in(self, track: Track) -> Frame? {
 // A frame that contains the target is due at the target, though it may start earlier.
 fn Presenter.due(self, frame: Frame) -> Duration { max(frame.start, @target) }
 
+// Returns whether a frame is the picture at the target, which a viewer who scrubs while paused
+// still needs to see.
+fn Presenter.is_preview(self, frame: Frame) -> Bool {
+  frame.track is :video and frame.start <= @target
+}
+
 // Returns whether a frame may be presented, as things stand.
-pub fn Presenter.allows(self, frame: Frame) -> Bool { frame.segment == @segment() }
+pub fn Presenter.allows(self, frame: Frame) -> Bool {
+  frame.segment == @segment() and (not @is_paused or @is_preview(frame))
+}
 
 // Returns whether the commands so far have taken effect, which is when the presentation stage has
 // let go of any frame that they forbid.
@@ -104,11 +135,26 @@ pub fn Presenter.ready_frame(self) -> Frame? {
 // The presentation stage's job is to offer a frame to the output.
 pub unique data Offer { frame: Frame, buffer: Buffer } must finish
 
-pub fn Presenter.start_offer(edit self) -> Offer? {
-  frame = try @ready_frame()
+pub unique type Turn =
+  | offer(Offer)
+  | early(Duration)  // The next frame is ready, and is due in this long.
+  | idle
+  must finish
+
+pub fn Presenter.start_offer(edit self, now: MonotonicTime) -> Turn {
+  frame = @ready_frame() else return :idle
+  if not @is_paused {
+    if @clock.since is none { @clock.since = now }
+    lateness = @clock.read(now) - @due(frame)
+    if @options.is_paced and lateness < 0s { return :early(-lateness) }
+    if not @options.is_paced or lateness > @options.max_lateness {
+      @clock = MediaClock { position: @due(frame), since: now }
+    }
+  }
+
   if @frames[Int(frame.track)].next_number() != frame.number { panic("frames are out of order") }
   @offered = frame
-  Offer { frame, buffer: @frames[Int(frame.track)].take_next() }
+  :offer(Offer { frame, buffer: @frames[Int(frame.track)].take_next() })
 }
 
 pub fn Presenter.finish_offer(edit self, take job: Offer, outcome: Outcome) {

@@ -1,8 +1,8 @@
 import ./clip { Clip }
 
 // Pictures last 40 ms, and sounds 20 ms.
-fn presenter_of(length: Duration) -> Presenter {
-  options = Options { video_frame_size: 1, audio_frame_size: 1 }
+fn presenter_of(length: Duration, is_paced: Bool = false) -> Presenter {
+  options = Options { video_frame_size: 1, audio_frame_size: 1, is_paced }
   Presenter.new(Frozen.of(Clip { length }.media()), options)
 }
 
@@ -13,10 +13,19 @@ fn Presenter.decode(edit self, track: Track, numbers: [Int]) {
   }
 }
 
-// Presents all that can be presented, and names the frames.
-fn Presenter.present_all(edit self) -> Text {
+fn at(time: Duration) -> MonotonicTime { MonotonicTime.distant_past() + time }
+
+fn Presenter.offer_at(edit self, time: Duration) -> Offer? {
+  match take @start_offer(at(time)) {
+    :offer(job) => job
+    :early(_) | :idle => none
+  }
+}
+
+// Presents all that's ready at `time`, and names the frames.
+fn Presenter.present_all(edit self, time: Duration = 0s) -> Text {
   var names = List<Text>()
-  while take @start_offer() is some(job) {
+  while take @offer_at(time) is some(job) {
     names.push("{job.frame.track.name} {job.frame.number}")
     @finish_offer(job, :presented)
   }
@@ -53,10 +62,62 @@ test "a seek isn't acknowledged while an old frame is on offer" {
   var presenter = presenter_of(1s)
   presenter.decode(:video, [0, 1])
   presenter.decode(:audio, [0, 1])
-  job = presenter.start_offer() else panic("both tracks are primed")
+  job = presenter.offer_at(0s) else panic("both tracks are primed")
   presenter.restart(500ms)
   expect not presenter.has_acknowledged()
   presenter.finish_offer(job, each(Outcome.all))
   expect presenter.has_acknowledged() and presenter.next_frame == [12, 25]
   expect presenter.frames[0].queued() == 0
+}
+
+fn paced_and_primed() -> Presenter {
+  var presenter = presenter_of(1s, is_paced: true)
+  presenter.decode(:video, [0, 1, 2])
+  presenter.decode(:audio, [0, 1, 2, 3, 4])
+  presenter
+}
+
+test "frames wait for their time, which a pause puts off" {
+  var presenter = paced_and_primed()
+  expect presenter.present_all(5s) == "video 0, audio 0"
+  expect presenter.present_all(5_019ms) == ""
+  expect presenter.present_all(5_020ms) == "audio 1"
+
+  presenter.pause(at(5_025ms))
+  expect presenter.present_all(8s) == "" and presenter.position(at(8s)) == 25ms
+  presenter.resume()
+  expect presenter.present_all(9s) == "" and presenter.present_all(9_014ms) == ""
+  expect presenter.present_all(9_015ms) == "video 1, audio 2"
+}
+
+test "a short delay is made up, and a long one sets the clock back" {
+  var presenter = paced_and_primed()
+  expect presenter.present_all(0s) == "video 0, audio 0"
+  expect presenter.present_all(45ms) == "audio 1, video 1, audio 2"
+  expect presenter.position(at(3s)) == 60ms
+  expect presenter.present_all(3s) == "audio 3"
+  expect presenter.present_all(3_020ms) == "video 2, audio 4"
+}
+
+test "a seek while paused shows one picture and plays no sound" {
+  var presenter = presenter_of(1s)
+  presenter.pause(at(0s))
+  presenter.restart(105ms)
+  presenter.decode(:video, [2, 3])
+  presenter.decode(:audio, [5, 6])
+  expect presenter.present_all() == "video 2"
+  presenter.resume()
+  expect presenter.present_all() == "audio 5, video 3, audio 6"
+}
+
+test "a frame that a pause interrupts is offered again" {
+  var presenter = paced_and_primed()
+  expect presenter.present_all() == "video 0, audio 0"
+  job = presenter.offer_at(20ms) else panic("a sound is due")
+  presenter.pause(at(20ms))
+  expect not presenter.has_acknowledged()
+  presenter.finish_offer(job, :interrupted)
+  expect presenter.has_acknowledged()
+  presenter.resume()
+  expect presenter.present_all(1s) == "audio 1"
 }
