@@ -66,6 +66,10 @@ pub fn Feed.restart(edit self, time: Duration) {
 // The reader's job is to copy `size` bytes of the file, from `offset` on, into a block.
 pub unique data Read { block: Buffer, offset: Size, size: Size } must finish
 
+pub fn Read.perform(edit self, media: Media) {
+  @block.bytes[..@size].copy_from(media.file[@offset..@offset + @size])
+}
+
 pub fn Feed.can_read(self) -> Bool {
   is_wanted = Track.all.any(track => @demand(track).position is not none)
   is_wanted and @blocks.free() > 0 and @next_block * @block_size() < @media.file.size
@@ -87,6 +91,10 @@ pub fn Feed.finish_read(edit self, take job: Read) {
 
 // The splitter's job is to copy one packet out of a block, where it starts at `offset`.
 pub unique data Split { block: Buffer, offset: Size, track: Track, packet: Buffer } must finish
+
+pub fn Split.perform(edit self) {
+  @packet.bytes.copy_from(@block.bytes[@offset..@offset + packet_size])
+}
 
 pub fn Feed.can_split(self) -> Bool {
   @route is some(route) and @blocks.next_number() == route.position / @packets_per_block

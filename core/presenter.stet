@@ -135,18 +135,17 @@ pub fn Presenter.ready_frame(self) -> Frame? {
 // The presentation stage's job is to offer a frame to the output.
 pub unique data Offer { frame: Frame, buffer: Buffer } must finish
 
-pub unique type Turn =
-  | offer(Offer)
-  | early(Duration)  // The next frame is ready, and is due in this long.
-  | idle
-  must finish
+// Returns how long it is until the next frame is due, or none if it isn't ready.
+pub fn Presenter.time_until_due(self, now: MonotonicTime) -> Duration? {
+  @due(try @ready_frame()) - @clock.read(now)
+}
 
-pub fn Presenter.start_offer(edit self, now: MonotonicTime) -> Turn {
-  frame = @ready_frame() else return :idle
+pub fn Presenter.start_offer(edit self, now: MonotonicTime) -> Offer? {
+  frame = try @ready_frame()
   if not @is_paused {
     if @clock.since is none { @clock.since = now }
     lateness = @clock.read(now) - @due(frame)
-    if @options.is_paced and lateness < 0s { return :early(-lateness) }
+    if @options.is_paced and lateness < 0s { return none }
     if not @options.is_paced or lateness > @options.max_lateness {
       @clock = MediaClock { position: @due(frame), since: now }
     }
@@ -154,7 +153,7 @@ pub fn Presenter.start_offer(edit self, now: MonotonicTime) -> Turn {
 
   if @frames[Int(frame.track)].next_number() != frame.number { panic("frames are out of order") }
   @offered = frame
-  :offer(Offer { frame, buffer: @frames[Int(frame.track)].take_next() })
+  Offer { frame, buffer: @frames[Int(frame.track)].take_next() }
 }
 
 pub fn Presenter.finish_offer(edit self, take job: Offer, outcome: Outcome) {

@@ -15,17 +15,10 @@ fn Presenter.decode(edit self, track: Track, numbers: [Int]) {
 
 fn at(time: Duration) -> MonotonicTime { MonotonicTime.distant_past() + time }
 
-fn Presenter.offer_at(edit self, time: Duration) -> Offer? {
-  match take @start_offer(at(time)) {
-    :offer(job) => job
-    :early(_) | :idle => none
-  }
-}
-
 // Presents all that's ready at `time`, and names the frames.
 fn Presenter.present_all(edit self, time: Duration = 0s) -> Text {
   var names = List<Text>()
-  while take @offer_at(time) is some(job) {
+  while take @start_offer(at(time)) is some(job) {
     names.push("{job.frame.track.name} {job.frame.number}")
     @finish_offer(job, :presented)
   }
@@ -62,7 +55,7 @@ test "a seek isn't acknowledged while an old frame is on offer" {
   var presenter = presenter_of(1s)
   presenter.decode(:video, [0, 1])
   presenter.decode(:audio, [0, 1])
-  job = presenter.offer_at(0s) else panic("both tracks are primed")
+  job = presenter.start_offer(at(0s)) else panic("both tracks are primed")
   presenter.restart(500ms)
   expect not presenter.has_acknowledged()
   presenter.finish_offer(job, each(Outcome.all))
@@ -81,6 +74,7 @@ test "frames wait for their time, which a pause puts off" {
   var presenter = paced_and_primed()
   expect presenter.present_all(5s) == "video 0, audio 0"
   expect presenter.present_all(5_019ms) == ""
+  expect presenter.time_until_due(at(5_019ms)) == 1ms
   expect presenter.present_all(5_020ms) == "audio 1"
 
   presenter.pause(at(5_025ms))
@@ -113,7 +107,7 @@ test "a seek while paused shows one picture and plays no sound" {
 test "a frame that a pause interrupts is offered again" {
   var presenter = paced_and_primed()
   expect presenter.present_all() == "video 0, audio 0"
-  job = presenter.offer_at(20ms) else panic("a sound is due")
+  job = presenter.start_offer(at(20ms)) else panic("a sound is due")
   presenter.pause(at(20ms))
   expect not presenter.has_acknowledged()
   presenter.finish_offer(job, :interrupted)

@@ -1,0 +1,131 @@
+// The whole pipeline as one value, with no threads, waits or clock of its own.
+//
+// A stage starts a job, performs it without touching this value, and then finishes it. A seek can
+// come between any two of those steps. It flushes every lane at once instead of traveling down
+// them, and whatever a stage was holding is recognized by its segment number when it comes back.
+
+import ./codec { Decoder }
+import ./feed { Feed, Read, Split }
+import ./lane { Buffer }
+import ./media { Media, Track }
+import ./options { Options }
+import ./presenter { Offer, Outcome, Presenter }
+
+pub type Stage = reader | splitter | video_decoder | audio_decoder | presenter
+
+pub fn decoder_of(track: Track) -> Stage {
+  match track {
+    :video => :video_decoder
+    :audio => :audio_decoder
+  }
+}
+
+pub type PlayerError =
+  | out_of_range  // The time is negative, or is after the end of the media.
+  | stopped       // The pipeline has stopped, and won't start again.
+
+PlayerError is Shown {
+  fn text(self) -> Text {
+    match self {
+      :out_of_range => "that time is outside the media"
+      :stopped => "playback has stopped"
+    }
+  }
+}
+
+pub type Pipeline {
+  pub readonly media: Frozen<Media>,
+  pub readonly feed: Feed,
+  pub readonly presenter: Presenter,
+  pub readonly is_stopped: Bool = false,
+}
+
+pub fn Pipeline.new(take media: Frozen<Media>, options: Options) -> Pipeline {
+  Pipeline { feed: Feed.new(media, options), presenter: Presenter.new(media, options), media }
+}
+
+// Starts a new segment at `time`, in place of any that's still priming, and returns its number.
+pub fn Pipeline.seek(edit self, time: Duration) -> Size fails PlayerError {
+  if @is_stopped { fail :stopped }
+  if not (0s <= time <= @media.duration()) { fail :out_of_range }
+  @feed.restart(time)
+  @presenter.restart(time)
+  @presenter.segment()
+}
+
+pub fn Pipeline.pause(edit self, now: MonotonicTime) fails PlayerError {
+  if @is_stopped { fail :stopped }
+  @presenter.pause(now)
+}
+
+pub fn Pipeline.resume(edit self) fails PlayerError {
+  if @is_stopped { fail :stopped }
+  @presenter.resume()
+}
+
+// Flushes for the last time. The feed is left with nothing to read, and the presenter where it was.
+pub fn Pipeline.stop(edit self, now: MonotonicTime) {
+  if @is_stopped { return }
+  @is_stopped = true
+  @feed.restart(@media.duration())
+  @presenter.restart(@presenter.position(now))
+}
+
+// Returns whether a stage that's holding nothing has a job to start, now or at a known time.
+pub fn Pipeline.has_job_for(self, stage: Stage) -> Bool {
+  match stage {
+    :reader => @feed.can_read()
+    :splitter => @feed.can_split()
+    :video_decoder => @can_decode(:video)
+    :audio_decoder => @can_decode(:audio)
+    :presenter => @presenter.ready_frame() is not none
+  }
+}
+
+pub fn Pipeline.start_read(edit self) -> Read? { @feed.start_read() }
+
+pub fn Pipeline.finish_read(edit self, take job: Read) { @feed.finish_read(job) }
+
+pub fn Pipeline.start_split(edit self) -> Split? { @feed.start_split() }
+
+pub fn Pipeline.finish_split(edit self, take job: Split) { @feed.finish_split(job) }
+
+// A decoder's job is to decode a packet, and to fill a frame unless it comes before the target.
+pub unique data Decode { track: Track, packet: Buffer, frame: Buffer? } must finish
+
+pub fn Decode.perform(edit self, edit decoder: Decoder) {
+  content = decoder.decode(@packet.bytes)
+  if edit @frame is some(frame) { codec.render(content, edit frame.bytes) }
+}
+
+fn Pipeline.can_decode(self, track: Track) -> Bool {
+  @feed.packets[Int(track)].queued() > 0 and @presenter.frames[Int(track)].free() > 0
+}
+
+pub fn Pipeline.start_decode(edit self, track: Track) -> Decode? {
+  if not @can_decode(track) { return none }
+  packet = @feed.take_packet(track)
+  Decode { track, frame: @presenter.take_empty(track, packet.number), packet }
+}
+
+pub fn Pipeline.finish_decode(edit self, take job: Decode) {
+  Decode { track, packet, frame } = take job
+  @feed.release_packet(track, packet)
+  if take frame is some(decoded) { @presenter.add(track, decoded) }
+}
+
+pub fn Pipeline.start_offer(edit self, now: MonotonicTime) -> Offer? { @presenter.start_offer(now) }
+
+pub fn Pipeline.finish_offer(edit self, take job: Offer, outcome: Outcome) {
+  @presenter.finish_offer(job, outcome)
+}
+
+// Returns how many buffers are in their pools.
+pub fn Pipeline.free_buffers(self) -> Int {
+  @feed.blocks.free()
+    + @feed.packets[0].free()
+    + @feed.packets[1].free()
+    + @feed.spare.size()
+    + @presenter.frames[0].free()
+    + @presenter.frames[1].free()
+}

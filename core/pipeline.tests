@@ -1,0 +1,235 @@
+// Runs the stages by hand, in any order, with commands between any two steps.
+
+import random
+import ./media { Packet }
+import /tests/model { Expected, Runs }
+
+type Few = Int where 1 <= it <= 3
+type Spare = Int where 0 <= it <= 6
+
+data Sizes {
+  blocks: Few,
+  packets_per_block: Few,
+  packets: Few,
+  spare: Spare,
+  frames: Few,
+  prime: Few,
+}
+
+fn Sizes.options(self) -> Options {
+  Options {
+    blocks: @blocks,
+    packets_per_block: @packets_per_block,
+    packets: @packets,
+    spare_packets: @spare,
+    frames: @frames,
+    prime_frames: min(@prime, @frames),
+    video_frame_size: 8,
+    audio_frame_size: 8,
+    is_paced: false,
+  }
+}
+
+fn Sizes.total(self) -> Int { @blocks + 2 * @packets + @spare + 2 * @frames }
+
+const now = MonotonicTime.distant_past()
+
+// The pipeline, the job that each stage is holding, and what the viewer expects.
+unique type Rig {
+  pipeline: Pipeline,
+  reading: Read? = none,
+  splitting: Split? = none,
+  video: Decode? = none,
+  audio: Decode? = none,
+  offering: Offer? = none,
+  decoders: [Decoder; 2] = [Decoder.new(), Decoder.new()],
+  packets: List<Packet>,
+  prime_frames: Int,
+  seeks: Int = 0,
+  target: Duration = 0s,
+  is_paused: Bool = false,
+  has_started: Bool = false,
+  expected: List<Expected>,
+} must finish
+
+// Has a stage finish its job, or else start one. Returns false if it's blocked.
+fn Rig.advance(edit self, stage: Stage, outcome: Outcome = :presented) -> Bool {
+  if @finish(stage, outcome) { return true }
+  has_job = @pipeline.has_job_for(stage)
+  match stage {
+    :reader => if take @pipeline.start_read() is some(job) { put(edit @reading, job) }
+    :splitter => if take @pipeline.start_split() is some(job) { put(edit @splitting, job) }
+    :video_decoder => if take @pipeline.start_decode(:video) is some(job) { put(edit @video, job) }
+    :audio_decoder => if take @pipeline.start_decode(:audio) is some(job) { put(edit @audio, job) }
+    :presenter => if take @pipeline.start_offer(now) is some(job) {
+      @check_offer(job)
+      put(edit @offering, job)
+    }
+  }
+
+  // Threads sleep until `has_job_for` holds, so it has to agree.
+  expect has_job == @is_holding(stage)
+  has_job
+}
+
+fn put<T: Any>(edit hand: T?, take job: T) {
+  if take replace(edit hand, job) is not none { panic("a stage has two jobs") }
+}
+
+fn Rig.is_holding(self, stage: Stage) -> Bool {
+  match stage {
+    :reader => @reading is not none
+    :splitter => @splitting is not none
+    :video_decoder => @video is not none
+    :audio_decoder => @audio is not none
+    :presenter => @offering is not none
+  }
+}
+
+fn Rig.finish(edit self, stage: Stage, outcome: Outcome) -> Bool {
+  match stage {
+    :reader => {
+      var job = @reading.take() else return false
+      job.perform(@pipeline.media)
+      @pipeline.finish_read(job)
+    }
+    :splitter => {
+      var job = @splitting.take() else return false
+      job.perform()
+      @pipeline.finish_split(job)
+    }
+    :video_decoder | :audio_decoder => {
+      var job =
+        (if stage is :video_decoder { @video.take() } else { @audio.take() }) else return false
+      job.perform(edit @decoders[Int(job.track)])
+      @pipeline.finish_decode(job)
+    }
+    :presenter => {
+      job = @offering.take() else return false
+      if outcome is :presented and job.frame.segment == @seeks { _ = @expected.remove(0) }
+      @pipeline.finish_offer(job, outcome)
+    }
+  }
+
+  true
+}
+
+fn Rig.check_offer(edit self, job: Offer) {
+  next = @expected[0]
+  expect job.frame.segment == @seeks
+  expect (job.frame.track, job.frame.number) == (next.track, next.number)
+  expect (job.frame.start, job.frame.end) == (next.start, next.end)
+  expect job.buffer.bytes.load_le64(0) == next.content
+  if @is_paused {
+    expect next.track is :video and next.start <= @target < next.end
+  }
+
+  if not @has_started {
+    for track in Track.all {
+      decoded = @pipeline.presenter.frames[Int(track)].queued() + Int(track == next.track)
+      expect decoded >= min(@prime_frames, @expected.count(frame => frame.track == track))
+    }
+  }
+
+  @has_started = true
+}
+
+fn Rig.seek(edit self, time: Duration) {
+  @seeks += 1
+  expect (@pipeline.seek(time) catch e { panic("{e}") }) == @seeks
+  expect @pipeline.presenter.has_acknowledged() == (@offering is none)
+  @target = time
+  @has_started = false
+  @expected = model.frames_from(@packets, time)
+}
+
+fn Rig.set_paused(edit self, is_paused: Bool) {
+  @is_paused = is_paused
+  (if is_paused { @pipeline.pause(now) } else { @pipeline.resume() }) catch e { panic("{e}") }
+}
+
+// Stops the pipeline, has the stages hand back their jobs, and returns the number of free buffers.
+fn Rig.stop(take self) -> Int {
+  var rig = self
+  rig.pipeline.stop(now)
+  for stage in Stage.all {
+    _ = rig.finish(stage, :interrupted)
+    expect not Stage.all.any(any_stage => rig.pipeline.has_job_for(any_stage))
+  }
+
+  Rig { pipeline, reading, splitting, video, audio, offering, .. } = take rig
+  match take (reading, splitting, video, audio, offering) {
+    (none, none, none, none, none) => pipeline.free_buffers()
+    else => panic("a stage kept its job")
+  }
+}
+
+type Step =
+  | advance(Stage, Outcome)
+  // Advance stages at random, but for one that's stuck.
+  | shuffle(steps: u8, seed: u8, stuck: Stage?)
+  | seek(thousandths: Thousandths)
+  | set_paused(Bool)
+
+type Thousandths = Int where 0 <= it <= 1000
+
+fn rig_after(runs: Runs, sizes: Sizes, steps: [Step]) -> Rig {
+  packets = model.packets_of(runs)
+  options = sizes.options()
+  var rig = Rig {
+    pipeline: Pipeline.new(Frozen.of(Media.new(packets) catch e { panic("{e}") }), options),
+    expected: model.frames_from(packets, 0s),
+    prime_frames: options.prime_frames,
+    packets,
+  }
+
+  for step in steps {
+    match step {
+      :advance(stage, outcome) => _ = rig.advance(stage, outcome)
+      :shuffle(count, seed, stuck) => {
+        var rng = random.new(seed)
+        for _ in 0..count {
+          stage = Stage.all[rng.below(Stage.all.size)]
+          if stuck != stage { _ = rig.advance(stage) }
+        }
+      }
+      :seek(thousandths) => rig.seek(model.duration_of(packets) * thousandths / 1000)
+      :set_paused(is_paused) => rig.set_paused(is_paused)
+    }
+  }
+
+  rig
+}
+
+test "whatever came before, it plays to the end" (runs: Runs, sizes: Sizes, steps: List<Step>) {
+  var rig = rig_after(runs, sizes, steps)
+  rig.set_paused(false)
+  loop {
+    var has_moved = false
+    for stage in Stage.all {
+      if rig.advance(stage) { has_moved = true }
+    }
+
+    if not has_moved { break }
+  }
+
+  expect rig.expected.is_empty()
+  expect rig.stop() == sizes.total()
+}
+
+test "a stop in any state returns every buffer" (runs: Runs, sizes: Sizes, steps: List<Step>) {
+  expect rig_after(runs, sizes, steps).stop() == sizes.total()
+}
+
+test "a command that's refused changes nothing" {
+  media = Media.new([Packet { track: :video, duration: 1s, is_key: true, content: 0 }])
+  var pipeline = Pipeline.new(Frozen.of(media), Options {})
+  expect pipeline.seek(each(-1us, 1s + 1us)) fails :out_of_range
+  expect pipeline.seek(1s) == 1
+
+  pipeline.stop(now)
+  expect pipeline.seek(0s) fails :stopped
+  expect pipeline.pause(now) fails :stopped
+  expect pipeline.resume() fails :stopped
+  expect pipeline.presenter.position(now) == 1s
+}
