@@ -1,12 +1,86 @@
 // A playback pipeline that can seek, pause and stop while every stage is blocked.
+//
+//     reader -> splitter -> video decoder -> presenter
+//                        -> audio decoder ->
+//
+// Each stage has its own thread. Provide `Player` with `open`, and then call `run`. Any task or
+// thread inside that `with` may give commands.
 
 pub module
 
+part hub, stages
+
+import cores
+import tasks
 import ./core/clip
-import ./core/media
+import ./core/codec { Decoder }
+import ./core/feed { Read, Split }
+import ./core/media as media_module
+import ./core/options as options_module
+import ./core/pipeline { Decode, Pipeline }
+import ./core/presenter { Offer }
+
+pub type Count = options_module.Count
 
 pub type Clip = clip.Clip
-pub type Media = media.Media
-pub type MediaError = media.MediaError
-pub type Packet = media.Packet
-pub type Track = media.Track
+pub type Frame = presenter.Frame
+pub type Media = media_module.Media
+pub type MediaError = media_module.MediaError
+pub type Options = options_module.Options
+pub type Outcome = presenter.Outcome
+pub type Packet = media_module.Packet
+pub type PlayerError = pipeline.PlayerError
+pub type Stage = pipeline.Stage
+pub type Track = media_module.Track
+
+// Allocates a pipeline's buffers, and returns it as a provider for `Player`.
+pub fn open(take media: Media, options: Options = Options {}) -> Hub uses tasks {
+  Hub.new(media, options)
+}
+
+// Plays while `control` runs, then stops, and returns `control`'s result. However this ends, the
+// threads have ended and every buffer is back in its pool. Only `main`'s own task can call it.
+//
+// `present` is called on the presenter's thread with each frame and its bytes. It may wait, as for
+// a full sound card. A seek, pause or stop cancels its waits, and it should then return promptly,
+// with `:interrupted` if it didn't present the frame. A failure after such a cancel counts as that.
+//
+// If either function fails, the pipeline stops, the other's waits are canceled, and this fails too.
+pub fn run<R: Owned, E: Copy>(
+  present: concurrent fn(Frame, [u8]) -> Outcome fails E,
+  control: concurrent fn() -> R fails E,
+) -> R fails E uses Player, tasks {
+  (_, ending) = tasks.all(
+    () => run_stages(present),
+    () => {
+      ended = Ending<R, E>.returned(control()) catch e { :failed(e) }
+      Player.stop()
+      ended
+    },
+  )
+
+  match take ending {
+    :returned(result) => result
+    :failed(e) => fail e
+  }
+}
+
+// `control`'s failure is held back, or one that only says that playback has stopped could hide the
+// failure of `present` that stopped it.
+type Ending<R: Owned, E: Copy> = returned(R) | failed(E)
+
+// Waits until the last frame has been presented.
+pub fn wait_for_end() fails PlayerError uses Player, tasks {
+  wait_while_running(reached => reached.has_ended)
+}
+
+pub fn status() -> Status uses Player { Player.status() }
+
+fn wait_while_running(is_done: pure fn(Milestones) -> Bool) fails PlayerError {
+  wait_for(reached => reached.is_stopped or is_done(reached))
+  if Player.reached().is_stopped { fail :stopped }
+}
+
+fn wait_for(is_done: pure fn(Milestones) -> Bool) fails PlayerError {
+  if not Player.progress_signal().wait_until(() => is_done(Player.reached())) { fail :canceled }
+}

@@ -15,4 +15,12 @@ pub data Options {
   is_paced: Bool = true,    // Without pacing, each frame is presented as soon as it's decoded.
   // A frame that's later than this sets the clock back, so that the next ones don't rush after it.
   max_lateness: Duration = 50ms,
-} where prime_frames <= frames and max_lateness >= 0s
+  // How long the simulated work takes, for each block or packet. A flush cuts it short.
+  read_time: Duration = 0s,
+  split_time: Duration = 0s,
+  video_decode_time: Duration = 0s,
+  audio_decode_time: Duration = 0s,
+}
+  where prime_frames <= frames
+    and max_lateness >= 0s
+    and min(min(read_time, split_time), min(video_decode_time, audio_decode_time)) >= 0s

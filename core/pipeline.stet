@@ -13,22 +13,17 @@ import ./presenter { Offer, Outcome, Presenter }
 
 pub type Stage = reader | splitter | video_decoder | audio_decoder | presenter
 
-pub fn decoder_of(track: Track) -> Stage {
-  match track {
-    :video => :video_decoder
-    :audio => :audio_decoder
-  }
-}
-
 pub type PlayerError =
   | out_of_range  // The time is negative, or is after the end of the media.
   | stopped       // The pipeline has stopped, and won't start again.
+  | canceled      // The caller's task was canceled while it waited. Its command still stands.
 
 PlayerError is Shown {
   fn text(self) -> Text {
     match self {
       :out_of_range => "that time is outside the media"
       :stopped => "playback has stopped"
+      :canceled => "the wait for the pipeline was canceled"
     }
   }
 }
@@ -80,6 +75,12 @@ pub fn Pipeline.has_job_for(self, stage: Stage) -> Bool {
     :audio_decoder => @can_decode(:audio)
     :presenter => @presenter.ready_frame() is not none
   }
+}
+
+// Returns whether a flush has overtaken the job that a stage started in `segment`. The reader's
+// segments are its lane's, which also count the splitter's jumps.
+pub fn Pipeline.is_stale(self, stage: Stage, segment: Size) -> Bool {
+  segment != if stage is :reader { @feed.blocks.segment } else { @presenter.segment() }
 }
 
 pub fn Pipeline.start_read(edit self) -> Read? { @feed.start_read() }

@@ -125,6 +125,13 @@ pub fn Presenter.has_acknowledged(self) -> Bool {
   if @offered is some(frame) { @allows(frame) } else { true }
 }
 
+// Returns whether this segment is primed, and its picture, if it has one, has been presented.
+pub fn Presenter.has_arrived(self) -> Bool {
+  @is_primed and not (@upcoming() is some(frame) and @is_preview(frame))
+}
+
+pub fn Presenter.has_ended(self) -> Bool { @upcoming() is none }
+
 // Returns the next frame, if it's decoded and may be presented.
 pub fn Presenter.ready_frame(self) -> Frame? {
   if not @is_primed or @offered is not none { return none }

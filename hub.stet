@@ -1,0 +1,181 @@
+// The state that the threads share: the pipeline behind one lock, and the signals that wake them.
+// The lock only covers bookkeeping. Stages copy, decode, present and wait outside it.
+
+part of playback
+
+// The pipeline that this module's functions act on. Provide it with `open`.
+pub locked port Player = Hub
+
+pub port type Hub {
+  pipeline: Pipeline,
+  options: Options,
+  signals: List<tasks.Notify>,  // by stage
+  progress: tasks.Notify,       // for callers that are waiting for a milestone
+  milestones: Milestones,
+  is_blocked: [Bool; 5] = [false; 5],  // by stage
+  jumps_signaled: Size = 0,
+  buffer_count: Int,
+}
+
+// What a caller can wait for.
+internal data Milestones {
+  has_acknowledged: Bool,
+  has_arrived: Bool,
+  has_ended: Bool,
+  is_stopped: Bool,
+}
+
+fn milestones_of(pipeline: Pipeline) -> Milestones {
+  Milestones {
+    has_acknowledged: pipeline.presenter.has_acknowledged(),
+    has_arrived: pipeline.presenter.has_arrived(),
+    has_ended: pipeline.presenter.has_ended(),
+    is_stopped: pipeline.is_stopped,
+  }
+}
+
+fn Hub.new(take media: Media, options: Options) -> Hub {
+  state = Pipeline.new(Frozen.of(media), options)
+  Hub {
+    options,
+    signals: Stage.all.map(_ => tasks.Notify.new()),
+    progress: tasks.Notify.new(),
+    milestones: milestones_of(state),
+    buffer_count: state.free_buffers(),
+    pipeline: state,
+  }
+}
+
+// What a stage needs in order to work without the lock.
+internal data Setup { media: Frozen<Media>, options: Options, signal: tasks.Notify }
+
+internal fn Hub.setup(self, stage: Stage) -> Setup {
+  Setup { media: @pipeline.media, options: @options, signal: @signals[Int(stage)] }
+}
+
+internal unique type Job =
+  | reading(Read)
+  | splitting(Split)
+  | decoding(Decode)
+  | offering(Offer)
+  | wait(Duration)  // Wait for this long, or until the stage's signal.
+  | quit
+  must finish
+
+internal fn Hub.next_job(edit self, stage: Stage) -> Job uses Clock, tasks {
+  if @pipeline.is_stopped { return :quit }
+  @is_blocked[Int(stage)] = not @pipeline.has_job_for(stage)
+  if @is_blocked[Int(stage)] { return :wait(forever) }
+
+  job: Job = match stage {
+    :reader => :reading(@pipeline.start_read() else panic("there's a block to read"))
+    :splitter => :splitting(@pipeline.start_split() else panic("there's a packet to split"))
+    :video_decoder | :audio_decoder => {
+      track: Track = if stage is :video_decoder { :video } else { :audio }
+      :decoding(@pipeline.start_decode(track) else panic("there's a packet to decode"))
+    }
+    :presenter => {
+      now = Clock.monotonic()
+      :offering(
+        @pipeline.start_offer(now) else return :wait(
+          @pipeline.presenter.time_until_due(now) else panic("there's a frame to offer")
+        )
+      )
+    }
+  }
+
+  @wake_waiters()
+  job
+}
+
+internal unique type Done =
+  | was_read(Read)
+  | was_split(Split)
+  | was_decoded(Decode)
+  | was_offered(Offer, Outcome)
+  must finish
+
+internal fn Hub.finish(edit self, take done: Done) uses tasks {
+  match take done {
+    :was_read(job) => @pipeline.finish_read(job)
+    :was_split(job) => @pipeline.finish_split(job)
+    :was_decoded(job) => @pipeline.finish_decode(job)
+    :was_offered(job, outcome) => @pipeline.finish_offer(job, outcome)
+  }
+
+  @wake_waiters()
+}
+
+internal fn Hub.is_stale(self, stage: Stage, segment: Size) -> Bool {
+  @pipeline.is_stale(stage, segment)
+}
+
+internal fn Hub.reached(self) -> Milestones { @milestones }
+
+internal fn Hub.progress_signal(self) -> tasks.Notify { @progress }
+
+internal fn Hub.stop(edit self) uses Clock, tasks {
+  @pipeline.stop(Clock.monotonic())
+  @signal_all()
+}
+
+// The flush signal. It goes straight to every stage, whether that's blocked, working or waiting for
+// a frame's time, and so never queues behind data.
+fn Hub.signal_all(edit self) {
+  @is_blocked = [false; 5]
+  for signal in @signals { signal.wake_all() }
+  @wake_waiters()
+}
+
+// Wakes just those who can now go on. Every change ends with this, so that no wake can be missed.
+fn Hub.wake_waiters(edit self) {
+  for slot, stage in Stage.all {
+    if @is_blocked[slot] and @pipeline.has_job_for(stage) {
+      @is_blocked[slot] = false
+      @signals[slot].wake_all()
+    }
+  }
+
+  // A jump makes the read that's under way useless.
+  if @jumps_signaled != @pipeline.feed.jumps {
+    @jumps_signaled = @pipeline.feed.jumps
+    @signals[Int(Stage.reader)].wake_all()
+  }
+
+  milestones = milestones_of(@pipeline)
+  if milestones != @milestones {
+    @milestones = milestones
+    @progress.wake_all()
+  }
+}
+
+pub type Phase = priming | playing | paused | ended | stopped
+
+pub data Status {
+  phase: Phase,
+  position: Duration,
+  segment: Size,
+  blocked: List<Stage>,  // the stages that are waiting for input or for room
+  buffers_out: Int,      // how many buffers aren't in their pools
+  most_borrowed: Size,   // the most spare packet buffers that were in use at once
+  jumps: Size,           // how often the reader had to leave the file's order, apart from seeks
+}
+
+internal fn Hub.status(self) -> Status uses Clock {
+  Status {
+    phase: phase_of(@milestones, @pipeline.presenter.is_paused),
+    position: @pipeline.presenter.position(Clock.monotonic()),
+    segment: @pipeline.presenter.segment(),
+    blocked: Stage.all.filter(stage => @is_blocked[Int(stage)]),
+    buffers_out: @buffer_count - @pipeline.free_buffers(),
+    most_borrowed: @pipeline.feed.most_borrowed,
+    jumps: @pipeline.feed.jumps,
+  }
+}
+
+fn phase_of(reached: Milestones, is_paused: Bool) -> Phase {
+  if reached.is_stopped { return :stopped }
+  if reached.has_ended { return :ended }
+  if not reached.has_arrived { return :priming }
+  if is_paused { :paused } else { :playing }
+}
