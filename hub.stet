@@ -114,6 +114,22 @@ internal fn Hub.reached(self) -> Milestones { @milestones }
 
 internal fn Hub.progress_signal(self) -> tasks.Notify { @progress }
 
+internal fn Hub.seek(edit self, time: Duration) -> Size fails PlayerError uses tasks {
+  segment = @pipeline.seek(time)
+  @signal_all()
+  segment
+}
+
+internal fn Hub.pause(edit self) fails PlayerError uses Clock, tasks {
+  @pipeline.pause(Clock.monotonic())
+  @signal_all()
+}
+
+internal fn Hub.resume(edit self) fails PlayerError uses tasks {
+  @pipeline.resume()
+  @wake_waiters()
+}
+
 internal fn Hub.stop(edit self) uses Clock, tasks {
   @pipeline.stop(Clock.monotonic())
   @signal_all()

@@ -69,12 +69,42 @@ pub fn run<R: Owned, E: Copy>(
 // failure of `present` that stopped it.
 type Ending<R: Owned, E: Copy> = returned(R) | failed(E)
 
+// Moves to `time`, and returns the new segment's number. Returning is the acknowledgment: from then
+// on, no frame of an earlier segment is presented. It doesn't wait for the new frames, so call it
+// as often as the viewer moves, and each call replaces the one before.
+pub fn seek(time: Duration) -> Size fails PlayerError uses Player, tasks {
+  segment = Player.seek(time)
+  wait_for_acknowledgment()
+  segment
+}
+
+// Once this returns, nothing is presented until `resume`, except the picture that a seek lands on.
+pub fn pause() fails PlayerError uses Player, tasks {
+  Player.pause()
+  wait_for_acknowledgment()
+}
+
+pub fn resume() fails PlayerError uses Player { Player.resume() }
+
+// Once this returns, nothing is presented again. Stopping twice does no harm.
+pub fn stop() fails PlayerError uses Player, tasks {
+  Player.stop()
+  wait_for_acknowledgment()
+}
+
+// Waits until the newest seek has landed: both tracks are primed, and its picture was presented.
+pub fn wait_for_arrival() fails PlayerError uses Player, tasks {
+  wait_while_running(reached => reached.has_arrived)
+}
+
 // Waits until the last frame has been presented.
 pub fn wait_for_end() fails PlayerError uses Player, tasks {
   wait_while_running(reached => reached.has_ended)
 }
 
 pub fn status() -> Status uses Player { Player.status() }
+
+fn wait_for_acknowledgment() fails PlayerError { wait_for(reached => reached.has_acknowledged) }
 
 fn wait_while_running(is_done: pure fn(Milestones) -> Bool) fails PlayerError {
   wait_for(reached => reached.is_stopped or is_done(reached))

@@ -79,3 +79,205 @@ test "a deadline at any time stops the pipeline" {
     expect status().phase is :stopped and status().buffers_out == 0
   }
 }
+
+// An output that takes `limit` frames, and then blocks until it's interrupted.
+fn jam_after(limit: Int, frame: Frame, bytes: [u8]) -> Outcome {
+  if Screen.all().size >= limit and frame.segment == 0 and tasks.sleep(1h) is not :woke {
+    return :interrupted
+  }
+
+  record(frame, bytes)
+}
+
+type Command = seek | pause | stop
+
+fn give(command: Command) {
+  match command {
+    :seek => _ = seek(5s)
+    :pause => pause()
+    :stop => stop()
+  }
+}
+
+test "commands take no time while the output is jammed and every queue is full" {
+  sim.set_max_delay(0ms)
+  command = each(Command.all)
+  with Player = open(Clip { length: 10s }.media(), small) {
+    run(
+      (frame, bytes) => jam_after(3, frame, bytes),
+      () => {
+        _ = tasks.sleep(1s)
+        expect status().blocked == [:reader, :splitter, :video_decoder, :audio_decoder]
+
+        before = Clock.monotonic()
+        give(command)
+        if command is :seek { wait_for_arrival() }
+        expect Clock.monotonic() == before
+      },
+    )
+
+    expect presented_in(0).size == 3 and status().buffers_out == 0
+  }
+}
+
+test "a flush wakes a stage in the middle of slow work" {
+  sim.set_max_delay(0ms)
+  options = each(
+    Options { ..small, read_time: 1m },
+    Options { ..small, split_time: 1m },
+    Options { ..small, video_decode_time: 1m },
+    Options { ..small, audio_decode_time: 1m },
+  )
+
+  // How long a seek takes to land, if it comes when the pipeline has been working for `head_start`.
+  landings = [0s, 10s].map(head_start => with Player = open(Clip { length: 10s }.media(), options) {
+    started = Clock.monotonic()
+    landing = run(record, () => {
+      _ = tasks.sleep(head_start)
+      _ = seek(4s)
+      wait_for_arrival()
+      Clock.monotonic() - started - head_start
+    })
+
+    expect Clock.monotonic() - started == head_start + landing and status().buffers_out == 0
+    landing
+  })
+
+  expect landings[0] == landings[1] and landings[0] >= 1m
+}
+
+test "rapid seeks collapse into the newest, which only decodes from its own key frame" {
+  sim.set_max_delay(0ms)
+  options = Options { video_frame_size: 8, read_time: 5ms, video_decode_time: 2ms }
+  with Player = open(Clip { length: 60s }.media(), options) {
+    run(record, () => {
+      for second in 1..=50 {
+        _ = tasks.sleep(1ms)
+        expect seek(second * 1s + 130ms) == second
+      }
+
+      before = Clock.monotonic()
+      wait_for_arrival()
+
+      // That's one read, and then three pictures to pass over and two to prime with.
+      expect Clock.monotonic() - before == 5ms + 5 * 2ms
+    })
+  }
+
+  expect Screen.all().all(seen => seen.frame.segment == 50)
+  expect Screen.all()[0].frame.start == 50_120ms and Screen.all()[0].content == 50_120_000
+}
+
+test "a viewer can pause, scrub and resume" {
+  sim.set_max_delay(0ms)
+  with Player = open(Clip { length: 2s }.media(), small) {
+    run(record, () => {
+      _ = tasks.sleep(30ms)
+      pause()
+      _ = tasks.sleep(1m)
+      expect Screen.all().size == 3 and status().position == 30ms and status().phase is :paused
+
+      _ = seek(1_970ms)
+      _ = tasks.sleep(1m)
+      expect presented_in(1).map(frame => (frame.track, frame.start)) == [(:video, 1_960ms)]
+
+      resume()
+      wait_for_end()
+      expect presented_in(1).size == 3 and status().phase is :ended
+
+      _ = seek(0s)
+      wait_for_arrival()
+      expect status().phase is :playing
+      expect seek(3s) fails :out_of_range
+
+      stop()
+      expect wait_for_end() fails :stopped
+    })
+  }
+}
+
+test "an output that fails because a seek interrupted it doesn't end playback" {
+  with Player = open(Clip { length: 1s }.media(), small) {
+    run(
+      (frame, bytes) => if tasks.sleep(10ms) is :woke {
+        record(frame, bytes)
+      } else {
+        fail Broken {}
+      },
+      () => {
+        _ = tasks.sleep(5ms)
+        _ = seek(990ms)
+        wait_for_end()
+      },
+    )
+  }
+
+  expect presented_in(1).size == 2
+}
+
+// An output that's slow, and presents its frame even if it's interrupted.
+fn stubborn(frame: Frame, bytes: [u8]) -> Outcome {
+  _ = tasks.uncanceled(1s, () => tasks.sleep(2ms))
+  record(frame, bytes)
+}
+
+type Gap = Int where 0 <= it <= 12
+type Percent = Int where 0 <= it <= 100
+data Scrub { gap: Gap, to: Percent, pauses: Bool }
+type Scrubs = List<Scrub> where it.size <= 4
+
+// A seek that has returned, and how many frames had been presented by then.
+data Acknowledged { segment: Int, target: Duration, seen: Int }
+
+fn scrub(scrubs: Scrubs, duration: Duration) -> List<Acknowledged> {
+  scrubs.map(step => {
+    _ = tasks.sleep(step.gap * 1ms)
+    if step.pauses { pause() }
+    target = duration * step.to / 100
+    acknowledged = Acknowledged { segment: seek(target), target, seen: Screen.all().size }
+    resume()
+    acknowledged
+  })
+}
+
+test "two viewers scrub at once, and neither sees a stale frame" (
+  runs: Runs,
+  a: Scrubs,
+  b: Scrubs,
+) {
+  packets = model.packets_of(runs)
+  options = Options { ..small, read_time: 1ms, video_decode_time: 1ms }
+  with Player = open(Media.new(packets), options) {
+    seeks = simulate(only: [], () => run(stubborn, () => {
+      both = tasks.map([a, b], scrubs => scrub(scrubs, model.duration_of(packets)))
+      wait_for_end()
+      both.flatten()
+    }))
+
+    for done in seeks + [Acknowledged { segment: 0, target: 0s, seen: 0 }] {
+      expect Screen.all()[done.seen..].all(seen => seen.frame.segment >= done.segment)
+
+      expected = model.frames_from(packets, done.target)
+      presented = presented_in(done.segment)
+      expect presented
+        == if done.segment == seeks.size { expected } else { expected.first_items(presented.size) }
+    }
+
+    expect status().buffers_out == 0
+  }
+}
+
+test "nothing is presented after a pause or a stop has returned" (gap: Gap, stops: Bool) {
+  with Player = open(Clip { length: 1s, audio_frame: 3ms }.media(), small) {
+    simulate(only: [], () => run(stubborn, () => {
+      wait_for_arrival()
+      _ = tasks.sleep(gap * 1ms)
+      if stops { stop() } else { pause() }
+      count = Screen.all().size
+      _ = tasks.sleep(1s)
+      expect Screen.all().size == count
+    }))
+
+    expect status().buffers_out == 0
+  }
+}
