@@ -33,10 +33,21 @@ MediaError is Shown {
 }
 
 // Where one frame is, in time and in the file. A position counts packets.
-pub data Entry { start: Duration, end: Duration, position: Size, is_key: Bool }
+pub data Entry { start: Duration, end: Duration, position: Size, is_key: Bool, nearest_key: Size }
 
 // The frames of one track, in order.
-pub type Timeline { pub readonly frames: List<Entry> = [], keys: List<Size> = [] }
+pub type Timeline { pub readonly frames: List<Entry> = [] }
+  // The frames cover the track from 0s on, with no gap or overlap.
+  claim every at, frame in @frames {
+    frame.start < frame.end and frame.start == if at == 0 { 0s } else { @frames[at - 1].end }
+  }
+  claim every at, frame in @frames { is_nearest_key(@frames, frame.nearest_key, at) }
+
+pub spec fn is_nearest_key(frames: [Entry], key: Int, frame: Int) -> Bool {
+  0 <= key <= frame < frames.size
+    and frames[key].is_key
+    and every later in key + 1..frame + 1 { not frames[later].is_key }
+}
 
 pub fn Timeline.duration(self) -> Duration {
   if @frames.last() is some(last) { last.end } else { 0s }
@@ -45,14 +56,26 @@ pub fn Timeline.duration(self) -> Duration {
 // Returns the number of the frame that contains `time`, or the number of frames if the track has
 // ended by then.
 pub fn Timeline.frame_at(self, time: Duration) -> Size {
+  claim result <= @frames.size
+  claim if time >= 0s { @is_frame_at(result, time) }
+
   @frames.partition_point(frame => frame.end <= time)
+}
+
+pub spec fn Timeline.is_frame_at(self, frame: Int, time: Duration) -> Bool {
+  if 0 <= frame < @frames.size {
+    @frames[frame].start <= time < @frames[frame].end
+  } else {
+    frame == @frames.size and time >= @duration()
+  }
 }
 
 // Returns the nearest self-contained frame at or before `frame`.
 pub fn Timeline.key_before(self, frame: Size) -> Size {
   require frame < @frames.size
+  claim is_nearest_key(@frames, result, frame)
 
-  @keys[@keys.partition_point(key => key <= frame) - 1]
+  @frames[frame].nearest_key
 }
 
 fn Timeline.add(edit self, packet: Packet, position: Size) fails MediaError {
@@ -62,8 +85,8 @@ fn Timeline.add(edit self, packet: Packet, position: Size) fails MediaError {
   if end - start != packet.duration { fail :too_long(position) }
   if @frames.is_empty() and not packet.is_key { fail :starts_without_key(position) }
 
-  if packet.is_key { @keys.push(@frames.size) }
-  @frames.push(Entry { start, end, position, is_key: packet.is_key })
+  nearest_key = if packet.is_key { @frames.size } else { @frames[@frames.size - 1].nearest_key }
+  @frames.push(Entry { start, end, position, is_key: packet.is_key, nearest_key })
 }
 
 pub type Media { internal timelines: [Timeline; 2], internal file: List<u8> }
