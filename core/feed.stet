@@ -13,7 +13,7 @@ pub type Feed {
   pub readonly blocks: Lane,
   pub readonly packets: [Lane; 2],  // by track
   pub readonly spare: Pool,
-  spare_total: Size,
+  pub readonly spare_total: Size,
   // Each block from first_block up to next_block is queued, or is in a stage's hands.
   first_block: Size = 0,
   next_block: Size = 0,
@@ -25,6 +25,7 @@ pub type Feed {
 }
   // Every spare buffer is in its pool, or is counted by the lane that borrowed it.
   claim @spare.size() + @packets[0].borrowed + @packets[1].borrowed == @spare_total
+  claim @blocks.borrowed == 0
 
 pub fn Feed.new(take media: Frozen<Media>, options: Options) -> Feed {
   var feed = Feed {
@@ -43,6 +44,8 @@ pub fn Feed.new(take media: Frozen<Media>, options: Options) -> Feed {
 // Drops all that's queued, and starts each track again at the self-contained frame that it needs to
 // reach `time`.
 pub fn Feed.restart(edit self, time: Duration) {
+  claim @blocks.queued() == 0 and @packets[0].queued() == 0 and @packets[1].queued() == 0
+
   @blocks.flush()
   @cursor = @media.file.size / packet_size
   for slot in 0..2 {

@@ -34,6 +34,7 @@ pub type Pipeline {
   pub readonly presenter: Presenter,
   pub readonly is_stopped: Bool = false,
 }
+  claim every pub method { @all_buffers() == (old self).all_buffers() }
 
 pub fn Pipeline.new(take media: Frozen<Media>, options: Options) -> Pipeline {
   Pipeline { feed: Feed.new(media, options), presenter: Presenter.new(media, options), media }
@@ -41,6 +42,17 @@ pub fn Pipeline.new(take media: Frozen<Media>, options: Options) -> Pipeline {
 
 // Starts a new segment at `time`, in place of any that's still priming, and returns its number.
 pub fn Pipeline.seek(edit self, time: Duration) -> Size fails PlayerError {
+  // It succeeds whatever the stages are doing, and leaves nothing of an earlier seek queued.
+  claim fails == (old @is_stopped or time < 0s or time > @media.duration())
+  claim if succeeds {
+    result == (old @presenter).segment() + 1
+      and result == @presenter.segment()
+      and @presenter.target == time
+      and @queued_buffers() == 0
+  } else {
+    identical(self, old self)
+  }
+
   if @is_stopped { fail :stopped }
   if not (0s <= time <= @media.duration()) { fail :out_of_range }
   @feed.restart(time)
@@ -60,6 +72,8 @@ pub fn Pipeline.resume(edit self) fails PlayerError {
 
 // Flushes for the last time. The feed is left with nothing to read, and the presenter where it was.
 pub fn Pipeline.stop(edit self, now: MonotonicTime) {
+  claim @is_stopped and (old @is_stopped or @queued_buffers() == 0)
+
   if @is_stopped { return }
   @is_stopped = true
   @feed.restart(@media.duration())
@@ -123,10 +137,38 @@ pub fn Pipeline.finish_offer(edit self, take job: Offer, outcome: Outcome) {
 
 // Returns how many buffers are in their pools.
 pub fn Pipeline.free_buffers(self) -> Int {
+  // Every other buffer is in a queue or in a stage's hands.
+  claim result + @queued_buffers() + @held_buffers() == @all_buffers()
+
   @feed.blocks.free()
     + @feed.packets[0].free()
     + @feed.packets[1].free()
     + @feed.spare.size()
     + @presenter.frames[0].free()
     + @presenter.frames[1].free()
+}
+
+spec fn Pipeline.queued_buffers(self) -> Int {
+  @feed.blocks.queued()
+    + @feed.packets[0].queued()
+    + @feed.packets[1].queued()
+    + @presenter.frames[0].queued()
+    + @presenter.frames[1].queued()
+}
+
+spec fn Pipeline.held_buffers(self) -> Int {
+  @feed.blocks.in_use
+    + @feed.packets[0].in_use
+    + @feed.packets[1].in_use
+    + @presenter.frames[0].in_use
+    + @presenter.frames[1].in_use
+}
+
+spec fn Pipeline.all_buffers(self) -> Int {
+  @feed.blocks.share
+    + @feed.packets[0].share
+    + @feed.packets[1].share
+    + @feed.spare_total
+    + @presenter.frames[0].share
+    + @presenter.frames[1].share
 }

@@ -36,6 +36,23 @@ pub type Presenter {
   pub readonly offered: Frame? = none,  // the frame that the presentation stage is holding
 }
   claim @frames[0].segment == @frames[1].segment
+  claim @frames[0].borrowed == 0 and @frames[1].borrowed == 0
+  // Only a seek changes the segment, so an old one never becomes current again.
+  claim every pub method except [restart] { @segment() == (old self).segment() }
+  // Only a seek, or a frame's being presented, changes which frames come next.
+  claim every pub method except [restart, finish_offer] { @next_frame == old @next_frame }
+  // Priming only ends once both tracks have their frames.
+  claim every pub method {
+    if @is_primed and not old @is_primed { @has_both_tracks() }
+  }
+
+spec fn Presenter.has_both_tracks(self) -> Bool {
+  every slot in 0..2 {
+    queued = @frames[slot].queued()
+    queued >= @options.prime_frames
+      or @next_frame[slot] + queued >= @media.timelines[slot].frames.size
+  }
+}
 
 pub fn Presenter.new(take media: Frozen<Media>, options: Options) -> Presenter {
   frames = [
@@ -50,6 +67,14 @@ pub fn Presenter.segment(self) -> Size { @frames[0].segment }
 
 // Drops all that's queued, and starts a new segment at the frames that contain `time`.
 pub fn Presenter.restart(edit self, time: Duration) {
+  claim @segment() == (old self).segment() + 1 and @target == time
+  claim @frames[0].queued() == 0 and @frames[1].queued() == 0
+  claim if time >= 0s {
+    every slot in 0..2 { @media.timelines[slot].is_frame_at(@next_frame[slot], time) }
+  }
+
+  claim @is_primed == @has_both_tracks()
+
   @frames[0].flush()
   @frames[1].flush()
   @target = time
@@ -122,6 +147,9 @@ pub fn Presenter.allows(self, frame: Frame) -> Bool {
 // Returns whether the commands so far have taken effect, which is when the presentation stage has
 // let go of any frame that they forbid.
 pub fn Presenter.has_acknowledged(self) -> Bool {
+  claim if result and @offered is some(frame) { frame.segment == @segment() }
+  claim if @offered is none { result }
+
   if @offered is some(frame) { @allows(frame) } else { true }
 }
 
@@ -148,6 +176,16 @@ pub fn Presenter.time_until_due(self, now: MonotonicTime) -> Duration? {
 }
 
 pub fn Presenter.start_offer(edit self, now: MonotonicTime) -> Offer? {
+  claim if result is some(offer) {
+    frame = offer.frame
+    old @is_primed
+      and @offered == frame
+      and frame.segment == @segment()
+      and offer.buffer.segment == @segment()
+      and frame.number == @next_frame[Int(frame.track)]
+      and (not @is_paused or (frame.track is :video and frame.start <= @target))
+  }
+
   frame = try @ready_frame()
   if not @is_paused {
     if @clock.since is none { @clock.since = now }
@@ -164,6 +202,12 @@ pub fn Presenter.start_offer(edit self, now: MonotonicTime) -> Offer? {
 }
 
 pub fn Presenter.finish_offer(edit self, take job: Offer, outcome: Outcome) {
+  spec counts = outcome is :presented and (old job).frame.segment == (old self).segment()
+  claim every track: Track {
+    @next_frame[Int(track)]
+      == (old @next_frame)[Int(track)] + Int(counts and track == old job.frame.track)
+  }
+
   Offer { frame, buffer } = take job
   slot = Int(frame.track)
   @offered = none
