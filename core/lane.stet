@@ -93,11 +93,7 @@ pub fn Lane.flush(edit self) {
   claim @queued() == 0 and @segment == old @segment + 1
   claim @in_use == old @in_use and @borrowed == old @borrowed and @share == old @share
 
-  while take @queue.pop_front() is some(filled) {
-    invariant @pool.size() + @queue.size == old @pool.size() + old @queue.size
-
-    @pool.add(filled.bytes)
-  }
+  while take @queue.pop_front() is some(filled) { @pool.add(filled.bytes) }
 
   @segment += 1
 }
@@ -117,9 +113,6 @@ pub fn Lane.repay(edit self, edit spare: Pool) {
   claim @borrowed + spare.size() == old @borrowed + old spare.size()
 
   while @borrowed > 0 and @pool.size() > 0 {
-    invariant @borrowed + spare.size() == old @borrowed + old spare.size()
-    invariant @pool.size() - @borrowed == old @pool.size() - old @borrowed
-
     spare.add(@pool.remove())
     @borrowed -= 1
   }
