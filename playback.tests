@@ -281,3 +281,38 @@ test "nothing is presented after a pause or a stop has returned" (gap: Gap, stop
     expect status().buffers_out == 0
   }
 }
+
+test "commands given before `run` choose where and how it starts" {
+  with Player = open(Clip { length: 2s }.media(), small) {
+    pause()
+    _ = seek(1s)
+    expect status().phase is :priming and status().position == 1s
+    run(record, wait_for_arrival)
+  }
+
+  expect Screen.all().map(seen => (seen.frame.track, seen.frame.start)) == [(:video, 1s)]
+}
+
+test "a seek from inside `present` takes effect, and doesn't wait for itself" {
+  with Player = open(Clip { length: 2s }.media(), small) {
+    run((frame, bytes) => {
+      if frame.segment == 0 { expect seek(1_990ms) fails :canceled }
+      record(frame, bytes)
+    }, wait_for_end)
+  }
+
+  expect presented_in(0).size == 1 and presented_in(1).size == 2
+}
+
+test "a paused seek lands even where there's no picture to show" {
+  picture = Packet { track: :video, duration: 1s, is_key: true, content: 0 }
+  with Player =
+      open(Media.new([picture, Packet { ..picture, track: :audio, duration: 3s }]), small) {
+    pause()
+    _ = seek(2s)
+    run(record, () => {
+      wait_for_arrival()
+      expect status().phase is :paused and Screen.all().is_empty()
+    })
+  }
+}
