@@ -41,6 +41,7 @@ pub type Lane {
   claim @pool.size() + @queue.size + @in_use == @share + @borrowed
   // Nothing from before a flush is ever in the queue.
   claim every filled in @queue { filled.segment == @segment }
+  claim every pub method except [flush] { @segment == old @segment }
 
 pub fn Lane.new(share: Size, buffer_size: Size) -> Lane {
   Lane { pool: Pool.new(share, buffer_size), share }

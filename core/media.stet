@@ -66,7 +66,7 @@ pub spec fn Timeline.is_frame_at(self, frame: Int, time: Duration) -> Bool {
   if 0 <= frame < @frames.size {
     @frames[frame].start <= time < @frames[frame].end
   } else {
-    frame == @frames.size and time >= @duration()
+    frame == @frames.size and (frame == 0 or @frames[frame - 1].end <= time)
   }
 }
 

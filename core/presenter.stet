@@ -41,6 +41,10 @@ pub type Presenter {
   claim every pub method except [restart] { @segment() == (old self).segment() }
   // Only a seek, or a frame's being presented, changes which frames come next.
   claim every pub method except [restart, finish_offer] { @next_frame == old @next_frame }
+  // A frame stays on offer until the presentation stage hands it back, whatever commands come.
+  claim every pub method except [start_offer, finish_offer] { @offered == old @offered }
+  // A pause lasts until it's ended, even through a seek.
+  claim every pub method except [resume] { @is_paused or not old @is_paused }
   // Priming only ends once both tracks have their frames.
   claim every pub method {
     if @is_primed and not old @is_primed { @has_both_tracks() }
@@ -84,6 +88,8 @@ pub fn Presenter.restart(edit self, time: Duration) {
 }
 
 pub fn Presenter.pause(edit self, now: MonotonicTime) {
+  claim @is_paused
+
   @clock = MediaClock { position: @position(now) }
   @is_paused = true
 }

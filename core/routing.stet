@@ -17,6 +17,11 @@ pub data Demand {
 // A track can only be called starving if a packet for it would have somewhere to go.
 fn Demand.is_starving(self) -> Bool { @position is not none and @has_room and @is_low }
 
+// The claims' own version of that rule, so that a slip in one can't change both.
+spec fn starves(demand: Demand) -> Bool {
+  demand is Demand { position: some(_), has_room: true, is_low: true }
+}
+
 // The packet to split next. If its track has no room, it borrows a buffer.
 pub data Route { track: Track, position: Size }
 
@@ -24,13 +29,13 @@ pub data Route { track: Track, position: Size }
 // that it last went to, and `spare` is how many buffers can still be borrowed.
 pub fn choose(video: Demand, audio: Demand, cursor: Size, spare: Size) -> Route? {
   // The splitter never waits while a track is starving.
-  claim if video.is_starving() or audio.is_starving() { result is not none }
+  claim if starves(video) or starves(audio) { result is not none }
 
   claim if result is some(route) {
     (chosen, other) = if route.track is :video { (video, audio) } else { (audio, video) }
 
     // No packet is skipped, and space is only borrowed if it's there and the other track needs it.
-    chosen.position == route.position and (chosen.has_room or (spare > 0 and other.is_starving()))
+    chosen.position == route.position and (chosen.has_room or (spare > 0 and starves(other)))
   }
 
   (track, near, far) = if comes_first(video.position, audio.position, cursor) {
