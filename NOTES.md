@@ -11,3 +11,15 @@
 4. Seek, pause and stop work even while every stage is blocked.
 5. However badly a file is interleaved, sound and picture never starve each other.
 6. Every buffer returns to its pool, whatever state the pipeline is stopped in.
+
+## Other rules
+- A seek to a negative time, or past the end, fails with `:out_of_range` and changes nothing. A seek to the very end is allowed, and presents nothing.
+- Reaching the end doesn't stop the pipeline, so the viewer can still seek back.
+- If one track is shorter, the other plays on alone. Either may be empty.
+- Frames are presented in order of time, a picture before a sound that's due with it. Frames are stored in that order within a track, with no gaps.
+- The first frames after a seek are presented whole, though they may start before the requested time.
+- No frame is dropped for being late. One that's more than `max_lateness` late sets the clock back.
+- Opening counts as a seek to 0s, numbered 0. Commands given before `run` take effect when it starts.
+- After a stop, or once `run` has returned, seek, pause, resume and the two waits fail with `:stopped`. To play again, open a new pipeline.
+- A command whose wait for acknowledgment is canceled fails with `:canceled`, but still takes effect. That's also what a seek from inside `present` does.
+- A failure of `present` ends `run`, unless a command had just canceled its waits. Then it counts as `:interrupted`.
