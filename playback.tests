@@ -316,3 +316,48 @@ test "a paused seek lands even where there's no picture to show" {
     })
   }
 }
+
+test "after a seek, frames keep their spacing, however long playback had run" {
+  sim.set_max_delay(0ms)
+  played = each(0ms, 5ms, 45ms, 500ms)
+  with Player = open(Clip { length: 6s }.media(), small) {
+    run(record, () => {
+      _ = tasks.sleep(played)
+      _ = seek(5s)
+      wait_for_end()
+    })
+  }
+
+  resumed = Screen.all().filter(seen => seen.frame.segment == 1)
+  expect resumed.size == 25 + 50
+  for seen in resumed { expect seen.at - resumed[0].at == seen.frame.start - 5s }
+}
+
+test "a stop leaves the position where playback had got to" {
+  sim.set_max_delay(0ms)
+  with Player = open(Clip { length: 6s }.media(), small) {
+    target = each(0s, 3s)
+    _ = seek(target)
+    run(record, () => {
+      _ = tasks.sleep(505ms)
+      stop()
+      _ = tasks.sleep(1s)
+    })
+
+    expect status().position == target + 505ms
+  }
+}
+
+test "a jump cuts short the read that it makes useless" {
+  sim.set_max_delay(0ms)
+  options = Options { ..small, read_time: 1m, split_time: 1ms }
+  with Player = open(Clip { length: 10s, audio_lag: 1h }.media(), options) {
+    started = Clock.monotonic()
+    run(record, () => {
+      wait_for_arrival()
+
+      // Two blocks fill the pictures' queues. The third is given up for the first block of sound.
+      expect (Clock.monotonic() - started) / 1s == 3 * 60 and status().jumps == 1
+    })
+  }
+}
