@@ -8,7 +8,7 @@ import ./options { Count, Options }
 import ./routing { Demand, Route }
 
 pub type Feed {
-  media: Frozen<Media>,
+  pub readonly media: Frozen<Media>,
   packets_per_block: Count,
   pub readonly blocks: Lane,
   pub readonly packets: [Lane; 2],  // by track
@@ -45,25 +45,24 @@ pub fn Feed.new(take media: Frozen<Media>, options: Options) -> Feed {
 // reach `time`.
 pub fn Feed.restart(edit self, time: Duration) {
   claim @blocks.queued() == 0 and @packets[0].queued() == 0 and @packets[1].queued() == 0
+  claim if time >= 0s { @starts_for(time) }
 
   @blocks.flush()
   @cursor = @media.file.size / packet_size
   for slot in 0..2 {
     @packets[slot].flush()
     timeline = @media.timelines[slot]
-    frame = timeline.frame_at(time)
-    @next_frame[slot] = if frame < timeline.frames.size {
-      timeline.key_before(frame)
-    } else {
-      frame
-    }
-
+    @next_frame[slot] = timeline.key_for(time)
     if timeline.frames.get(@next_frame[slot]) is some(key) { @cursor = min(@cursor, key.position) }
   }
 
   @first_block = @cursor / @packets_per_block
   @next_block = @first_block
   @steer()
+}
+
+pub spec fn Feed.starts_for(self, time: Duration) -> Bool {
+  every slot in 0..2 { @media.timelines[slot].is_key_for(@next_frame[slot], time) }
 }
 
 // The reader's job is to copy `size` bytes of the file, from `offset` on, into a block.

@@ -41,6 +41,9 @@ pub type Timeline { pub readonly frames: List<Entry> = [] }
   claim every at, frame in @frames {
     frame.start < frame.end and frame.start == if at == 0 { 0s } else { @frames[at - 1].end }
   }
+  claim every at, frame in @frames {
+    every earlier in 0..at { @frames[earlier].end <= frame.start }
+  }
   claim every at, frame in @frames { is_nearest_key(@frames, frame.nearest_key, at) }
 
 pub spec fn is_nearest_key(frames: [Entry], key: Int, frame: Int) -> Bool {
@@ -76,6 +79,28 @@ pub fn Timeline.key_before(self, frame: Size) -> Size {
   claim is_nearest_key(@frames, result, frame)
 
   @frames[frame].nearest_key
+}
+
+// Returns the frame that decoding has to start at in order to reach `time`, or the number of frames
+// if the track has ended by then.
+pub fn Timeline.key_for(self, time: Duration) -> Size {
+  claim result <= @frame_at(time)
+  claim if time >= 0s { @is_key_for(result, time) }
+
+  frame = @frame_at(time)
+  if frame < @frames.size { @key_before(frame) } else { frame }
+}
+
+// Whether `key` is the last self-contained frame to start by `time`, or is the end of a track that
+// has ended by then.
+pub spec fn Timeline.is_key_for(self, key: Int, time: Duration) -> Bool {
+  if time >= @duration() { return key == @frames.size }
+  0 <= key < @frames.size
+    and @frames[key].is_key
+    and @frames[key].start <= time
+    and every later in key + 1..@frames.size {
+      not @frames[later].is_key or time < @frames[later].start
+    }
 }
 
 fn Timeline.add(edit self, packet: Packet, position: Size) fails MediaError {

@@ -34,6 +34,8 @@ pub type Pipeline {
   pub readonly presenter: Presenter,
   pub readonly is_stopped: Bool = false,
 }
+  claim identical(@feed.media, @media) and identical(@presenter.media, @media)
+  claim @presenter.target <= @media.duration()
   claim every pub method { @all_buffers() == (old self).all_buffers() }
 
 pub fn Pipeline.new(take media: Frozen<Media>, options: Options) -> Pipeline {
@@ -48,6 +50,10 @@ pub fn Pipeline.seek(edit self, time: Duration) -> Size fails PlayerError {
     result == (old @presenter).segment() + 1
       and result == @presenter.segment()
       and @presenter.target == time
+      and @feed.starts_for(time)
+      and every slot in 0..2 {
+        @media.timelines[slot].is_frame_at(@presenter.next_frame[slot], time)
+      }
       and @queued_buffers() == 0
   } else {
     identical(self, old self)
@@ -61,11 +67,17 @@ pub fn Pipeline.seek(edit self, time: Duration) -> Size fails PlayerError {
 }
 
 pub fn Pipeline.pause(edit self, now: MonotonicTime) fails PlayerError {
+  claim fails == @is_stopped
+  claim if succeeds { @presenter.is_paused }
+
   if @is_stopped { fail :stopped }
   @presenter.pause(now)
 }
 
 pub fn Pipeline.resume(edit self) fails PlayerError {
+  claim fails == @is_stopped
+  claim if succeeds { not @presenter.is_paused }
+
   if @is_stopped { fail :stopped }
   @presenter.resume()
 }
@@ -73,6 +85,9 @@ pub fn Pipeline.resume(edit self) fails PlayerError {
 // Flushes for the last time. The feed is left with nothing to read, and the presenter where it was.
 pub fn Pipeline.stop(edit self, now: MonotonicTime) {
   claim @is_stopped and (old @is_stopped or @queued_buffers() == 0)
+  claim if not old @is_stopped {
+    every later: MonotonicTime { @presenter.position(later) == (old @presenter).position(now) }
+  }
 
   if @is_stopped { return }
   @is_stopped = true

@@ -25,7 +25,7 @@ fn MediaClock.read(self, now: MonotonicTime) -> Duration {
 }
 
 pub type Presenter {
-  media: Frozen<Media>,
+  pub readonly media: Frozen<Media>,
   options: Options,
   pub readonly frames: [Lane; 2],               // by track
   pub readonly target: Duration = 0s,           // where this segment starts
@@ -37,6 +37,8 @@ pub type Presenter {
 }
   claim @frames[0].segment == @frames[1].segment
   claim @frames[0].borrowed == 0 and @frames[1].borrowed == 0
+  // The clock stands still while playback is paused or priming.
+  claim if @is_paused or not @is_primed { @clock.since is none }
   // Only a seek changes the segment, so an old one never becomes current again.
   claim every pub method except [restart] { @segment() == (old self).segment() }
   // Only a seek, or a frame's being presented, changes which frames come next.
@@ -79,6 +81,11 @@ pub fn Presenter.restart(edit self, time: Duration) {
 
   claim @is_primed == @has_both_tracks()
 
+  // The position stays at `time`, however long the new frames take to come.
+  claim if time <= @media.duration() {
+    every now: MonotonicTime { @position(now) == time }
+  }
+
   @frames[0].flush()
   @frames[1].flush()
   @target = time
@@ -89,12 +96,17 @@ pub fn Presenter.restart(edit self, time: Duration) {
 
 pub fn Presenter.pause(edit self, now: MonotonicTime) {
   claim @is_paused
+  claim every later: MonotonicTime { @position(later) == (old self).position(now) }
 
   @clock = MediaClock { position: @position(now) }
   @is_paused = true
 }
 
-pub fn Presenter.resume(edit self) { @is_paused = false }
+pub fn Presenter.resume(edit self) {
+  claim not @is_paused
+
+  @is_paused = false
+}
 
 // Returns how far playback has got, which is never past a frame that's still to be presented.
 pub fn Presenter.position(self, now: MonotonicTime) -> Duration {
@@ -155,6 +167,11 @@ pub fn Presenter.allows(self, frame: Frame) -> Bool {
 pub fn Presenter.has_acknowledged(self) -> Bool {
   claim if result and @offered is some(frame) { frame.segment == @segment() }
   claim if @offered is none { result }
+
+  // A pause waits for any frame but the picture at the target, and nothing else holds one up.
+  claim if @offered is some(frame) and frame.segment == @segment() {
+    result == (not @is_paused or (frame.track is :video and frame.start <= @target))
+  }
 
   if @offered is some(frame) { @allows(frame) } else { true }
 }
