@@ -26,6 +26,9 @@ pub type Feed {
   // Every spare buffer is in its pool, or is counted by the lane that borrowed it.
   claim @spare.size() + @packets[0].borrowed + @packets[1].borrowed == @spare_total
   claim @blocks.borrowed == 0
+  // The splitter holds a block together with one packet, or else nothing.
+  claim Int(@blocks.emptying is not none)
+    == Int(@packets[0].filling is not none) + Int(@packets[1].filling is not none)
 
 pub fn Feed.new(take media: Frozen<Media>, options: Options) -> Feed {
   var feed = Feed {
@@ -73,6 +76,7 @@ pub fn Read.perform(edit self, media: Media) {
 }
 
 pub fn Feed.can_read(self) -> Bool {
+  if @blocks.filling is not none { return false }
   is_wanted = Track.all.any(track => @demand(track).position is not none)
   is_wanted and @blocks.free() > 0 and @next_block * @block_size() < @media.file.size
 }
@@ -99,6 +103,7 @@ pub fn Split.perform(edit self) {
 }
 
 pub fn Feed.can_split(self) -> Bool {
+  if @blocks.emptying is not none { return false }
   @route is some(route) and @blocks.next_number() == route.position / @packets_per_block
 }
 
@@ -127,6 +132,7 @@ pub fn Feed.finish_split(edit self, take job: Split) {
 // Hands a track's next packet to its decoder.
 pub fn Feed.take_packet(edit self, track: Track) -> Buffer {
   require @packets[Int(track)].queued() > 0
+  proved require @packets[Int(track)].emptying is none
 
   packet = @packets[Int(track)].take_next()
   @steer()
@@ -158,9 +164,7 @@ fn Feed.skip_to_block(edit self, block: Size) {
   }
 
   @first_block = block
-  while @blocks.next_number() is some(front) and front < block {
-    @blocks.put(@blocks.take_next(), :pool)
-  }
+  while @blocks.next_number() is some(front) and front < block { @blocks.drop_next() }
 }
 
 fn Feed.demand(self, track: Track) -> Demand {

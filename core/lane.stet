@@ -12,6 +12,15 @@ pub unique type Buffer {
   pub readonly segment: Size,  // the lane's segment when it was handed out
 } must finish
 
+// What a lane remembers of a buffer that it has handed out.
+pub data Label { number: Size, segment: Size }
+
+pub fn Buffer.label(self) -> Label { Label { number: @number, segment: @segment } }
+
+// Jobs can't be copied, so it takes one from another pipeline, or one that was rebuilt, to get
+// here.
+pub fn wrong_job() -> never { panic("a stage handed back a job that it wasn't given") }
+
 type Filled { bytes: List<u8>, number: Size, segment: Size }
 
 // Free buffers.
@@ -34,11 +43,12 @@ pub type Lane {
   queue: Deque<Filled> = Deque(),
   pub readonly share: Size,  // how many buffers are its own
   pub readonly borrowed: Size = 0,
-  pub readonly in_use: Size = 0,   // how many buffers stages are holding
-  pub readonly segment: Size = 0,  // how often it has been flushed
+  pub readonly filling: Label? = none,   // what the stage that fills this lane is holding
+  pub readonly emptying: Label? = none,  // what the stage that empties it is holding
+  pub readonly segment: Size = 0,        // how often it has been flushed
 }
   // No buffer is lost or made up.
-  claim @pool.size() + @queue.size + @in_use == @share + @borrowed
+  claim @pool.size() + @queue.size + @in_use() == @share + @borrowed
   // Nothing from before a flush is ever in the queue.
   claim every filled in @queue { filled.segment == @segment }
   claim every pub method except [flush] { @segment == old @segment }
@@ -51,37 +61,45 @@ pub fn Lane.free(self) -> Size { @pool.size() }
 
 pub fn Lane.queued(self) -> Size { @queue.size }
 
+// How many buffers stages are holding.
+pub spec fn Lane.in_use(self) -> Int { Int(@filling is not none) + Int(@emptying is not none) }
+
 // Returns the number of the buffer at the front of the queue.
 pub fn Lane.next_number(self) -> Size? { (try @queue.first()).number }
 
 // Hands a free buffer to the stage that fills this lane.
 pub fn Lane.take_empty(edit self, number: Size) -> Buffer {
   require @free() > 0
+  proved require @filling is none
 
-  @in_use += 1
+  @filling = Label { number, segment: @segment }
   Buffer { bytes: @pool.remove(), number, segment: @segment }
 }
 
 // Hands the front of the queue to the stage that empties this lane.
 pub fn Lane.take_next(edit self) -> Buffer {
   require @queued() > 0
+  proved require @emptying is none
   claim result.segment == @segment
 
   Filled { bytes, number, segment } = @queue.pop_front() else panic("the queue is empty")
-  @in_use += 1
+  @emptying = Label { number, segment }
   Buffer { bytes, number, segment }
 }
 
-// Where a stage puts a buffer that it's done with.
+// Where a stage puts a buffer that it's done with. The stage that fills a lane uses the back, and
+// the one that empties it uses the front or the pool.
 pub type Destination = back | front | pool
 
 // Takes a buffer back from a stage. One from before a flush goes to the pool whatever was asked.
 pub fn Lane.put(edit self, take buffer: Buffer, to: Destination) {
-  claim @in_use == old @in_use - 1
+  claim @in_use() == old @in_use() - 1
   claim @queued() == old @queued() + Int(to is not :pool and old buffer.segment == @segment)
 
+  handed_out = if to is :back { @filling.take() } else { @emptying.take() }
+  if handed_out != buffer.label() { wrong_job() }
+
   Buffer { bytes, number, segment } = take buffer
-  @in_use -= 1
   match if segment == @segment { to } else { Destination.pool } {
     :back => @queue.push_back(Filled { bytes, number, segment })
     :front => @queue.push_front(Filled { bytes, number, segment })
@@ -89,10 +107,16 @@ pub fn Lane.put(edit self, take buffer: Buffer, to: Destination) {
   }
 }
 
+// Sends the front of the queue straight to the pool.
+pub fn Lane.drop_next(edit self) {
+  @pool.add((@queue.pop_front() else panic("the queue is empty")).bytes)
+}
+
 // Empties the queue and starts a new segment, which makes the buffers in stages' hands stale.
 pub fn Lane.flush(edit self) {
   claim @queued() == 0 and @segment == old @segment + 1
-  claim @in_use == old @in_use and @borrowed == old @borrowed and @share == old @share
+  claim @filling == old @filling and @emptying == old @emptying
+  claim @borrowed == old @borrowed and @share == old @share
 
   while take @queue.pop_front() is some(filled) { @pool.add(filled.bytes) }
 

@@ -23,9 +23,10 @@ test "buffers come out in order, and one that's put back comes out again" {
 test "a buffer that was out during a flush can't get into the queue" {
   var lane = Lane.new(2, 1)
   lane.fill(1)
-  stale = lane.take_empty(2)
+  to = each(Destination.all)
+  stale = if to is :back { lane.take_empty(2) } else { lane.take_next() }
   lane.flush()
-  lane.put(stale, each(Destination.all))
+  lane.put(stale, to)
   expect lane.queued() == 0 and lane.free() == 2
 }
 

@@ -36,6 +36,10 @@ pub type Pipeline {
 }
   claim identical(@feed.media, @media) and identical(@presenter.media, @media)
   claim @presenter.target <= @media.duration()
+  // A decoder only holds a frame together with a packet.
+  claim every slot in 0..2 {
+    @presenter.frames[slot].filling is none or @feed.packets[slot].emptying is not none
+  }
   claim every pub method { @all_buffers() == (old self).all_buffers() }
 
 pub fn Pipeline.new(take media: Frozen<Media>, options: Options) -> Pipeline {
@@ -95,7 +99,8 @@ pub fn Pipeline.stop(edit self, now: MonotonicTime) {
   @presenter.restart(@presenter.position(now))
 }
 
-// Returns whether a stage that's holding nothing has a job to start, now or at a known time.
+// Returns whether a stage has a job to start, now or at a known time. It gets one job at a time, or
+// it could finish them out of order.
 pub fn Pipeline.has_job_for(self, stage: Stage) -> Bool {
   match stage {
     :reader => @feed.can_read()
@@ -129,7 +134,8 @@ pub fn Decode.perform(edit self, edit decoder: Decoder) {
 }
 
 fn Pipeline.can_decode(self, track: Track) -> Bool {
-  @feed.packets[Int(track)].queued() > 0 and @presenter.frames[Int(track)].free() > 0
+  packets = @feed.packets[Int(track)]
+  packets.emptying is none and packets.queued() > 0 and @presenter.frames[Int(track)].free() > 0
 }
 
 pub fn Pipeline.start_decode(edit self, track: Track) -> Decode? {
@@ -140,6 +146,7 @@ pub fn Pipeline.start_decode(edit self, track: Track) -> Decode? {
 
 pub fn Pipeline.finish_decode(edit self, take job: Decode) {
   Decode { track, packet, frame } = take job
+  if frame is none and @presenter.frames[Int(track)].filling is not none { lane.wrong_job() }
   @feed.release_packet(track, packet)
   if take frame is some(decoded) { @presenter.add(track, decoded) }
 }
@@ -172,11 +179,11 @@ spec fn Pipeline.queued_buffers(self) -> Int {
 }
 
 spec fn Pipeline.held_buffers(self) -> Int {
-  @feed.blocks.in_use
-    + @feed.packets[0].in_use
-    + @feed.packets[1].in_use
-    + @presenter.frames[0].in_use
-    + @presenter.frames[1].in_use
+  @feed.blocks.in_use()
+    + @feed.packets[0].in_use()
+    + @feed.packets[1].in_use()
+    + @presenter.frames[0].in_use()
+    + @presenter.frames[1].in_use()
 }
 
 spec fn Pipeline.all_buffers(self) -> Int {

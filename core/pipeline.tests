@@ -1,6 +1,8 @@
 // Runs the stages by hand, in any order, with commands between any two steps.
 
 import random
+import sim
+import tasks
 import ./media { Packet }
 import /tests/model { Expected, Runs }
 
@@ -69,6 +71,7 @@ fn Rig.advance(edit self, stage: Stage, outcome: Outcome = :presented) -> Bool {
 
   // Threads sleep until `has_job_for` holds, so it has to agree.
   expect has_job == @is_holding(stage)
+  expect not @pipeline.has_job_for(stage)  // It can't start a second one.
   has_job
 }
 
@@ -232,4 +235,16 @@ test "a command that's refused changes nothing" {
   expect pipeline.pause(now) fails :stopped
   expect pipeline.resume() fails :stopped
   expect pipeline.presenter.position(now) == 1s
+}
+
+fn hand_back_to_another(media: Media) {
+  var ours = Pipeline.new(Frozen.of(media), Options {})
+  var theirs = Pipeline.new(Frozen.of(media), Options {})
+  if take theirs.start_read() is some(job) { ours.finish_read(job) }
+}
+
+test "a job from another pipeline is refused" {
+  sim.allow_panics(1)
+  media = Media.new([Packet { track: :video, duration: 1s, is_key: true, content: 0 }])
+  expect tasks.isolated(() => hand_back_to_another(media)) fails tasks.StopReport { .. }
 }

@@ -1,6 +1,6 @@
 // The end of the pipeline: the lanes of decoded frames, and which frame is presented when.
 
-import ./lane { Buffer, Lane }
+import ./lane { Buffer, Label, Lane }
 import ./media { Media, Track }
 import ./options { Options }
 
@@ -37,6 +37,8 @@ pub type Presenter {
 }
   claim @frames[0].segment == @frames[1].segment
   claim @frames[0].borrowed == 0 and @frames[1].borrowed == 0
+  // The frame on offer is the only one that's out of its lane.
+  claim every slot in 0..2 { @frames[slot].emptying == label_on_offer(@offered, slot) }
   // The clock stands still while playback is paused or priming.
   claim if @is_paused or not @is_primed { @clock.since is none }
   // Only a seek changes the segment, so an old one never becomes current again.
@@ -51,6 +53,15 @@ pub type Presenter {
   claim every pub method {
     if @is_primed and not old @is_primed { @has_both_tracks() }
   }
+
+spec fn label_on_offer(offered: Frame?, slot: Int) -> Label? {
+  frame = try offered
+  if Int(frame.track) == slot {
+    Label { number: frame.number, segment: frame.segment }
+  } else {
+    none
+  }
+}
 
 spec fn Presenter.has_both_tracks(self) -> Bool {
   every slot in 0..2 {
@@ -117,6 +128,7 @@ pub fn Presenter.position(self, now: MonotonicTime) -> Duration {
 // decoded for the sake of those that follow.
 pub fn Presenter.take_empty(edit self, track: Track, number: Size) -> Buffer? {
   require @frames[Int(track)].free() > 0
+  proved require @frames[Int(track)].filling is none
 
   if number < @next_frame[Int(track)] { return none }
   @frames[Int(track)].take_empty(number)
@@ -232,8 +244,8 @@ pub fn Presenter.finish_offer(edit self, take job: Offer, outcome: Outcome) {
   }
 
   Offer { frame, buffer } = take job
+  if @offered.take() != frame { lane.wrong_job() }
   slot = Int(frame.track)
-  @offered = none
   match outcome {
     :interrupted => @frames[slot].put(buffer, :front)
     :presented => {
