@@ -14,10 +14,6 @@ pub type Feed {
   pub readonly packets: [Lane; 2],  // by track
   pub readonly spare: Pool,
   pub readonly spare_total: Size,
-  // Each block from first_block up to next_block is queued, or is in a stage's hands.
-  first_block: Size = 0,
-  next_block: Size = 0,
-  next_frame: [Size; 2] = [0, 0],  // for each track, the frame whose packet is to be split next
   cursor: Size = 0,
   route: Route? = none,
   pub readonly jumps: Size = 0,  // how often the reader was sent elsewhere, apart from seeks
@@ -29,8 +25,34 @@ pub type Feed {
   // The splitter holds a block together with one packet, or else nothing.
   claim Int(@blocks.emptying is not none)
     == Int(@packets[0].filling is not none) + Int(@packets[1].filling is not none)
+  claim every slot in 0..2 { @packets[slot].back <= @media.timelines[slot].frames.size }
+  claim every pub method {
+    if (old self).is_steered() { @is_steered() }
+  }
+
+// What `steer` leaves true. It can't be one of the type's claims, since `steer` is called when it
+// doesn't hold.
+pub spec fn Feed.is_steered(self) -> Bool {
+  if @route is some(route) { @can_follow(route) } else { true }
+}
+
+// Whether a route leads to its track's next packet, and there's a buffer for that.
+spec fn Feed.can_follow(self, route: Route) -> Bool {
+  packets = @packets[Int(route.track)]
+  frames = @media.timelines[Int(route.track)].frames
+  packets.back < frames.size
+    and frames[packets.back].position == route.position
+    and packets.free() + @spare.size() > 0
+}
+
+// Whether both tracks have handed out their last packet.
+pub spec fn Feed.is_exhausted(self) -> Bool {
+  every slot in 0..2 { @packets[slot].front == @media.timelines[slot].frames.size }
+}
 
 pub fn Feed.new(take media: Frozen<Media>, options: Options) -> Feed {
+  claim result.is_steered()
+
   var feed = Feed {
     media,
     packets_per_block: options.packets_per_block,
@@ -50,22 +72,18 @@ pub fn Feed.restart(edit self, time: Duration) {
   claim @blocks.queued() == 0 and @packets[0].queued() == 0 and @packets[1].queued() == 0
   claim if time >= 0s { @starts_for(time) }
 
-  @blocks.flush()
-  @cursor = @media.file.size / packet_size
-  for slot in 0..2 {
-    @packets[slot].flush()
-    timeline = @media.timelines[slot]
-    @next_frame[slot] = timeline.key_for(time)
-    if timeline.frames.get(@next_frame[slot]) is some(key) { @cursor = min(@cursor, key.position) }
-  }
-
-  @first_block = @cursor / @packets_per_block
-  @next_block = @first_block
+  @packets[0].flush(@media.timelines[0].key_for(time))
+  @packets[1].flush(@media.timelines[1].key_for(time))
+  end = @media.file.size / packet_size
+  @cursor = min(@demand(:video).position else end, @demand(:audio).position else end)
+  @blocks.flush(@cursor / @packets_per_block)
   @steer()
 }
 
 pub spec fn Feed.starts_for(self, time: Duration) -> Bool {
-  every slot in 0..2 { @media.timelines[slot].is_key_for(@next_frame[slot], time) }
+  every slot in 0..2 {
+    @media.timelines[slot].is_key_for(@packets[slot].front, time)
+  }
 }
 
 // The reader's job is to copy `size` bytes of the file, from `offset` on, into a block.
@@ -78,14 +96,13 @@ pub fn Read.perform(edit self, media: Media) {
 pub fn Feed.can_read(self) -> Bool {
   if @blocks.filling is not none { return false }
   is_wanted = Track.all.any(track => @demand(track).position is not none)
-  is_wanted and @blocks.free() > 0 and @next_block * @block_size() < @media.file.size
+  is_wanted and @blocks.free() > 0 and @blocks.back * @block_size() < @media.file.size
 }
 
 pub fn Feed.start_read(edit self) -> Read? {
   if not @can_read() { return none }
-  offset = @next_block * @block_size()
-  block = @blocks.take_empty(@next_block)
-  @next_block += 1
+  block = @blocks.take_empty()
+  offset = block.number * @block_size()
   Read { block, offset, size: min(@block_size(), @media.file.size - offset) }
 }
 
@@ -108,6 +125,8 @@ pub fn Feed.can_split(self) -> Bool {
 }
 
 pub fn Feed.start_split(edit self) -> Split? {
+  proved require @is_steered()
+
   if not @can_split() { return none }
   Route { track, position } = try @route.take()
   slot = Int(track)
@@ -116,8 +135,7 @@ pub fn Feed.start_split(edit self) -> Split? {
     @most_borrowed = max(@most_borrowed, @spare_total - @spare.size())
   }
 
-  packet = @packets[slot].take_empty(@next_frame[slot])
-  @next_frame[slot] += 1
+  packet = @packets[slot].take_empty()
   offset = position % @packets_per_block * packet_size
   Split { block: @blocks.take_next(), offset, track, packet }
 }
@@ -147,6 +165,8 @@ pub fn Feed.release_packet(edit self, track: Track, take packet: Buffer) {
 // Chooses the splitter's next packet, and points the reader at it. This has to follow every change
 // that could affect the choice.
 fn Feed.steer(edit self) {
+  claim @is_steered()
+
   @packets[0].repay(edit @spare)
   @packets[1].repay(edit @spare)
   @route = routing.choose(@demand(:video), @demand(:audio), @cursor, @spare.size())
@@ -157,20 +177,18 @@ fn Feed.steer(edit self) {
 }
 
 fn Feed.skip_to_block(edit self, block: Size) {
-  if block < @first_block or block > @next_block {
-    @blocks.flush()
-    @next_block = block
+  if @blocks.earliest() <= block <= @blocks.back {
+    @blocks.skip_to(block)
+  } else {
+    @blocks.flush(block)
     @jumps += 1
   }
-
-  @first_block = block
-  while @blocks.next_number() is some(front) and front < block { @blocks.drop_next() }
 }
 
 fn Feed.demand(self, track: Track) -> Demand {
   packets = @packets[Int(track)]
   Demand {
-    position: @media.timelines[Int(track)].frames.get(@next_frame[Int(track)])?.position,
+    position: @media.timelines[Int(track)].frames.get(packets.back)?.position,
     has_room: packets.free() > 0,
     // Acting before the queue is empty leaves time for a slow read.
     is_low: packets.queued() * 4 < packets.share,

@@ -46,12 +46,29 @@ pub type Lane {
   pub readonly filling: Label? = none,   // what the stage that fills this lane is holding
   pub readonly emptying: Label? = none,  // what the stage that empties it is holding
   pub readonly segment: Size = 0,        // how often it has been flushed
+  pub readonly front: Size = 0,          // the number of the next buffer to come out
+  pub readonly back: Size = 0,           // the number of the next buffer to be filled
 }
   // No buffer is lost or made up.
   claim @pool.size() + @queue.size + @in_use() == @share + @borrowed
   // Nothing from before a flush is ever in the queue.
   claim every filled in @queue { filled.segment == @segment }
+  // Each number from the front up to the back is queued, in order, or is being filled.
+  claim every at, filled in @queue { filled.number == @front + at }
+  claim @front + @queue.size + Int(is_coming(@filling, @segment, @front)) == @back
+  // A buffer that's out is either stale, or is where its stage took it from.
+  claim @filling is none or @filling != @emptying
+  claim if @filling is some(label) {
+    label.segment < @segment or (label.segment == @segment and label.number + 1 == @back)
+  }
+  claim if @emptying is some(label) {
+    label.segment < @segment or (label.segment == @segment and label.number < @front)
+  }
   claim every pub method except [flush] { @segment == old @segment }
+
+spec fn is_coming(filling: Label?, segment: Int, front: Int) -> Bool {
+  filling is some(label) and label.segment == segment and label.number >= front
+}
 
 pub fn Lane.new(share: Size, buffer_size: Size) -> Lane {
   Lane { pool: Pool.new(share, buffer_size), share }
@@ -67,11 +84,19 @@ pub spec fn Lane.in_use(self) -> Int { Int(@filling is not none) + Int(@emptying
 // Returns the number of the buffer at the front of the queue.
 pub fn Lane.next_number(self) -> Size? { (try @queue.first()).number }
 
-// Hands a free buffer to the stage that fills this lane.
-pub fn Lane.take_empty(edit self, number: Size) -> Buffer {
+// Returns the first number that can still come out, which may be one that's yet to be put back.
+pub fn Lane.earliest(self) -> Size {
+  if @emptying is some(label) and @wants(label, :front) { label.number } else { @front }
+}
+
+// Hands a free buffer, with the next number, to the stage that fills this lane.
+pub fn Lane.take_empty(edit self) -> Buffer {
   require @free() > 0
   proved require @filling is none
+  claim result.number == old @back and @back == old @back + 1
 
+  number = @back
+  @back += 1
   @filling = Label { number, segment: @segment }
   Buffer { bytes: @pool.remove(), number, segment: @segment }
 }
@@ -81,8 +106,10 @@ pub fn Lane.take_next(edit self) -> Buffer {
   require @queued() > 0
   proved require @emptying is none
   claim result.segment == @segment
+  claim result.number == old @front and @front == old @front + 1
 
   Filled { bytes, number, segment } = @queue.pop_front() else panic("the queue is empty")
+  @front += 1
   @emptying = Label { number, segment }
   Buffer { bytes, number, segment }
 }
@@ -91,36 +118,60 @@ pub fn Lane.take_next(edit self) -> Buffer {
 // the one that empties it uses the front or the pool.
 pub type Destination = back | front | pool
 
-// Takes a buffer back from a stage. One from before a flush goes to the pool whatever was asked.
+// Takes a buffer back from a stage. One that a flush or a skip has overtaken goes to the pool
+// whatever was asked.
 pub fn Lane.put(edit self, take buffer: Buffer, to: Destination) {
+  spec was_skipped = (old buffer).number + Int(to is :front) < old @front
   claim @in_use() == old @in_use() - 1
-  claim @queued() == old @queued() + Int(to is not :pool and old buffer.segment == @segment)
+  claim @queued()
+    == old @queued() + Int(to is not :pool and old buffer.segment == @segment and not was_skipped)
 
+  is_wanted = @wants(buffer.label(), to)
   handed_out = if to is :back { @filling.take() } else { @emptying.take() }
   if handed_out != buffer.label() { wrong_job() }
 
   Buffer { bytes, number, segment } = take buffer
-  match if segment == @segment { to } else { Destination.pool } {
+  match if is_wanted { to } else { Destination.pool } {
     :back => @queue.push_back(Filled { bytes, number, segment })
-    :front => @queue.push_front(Filled { bytes, number, segment })
+    :front => {
+      @queue.push_front(Filled { bytes, number, segment })
+      @front = number
+    }
     :pool => @pool.add(bytes)
   }
 }
 
-// Sends the front of the queue straight to the pool.
-pub fn Lane.drop_next(edit self) {
-  @pool.add((@queue.pop_front() else panic("the queue is empty")).bytes)
+// Returns whether a buffer that's out still belongs at that end of the queue.
+fn Lane.wants(self, label: Label, end: Destination) -> Bool {
+  label.segment == @segment and label.number >= if end is :front { @front - 1 } else { @front }
 }
 
-// Empties the queue and starts a new segment, which makes the buffers in stages' hands stale.
-pub fn Lane.flush(edit self) {
+// Drops the buffers that come before `number`.
+pub fn Lane.skip_to(edit self, number: Size) {
+  require number <= @back
+  claim @front == max(old @front, number)
+  claim @queued() == max(old @queued() - (@front - old @front), 0)
+  claim @back == old @back and @filling == old @filling and @emptying == old @emptying
+
+  while @front < number {
+    if take @queue.pop_front() is some(filled) { @pool.add(filled.bytes) }
+    @front += 1
+  }
+}
+
+// Empties the queue and starts a new segment, whose buffers are numbered from `start`. That makes
+// the buffers in stages' hands stale.
+pub fn Lane.flush(edit self, start: Size) {
   claim @queued() == 0 and @segment == old @segment + 1
+  claim @front == start and @back == start
   claim @filling == old @filling and @emptying == old @emptying
   claim @borrowed == old @borrowed and @share == old @share
 
   while take @queue.pop_front() is some(filled) { @pool.add(filled.bytes) }
 
   @segment += 1
+  @front = start
+  @back = start
 }
 
 pub fn Lane.borrow(edit self, edit spare: Pool) {

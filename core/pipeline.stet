@@ -40,6 +40,14 @@ pub type Pipeline {
   claim every slot in 0..2 {
     @presenter.frames[slot].filling is none or @feed.packets[slot].emptying is not none
   }
+  // A decoder's next packet is for the next frame that's wanted, or is on the way to the first one.
+  claim every slot in 0..2 {
+    packet = @feed.packets[slot].front
+    wanted = @presenter.frames[slot].back
+    @is_stopped or packet == wanted or (packet < wanted and wanted == @presenter.next_frame[slot])
+  }
+  claim @feed.is_steered()
+  claim if @is_stopped { @feed.is_exhausted() }
   claim every pub method { @all_buffers() == (old self).all_buffers() }
 
 pub fn Pipeline.new(take media: Frozen<Media>, options: Options) -> Pipeline {
@@ -139,6 +147,20 @@ fn Pipeline.can_decode(self, track: Track) -> Bool {
 }
 
 pub fn Pipeline.start_decode(edit self, track: Track) -> Decode? {
+  // A decoder gets its track's packets in order, and the matching frame for each from the target
+  // on.
+  claim if result is some(job) {
+    number = job.packet.number
+    job.track == track
+      and number == (old @feed).packets[Int(track)].front
+      and @feed.packets[Int(track)].front == number + 1
+      and if job.frame is some(frame) {
+        frame.number == number
+      } else {
+        number < @presenter.next_frame[Int(track)]
+      }
+  }
+
   if not @can_decode(track) { return none }
   packet = @feed.take_packet(track)
   Decode { track, frame: @presenter.take_empty(track, packet.number), packet }

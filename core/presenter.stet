@@ -39,6 +39,15 @@ pub type Presenter {
   claim @frames[0].borrowed == 0 and @frames[1].borrowed == 0
   // The frame on offer is the only one that's out of its lane.
   claim every slot in 0..2 { @frames[slot].emptying == label_on_offer(@offered, slot) }
+  // Each lane goes on from the frame to present next, or from the one after if that's on offer.
+  claim every slot in 0..2 {
+    @frames[slot].front
+      == @next_frame[slot]
+        + Int(@frames[slot].emptying is some(label) and label.segment == @frames[slot].segment)
+  }
+  claim if @offered is some(frame) and frame.segment == @frames[0].segment {
+    frame.number == @next_frame[Int(frame.track)]
+  }
   // The clock stands still while playback is paused or priming.
   claim if @is_paused or not @is_primed { @clock.since is none }
   // Only a seek changes the segment, so an old one never becomes current again.
@@ -97,11 +106,11 @@ pub fn Presenter.restart(edit self, time: Duration) {
     every now: MonotonicTime { @position(now) == time }
   }
 
-  @frames[0].flush()
-  @frames[1].flush()
   @target = time
   @clock = MediaClock { position: time }
   @next_frame = [@media.timelines[0].frame_at(time), @media.timelines[1].frame_at(time)]
+  @frames[0].flush(@next_frame[0])
+  @frames[1].flush(@next_frame[1])
   @is_primed = @has_enough_to_start()
 }
 
@@ -129,9 +138,10 @@ pub fn Presenter.position(self, now: MonotonicTime) -> Duration {
 pub fn Presenter.take_empty(edit self, track: Track, number: Size) -> Buffer? {
   require @frames[Int(track)].free() > 0
   proved require @frames[Int(track)].filling is none
+  proved require number < @next_frame[Int(track)] or number == @frames[Int(track)].back
 
   if number < @next_frame[Int(track)] { return none }
-  @frames[Int(track)].take_empty(number)
+  @frames[Int(track)].take_empty()
 }
 
 pub fn Presenter.add(edit self, track: Track, take frame: Buffer) {
@@ -211,12 +221,14 @@ pub fn Presenter.time_until_due(self, now: MonotonicTime) -> Duration? {
 }
 
 pub fn Presenter.start_offer(edit self, now: MonotonicTime) -> Offer? {
+  claim never panics
   claim if result is some(offer) {
     frame = offer.frame
     old @is_primed
       and @offered == frame
       and frame.segment == @segment()
       and offer.buffer.segment == @segment()
+      and offer.buffer.number == frame.number
       and frame.number == @next_frame[Int(frame.track)]
       and (not @is_paused or (frame.track is :video and frame.start <= @target))
   }
@@ -244,13 +256,14 @@ pub fn Presenter.finish_offer(edit self, take job: Offer, outcome: Outcome) {
   }
 
   Offer { frame, buffer } = take job
+  is_current = frame.segment == @segment()
   if @offered.take() != frame { lane.wrong_job() }
   slot = Int(frame.track)
   match outcome {
     :interrupted => @frames[slot].put(buffer, :front)
     :presented => {
       @frames[slot].put(buffer, :pool)
-      if frame.segment == @segment() { @next_frame[slot] += 1 }
+      if is_current { @next_frame[slot] += 1 }
     }
   }
 }
