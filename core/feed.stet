@@ -33,7 +33,12 @@ pub type Feed {
 // What `steer` leaves true. It can't be one of the type's claims, since `steer` is called when it
 // doesn't hold.
 pub spec fn Feed.is_steered(self) -> Bool {
-  if @route is some(route) { @can_follow(route) } else { true }
+  @has_repaid() and if @route is some(route) { @can_follow(route) } else { true }
+}
+
+// Whether every borrowed buffer is in use.
+spec fn Feed.has_repaid(self) -> Bool {
+  every slot in 0..2 { @packets[slot].borrowed == 0 or @packets[slot].free() == 0 }
 }
 
 // Whether a route leads to its track's next packet, and there's a buffer for that.

@@ -81,6 +81,11 @@ pub fn Lane.queued(self) -> Size { @queue.size }
 // How many buffers stages are holding.
 pub spec fn Lane.in_use(self) -> Int { Int(@filling is not none) + Int(@emptying is not none) }
 
+// Whether the queue is empty, and any buffer that's out is stale.
+pub spec fn Lane.is_drained(self) -> Bool {
+  @queue.size == 0 and @filling?.segment != @segment and @emptying?.segment != @segment
+}
+
 // Returns the number of the buffer at the front of the queue.
 pub fn Lane.next_number(self) -> Size? { (try @queue.first()).number }
 

@@ -47,10 +47,23 @@ pub type Pipeline {
     @is_stopped or packet == wanted or (packet < wanted and wanted == @presenter.next_frame[slot])
   }
   claim @feed.is_steered()
-  claim if @is_stopped { @feed.is_exhausted() }
+  // After a stop the queues stay empty, whatever the stages hand back.
+  claim if @is_stopped { @feed.is_exhausted() and @is_drained() }
+  claim every pub method { @is_stopped or not old @is_stopped }
+  claim every pub method { @shares() == (old self).shares() }
   claim every pub method { @all_buffers() == (old self).all_buffers() }
 
 pub fn Pipeline.new(take media: Frozen<Media>, options: Options) -> Pipeline {
+  claim result.pool_sizes() == result.shares()
+  claim result.shares() == [
+    options.blocks,
+    options.packets,
+    options.packets,
+    options.spare_packets,
+    options.frames,
+    options.frames,
+  ]
+
   Pipeline { feed: Feed.new(media, options), presenter: Presenter.new(media, options), media }
 }
 
@@ -183,6 +196,7 @@ pub fn Pipeline.finish_offer(edit self, take job: Offer, outcome: Outcome) {
 pub fn Pipeline.free_buffers(self) -> Int {
   // Every other buffer is in a queue or in a stage's hands.
   claim result + @queued_buffers() + @held_buffers() == @all_buffers()
+  claim if @is_stopped and @held_buffers() == 0 { result == @all_buffers() }
 
   @feed.blocks.free()
     + @feed.packets[0].free()
@@ -190,6 +204,46 @@ pub fn Pipeline.free_buffers(self) -> Int {
     + @feed.spare.size()
     + @presenter.frames[0].free()
     + @presenter.frames[1].free()
+}
+
+// Once playback has stopped and the jobs are handed back, each pool has the number of buffers that
+// it started with.
+pub proof fn every_buffer_comes_home(pipeline: Pipeline) {
+  require pipeline.is_stopped
+  claim pipeline.queued_buffers() == 0
+  claim every stage: Stage { not pipeline.has_job_for(stage) }
+  claim if pipeline.held_buffers() == 0 { pipeline.pool_sizes() == pipeline.shares() }
+}
+
+// Whether no lane has a buffer that's queued, or that could be put in its queue.
+spec fn Pipeline.is_drained(self) -> Bool {
+  @feed.blocks.is_drained() and every slot in 0..2 {
+    @feed.packets[slot].is_drained() and @presenter.frames[slot].is_drained()
+  }
+}
+
+// How many buffers each pool has now.
+spec fn Pipeline.pool_sizes(self) -> [Size; 6] {
+  [
+    @feed.blocks.free(),
+    @feed.packets[0].free(),
+    @feed.packets[1].free(),
+    @feed.spare.size(),
+    @presenter.frames[0].free(),
+    @presenter.frames[1].free(),
+  ]
+}
+
+// How many buffers are each pool's own.
+spec fn Pipeline.shares(self) -> [Size; 6] {
+  [
+    @feed.blocks.share,
+    @feed.packets[0].share,
+    @feed.packets[1].share,
+    @feed.spare_total,
+    @presenter.frames[0].share,
+    @presenter.frames[1].share,
+  ]
 }
 
 spec fn Pipeline.queued_buffers(self) -> Int {
