@@ -33,7 +33,32 @@ pub type Feed {
 // What `steer` leaves true. It can't be one of the type's claims, since `steer` is called when it
 // doesn't hold.
 pub spec fn Feed.is_steered(self) -> Bool {
-  @has_repaid() and if @route is some(route) { @can_follow(route) } else { true }
+  is_splitting = @blocks.emptying is not none
+  @has_repaid() and match @route {
+    some(route) =>
+      @can_follow(route) and (is_splitting or @blocks.front == route.position / @packets_per_block)
+    none => is_splitting or not (@starves(:video) or @starves(:audio))
+  }
+}
+
+// Whether a track has more packets and room for one, while its queue is less than a quarter full.
+spec fn Feed.starves(self, track: Track) -> Bool {
+  packets = @packets[Int(track)]
+  packets.back < @media.timelines[Int(track)].frames.size
+    and packets.free() > 0
+    and 4 * packets.queued() < packets.share
+}
+
+// While a decoder waits for a packet, the reader or the splitter has work, whatever state the other
+// track is in.
+pub proof fn no_track_starves(feed: Feed, track: Track) {
+  spec packets = feed.packets[Int(track)]
+
+  require feed.is_steered()
+  require packets.queued() == 0 and packets.emptying is none
+  require packets.front < feed.media.timelines[Int(track)].frames.size
+
+  claim feed.blocks.in_use() > 0 or feed.can_read() or feed.can_split()
 }
 
 // Whether every borrowed buffer is in use.
@@ -41,13 +66,13 @@ spec fn Feed.has_repaid(self) -> Bool {
   every slot in 0..2 { @packets[slot].borrowed == 0 or @packets[slot].free() == 0 }
 }
 
-// Whether a route leads to its track's next packet, and there's a buffer for that.
+// Whether a route leads to its track's next packet, and there's a buffer that it may use for that.
 spec fn Feed.can_follow(self, route: Route) -> Bool {
   packets = @packets[Int(route.track)]
   frames = @media.timelines[Int(route.track)].frames
   packets.back < frames.size
     and frames[packets.back].position == route.position
-    and packets.free() + @spare.size() > 0
+    and (packets.free() > 0 or (@spare.size() > 0 and @starves(route.track.other())))
 }
 
 // Whether both tracks have handed out their last packet.
@@ -105,6 +130,12 @@ pub fn Feed.can_read(self) -> Bool {
 }
 
 pub fn Feed.start_read(edit self) -> Read? {
+  claim if result is some(job) {
+    whole = @packets_per_block * packet_size
+    job.offset == job.block.number * whole
+      and job.offset + job.size == min(job.offset + whole, @media.file.size)
+  }
+
   if not @can_read() { return none }
   block = @blocks.take_empty()
   offset = block.number * @block_size()
@@ -131,6 +162,17 @@ pub fn Feed.can_split(self) -> Bool {
 
 pub fn Feed.start_split(edit self) -> Split? {
   proved require @is_steered()
+
+  // It's given the very bytes that the index names for the packet.
+  claim if result is some(job) {
+    entry = @media.timelines[Int(job.track)].frames[job.packet.number]
+    job.block.number * @packets_per_block * packet_size + job.offset == entry.position * packet_size
+  }
+
+  // It only borrows for the sake of a track that's starving.
+  claim if result is some(job) and @spare.size() < (old @spare).size() {
+    (old self).starves(job.track.other())
+  }
 
   if not @can_split() { return none }
   Route { track, position } = try @route.take()

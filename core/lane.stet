@@ -4,6 +4,8 @@
 // A stage gets its empty buffer before it starts work, and so never waits for room while it holds
 // one. Buffers move between pool, stage and queue, and are never copied.
 
+import ./options { Count }
+
 // A buffer that a stage is working on. The compiler refuses code that drops or copies one, so every
 // path through a stage has to hand it back to a lane.
 pub unique type Buffer {
@@ -41,7 +43,7 @@ fn Pool.remove(edit self) -> List<u8> { @buffers.pop() else panic("the pool is e
 pub type Lane {
   pool: Pool,
   queue: Deque<Filled> = Deque(),
-  pub readonly share: Size,  // how many buffers are its own
+  pub readonly share: Count,  // how many buffers are its own
   pub readonly borrowed: Size = 0,
   pub readonly filling: Label? = none,   // what the stage that fills this lane is holding
   pub readonly emptying: Label? = none,  // what the stage that empties it is holding
@@ -70,7 +72,7 @@ spec fn is_coming(filling: Label?, segment: Int, front: Int) -> Bool {
   filling is some(label) and label.segment == segment and label.number >= front
 }
 
-pub fn Lane.new(share: Size, buffer_size: Size) -> Lane {
+pub fn Lane.new(share: Count, buffer_size: Size) -> Lane {
   Lane { pool: Pool.new(share, buffer_size), share }
 }
 

@@ -114,12 +114,23 @@ fn Timeline.add(edit self, packet: Packet, position: Size) fails MediaError {
   @frames.push(Entry { start, end, position, is_key: packet.is_key, nearest_key })
 }
 
-pub type Media { internal timelines: [Timeline; 2], internal file: List<u8> }
+pub type Media { internal readonly timelines: [Timeline; 2], internal readonly file: List<u8> }
+  // Every frame's packet is in the file.
+  claim every slot in 0..2 {
+    every frame in @timelines[slot].frames {
+      (frame.position + 1) * codec.packet_size <= @file.size
+    }
+  }
 
 // Builds a file that holds `packets` in the given order, however they're interleaved.
 pub fn Media.new(packets: [Packet]) -> Media fails MediaError {
   var timelines = [Timeline {}, Timeline {}], previous = [u64(0); 2], file = List<u8>()
   for position, packet in packets {
+    invariant file.size == position * codec.packet_size
+    invariant every at in 0..2 {
+      every frame in timelines[at].frames { frame.position < position }
+    }
+
     slot = Int(packet.track)
     timelines[slot].add(packet, position)
     file.extend(codec.encode(packet.content, if packet.is_key { none } else { previous[slot] }))

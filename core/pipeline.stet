@@ -46,7 +46,7 @@ pub type Pipeline {
     wanted = @presenter.frames[slot].back
     @is_stopped or packet == wanted or (packet < wanted and wanted == @presenter.next_frame[slot])
   }
-  claim @feed.is_steered()
+  claim @feed.is_steered() and @presenter.is_primed_in_time()
   // After a stop the queues stay empty, whatever the stages hand back.
   claim if @is_stopped { @feed.is_exhausted() and @is_drained() }
   claim every pub method { @is_stopped or not old @is_stopped }
@@ -129,6 +129,37 @@ pub fn Pipeline.has_job_for(self, stage: Stage) -> Bool {
     :video_decoder => @can_decode(:video)
     :audio_decoder => @can_decode(:audio)
     :presenter => @presenter.ready_frame() is not none
+  }
+}
+
+// The stages never all wait for each other while there's a frame to play, or a seek that's yet to
+// land.
+pub proof fn never_deadlocks(pipeline: Pipeline, track: Track) {
+  spec has_more =
+    pipeline.presenter.next_frame[Int(track)] < pipeline.media.timelines[Int(track)].frames.size
+
+  require not pipeline.is_stopped and pipeline.held_buffers() == 0
+  require (has_more and not pipeline.presenter.is_paused) or not pipeline.presenter.has_arrived()
+
+  claim pipeline.has_job_for(:reader)
+    or pipeline.has_job_for(:splitter)
+    or pipeline.has_job_for(:video_decoder)
+    or pipeline.has_job_for(:audio_decoder)
+    or pipeline.has_job_for(:presenter)
+
+  presenter.waits_with_room(pipeline.presenter)
+  room_makes_work(pipeline, :video)
+  room_makes_work(pipeline, :audio)
+}
+
+proof fn room_makes_work(pipeline: Pipeline, track: Track) {
+  require not pipeline.is_stopped and pipeline.held_buffers() == 0
+  claim if pipeline.presenter.has_room_for_next(track) {
+    pipeline.can_decode(track) or pipeline.feed.can_read() or pipeline.feed.can_split()
+  }
+
+  if pipeline.presenter.has_room_for_next(track) and not pipeline.can_decode(track) {
+    feed.no_track_starves(pipeline.feed, track)
   }
 }
 

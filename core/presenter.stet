@@ -46,7 +46,7 @@ pub type Presenter {
         + Int(@frames[slot].emptying is some(label) and label.segment == @frames[slot].segment)
   }
   claim if @offered is some(frame) and frame.segment == @frames[0].segment {
-    frame.number == @next_frame[Int(frame.track)]
+    @is_primed and frame.number == @next_frame[Int(frame.track)]
   }
   // The clock stands still while playback is paused or priming.
   claim if @is_paused or not @is_primed { @clock.since is none }
@@ -62,6 +62,13 @@ pub type Presenter {
   claim every pub method {
     if @is_primed and not old @is_primed { @has_both_tracks() }
   }
+  // It does end then, and each lane has room for that many frames.
+  claim every pub method {
+    if (old self).is_primed_in_time() { @is_primed_in_time() }
+  }
+  claim every slot in 0..2 { @frames[slot].share >= @options.prime_frames }
+
+pub spec fn Presenter.is_primed_in_time(self) -> Bool { @is_primed or not @has_both_tracks() }
 
 spec fn label_on_offer(offered: Frame?, slot: Int) -> Label? {
   frame = try offered
@@ -210,6 +217,22 @@ pub fn Presenter.ready_frame(self) -> Frame? {
   if not @is_primed or @offered is not none { return none }
   frame = try @upcoming()
   if @allows(frame) and @frames[Int(frame.track)].queued() > 0 { frame } else { none }
+}
+
+// Whether a track has another frame to decode, and a buffer for it.
+pub spec fn Presenter.has_room_for_next(self, track: Track) -> Bool {
+  frames = @frames[Int(track)]
+  frames.free() > 0 and frames.back < @media.timelines[Int(track)].frames.size
+}
+
+// The presenter only ever waits for a frame that it has room for.
+pub proof fn waits_with_room(presenter: Presenter) {
+  require presenter.is_primed_in_time()
+  require presenter.frames[0].in_use() == 0 and presenter.frames[1].in_use() == 0
+  require not (presenter.has_arrived() and (presenter.is_paused or presenter.has_ended()))
+  claim presenter.ready_frame() is not none
+    or presenter.has_room_for_next(:video)
+    or presenter.has_room_for_next(:audio)
 }
 
 // The presentation stage's job is to offer a frame to the output.
