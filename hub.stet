@@ -16,6 +16,8 @@ pub port type Hub {
   jumps_signaled: Size = 0,
   buffer_count: Int,
 }
+  claim @signals.size == Stage.all.size
+  claim @buffer_count == @pipeline.all_buffers()
 
 // What a caller can wait for.
 internal data Milestones {
@@ -63,6 +65,8 @@ internal unique type Job =
   must finish
 
 internal fn Hub.next_job(edit self, stage: Stage) -> Job uses Clock, tasks {
+  claim never panics except [lane.one_more_flush]
+
   if @pipeline.is_stopped { return :quit }
   @is_blocked[Int(stage)] = not @pipeline.has_job_for(stage)
   if @is_blocked[Int(stage)] { return :wait(forever) }
@@ -96,6 +100,8 @@ internal unique type Done =
   must finish
 
 internal fn Hub.finish(edit self, take done: Done) uses tasks {
+  claim never panics except [lane.one_more_flush, lane.wrong_job]
+
   match take done {
     :was_read(job) => @pipeline.finish_read(job)
     :was_split(job) => @pipeline.finish_split(job)
@@ -115,22 +121,30 @@ internal fn Hub.reached(self) -> Milestones { @milestones }
 internal fn Hub.progress_signal(self) -> tasks.Notify { @progress }
 
 internal fn Hub.seek(edit self, time: Duration) -> Size fails PlayerError uses tasks {
+  claim never panics except [lane.one_more_flush]
+
   segment = @pipeline.seek(time)
   @signal_all()
   segment
 }
 
 internal fn Hub.pause(edit self) fails PlayerError uses Clock, tasks {
+  claim never panics
+
   @pipeline.pause(Clock.monotonic())
   @signal_all()
 }
 
 internal fn Hub.resume(edit self) fails PlayerError uses tasks {
+  claim never panics
+
   @pipeline.resume()
   @wake_waiters()
 }
 
 internal fn Hub.stop(edit self) uses Clock, tasks {
+  claim never panics except [lane.one_more_flush]
+
   @pipeline.stop(Clock.monotonic())
   @signal_all()
 }
@@ -178,6 +192,8 @@ pub data Status {
 }
 
 internal fn Hub.status(self) -> Status uses Clock {
+  claim never panics
+
   Status {
     phase: phase_of(@milestones, @pipeline.presenter.is_paused),
     position: @pipeline.presenter.position(Clock.monotonic()),

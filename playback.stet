@@ -15,6 +15,7 @@ import tasks
 import ./core/clip
 import ./core/codec { Decoder }
 import ./core/feed { Read, Split }
+import ./core/lane
 import ./core/media as media_module
 import ./core/options as options_module
 import ./core/pipeline { Decode, Pipeline }

@@ -25,6 +25,8 @@ pub type Feed {
   // The splitter holds a block together with one packet, or else nothing.
   claim Int(@blocks.emptying is not none)
     == Int(@packets[0].filling is not none) + Int(@packets[1].filling is not none)
+  // Neither the reader nor the splitter runs on past the end.
+  claim (@blocks.back - 1) * (@packets_per_block * packet_size) <= @media.file.size
   claim every slot in 0..2 { @packets[slot].back <= @media.timelines[slot].frames.size }
   claim every pub method {
     if (old self).is_steered() { @is_steered() }
@@ -101,6 +103,8 @@ pub fn Feed.new(take media: Frozen<Media>, options: Options) -> Feed {
 pub fn Feed.restart(edit self, time: Duration) {
   claim @blocks.queued() == 0 and @packets[0].queued() == 0 and @packets[1].queued() == 0
   claim if time >= 0s { @starts_for(time) }
+  claim if time >= @media.duration() { @is_exhausted() }
+  claim @blocks.is_drained() and @packets[0].is_drained() and @packets[1].is_drained()
 
   @packets[0].flush(@media.timelines[0].key_for(time))
   @packets[1].flush(@media.timelines[1].key_for(time))
@@ -198,6 +202,7 @@ pub fn Feed.finish_split(edit self, take job: Split) {
 pub fn Feed.take_packet(edit self, track: Track) -> Buffer {
   require @packets[Int(track)].queued() > 0
   proved require @packets[Int(track)].emptying is none
+  claim result.number < @media.timelines[Int(track)].frames.size
 
   packet = @packets[Int(track)].take_next()
   @steer()
@@ -224,11 +229,13 @@ fn Feed.steer(edit self) {
 }
 
 fn Feed.skip_to_block(edit self, block: Size) {
+  proved require block * (@packets_per_block * packet_size) <= @media.file.size
+
   if @blocks.earliest() <= block <= @blocks.back {
     @blocks.skip_to(block)
   } else {
     @blocks.flush(block)
-    @jumps += 1
+    @jumps = lane.one_more_flush(@jumps)
   }
 }
 

@@ -100,6 +100,8 @@ pub fn Lane.earliest(self) -> Size {
 pub fn Lane.take_empty(edit self) -> Buffer {
   require @free() > 0
   proved require @filling is none
+  proved require @back < 1 << 56  // The next number has to be a Size too.
+  claim never panics
   claim result.number == old @back and @back == old @back + 1
 
   number = @back
@@ -176,10 +178,14 @@ pub fn Lane.flush(edit self, start: Size) {
 
   while take @queue.pop_front() is some(filled) { @pool.add(filled.bytes) }
 
-  @segment += 1
+  @segment = one_more_flush(@segment)
   @front = start
   @back = start
 }
+
+// Counts a flush. It takes 2^56 of them to overflow, which the claims about panics allow by naming
+// this.
+pub fn one_more_flush(count: Size) -> Size { count + 1 }
 
 pub fn Lane.borrow(edit self, edit spare: Pool) {
   require spare.size() > 0

@@ -191,6 +191,8 @@ fn Pipeline.can_decode(self, track: Track) -> Bool {
 }
 
 pub fn Pipeline.start_decode(edit self, track: Track) -> Decode? {
+  claim never panics except [lane.one_more_flush]
+
   // A decoder gets its track's packets in order, and the matching frame for each from the target
   // on.
   claim if result is some(job) {
@@ -293,7 +295,7 @@ spec fn Pipeline.held_buffers(self) -> Int {
     + @presenter.frames[1].in_use()
 }
 
-spec fn Pipeline.all_buffers(self) -> Int {
+pub spec fn Pipeline.all_buffers(self) -> Int {
   @feed.blocks.share
     + @feed.packets[0].share
     + @feed.packets[1].share

@@ -101,7 +101,7 @@ pub fn Presenter.segment(self) -> Size { @frames[0].segment }
 // Drops all that's queued, and starts a new segment at the frames that contain `time`.
 pub fn Presenter.restart(edit self, time: Duration) {
   claim @segment() == (old self).segment() + 1 and @target == time
-  claim @frames[0].queued() == 0 and @frames[1].queued() == 0
+  claim @frames[0].is_drained() and @frames[1].is_drained()
   claim if time >= 0s {
     every slot in 0..2 { @media.timelines[slot].is_frame_at(@next_frame[slot], time) }
   }
@@ -146,6 +146,8 @@ pub fn Presenter.take_empty(edit self, track: Track, number: Size) -> Buffer? {
   require @frames[Int(track)].free() > 0
   proved require @frames[Int(track)].filling is none
   proved require number < @next_frame[Int(track)] or number == @frames[Int(track)].back
+  proved require number < @media.frame_count(track)
+  claim never panics
 
   if number < @next_frame[Int(track)] { return none }
   @frames[Int(track)].take_empty()
