@@ -13,11 +13,22 @@ pub port type Hub {
   progress: tasks.Notify,       // for callers that are waiting for a milestone
   milestones: Milestones,
   is_blocked: [Bool; 5] = [false; 5],  // by stage
-  jumps_signaled: Size = 0,
+  jumps_signaled: Size,
   buffer_count: Int,
 }
   claim @signals.size == Stage.all.size
   claim @buffer_count == @pipeline.all_buffers()
+  claim every method {
+    if (old self).is_up_to_date() { @is_up_to_date() }
+  }
+
+// Whether every stage that's marked as blocked has nothing to do, and callers see the pipeline's
+// true state.
+spec fn Hub.is_up_to_date(self) -> Bool {
+  @milestones == milestones_of(@pipeline)
+    and @jumps_signaled == @pipeline.feed.jumps
+    and every slot, stage in Stage.all { not (@is_blocked[slot] and @pipeline.has_job_for(stage)) }
+}
 
 // What a caller can wait for.
 internal data Milestones {
@@ -37,12 +48,15 @@ fn milestones_of(pipeline: Pipeline) -> Milestones {
 }
 
 fn Hub.new(take media: Media, options: Options) -> Hub {
+  claim result.is_up_to_date()
+
   state = Pipeline.new(Frozen.of(media), options)
   Hub {
     options,
     signals: Stage.all.map(_ => tasks.Notify.new()),
     progress: tasks.Notify.new(),
     milestones: milestones_of(state),
+    jumps_signaled: state.feed.jumps,
     buffer_count: state.free_buffers(),
     pipeline: state,
   }
@@ -66,6 +80,12 @@ internal unique type Job =
 
 internal fn Hub.next_job(edit self, stage: Stage) -> Job uses Clock, tasks {
   claim never panics except [lane.one_more_flush]
+  claim (result is :quit) == old @pipeline.is_stopped
+
+  // A stage that's sent to wait is marked as blocked, unless it's waiting for a frame's time.
+  claim if result is :wait(_) {
+    @is_blocked[Int(stage)] or (stage is :presenter and @pipeline.has_job_for(stage))
+  }
 
   if @pipeline.is_stopped { return :quit }
   @is_blocked[Int(stage)] = not @pipeline.has_job_for(stage)
@@ -122,6 +142,7 @@ internal fn Hub.progress_signal(self) -> tasks.Notify { @progress }
 
 internal fn Hub.seek(edit self, time: Duration) -> Size fails PlayerError uses tasks {
   claim never panics except [lane.one_more_flush]
+  claim if succeeds { Hub.signal_all called }
 
   segment = @pipeline.seek(time)
   @signal_all()
@@ -130,6 +151,7 @@ internal fn Hub.seek(edit self, time: Duration) -> Size fails PlayerError uses t
 
 internal fn Hub.pause(edit self) fails PlayerError uses Clock, tasks {
   claim never panics
+  claim if succeeds { Hub.signal_all called }
 
   @pipeline.pause(Clock.monotonic())
   @signal_all()
@@ -144,6 +166,7 @@ internal fn Hub.resume(edit self) fails PlayerError uses tasks {
 
 internal fn Hub.stop(edit self) uses Clock, tasks {
   claim never panics except [lane.one_more_flush]
+  claim Hub.signal_all called
 
   @pipeline.stop(Clock.monotonic())
   @signal_all()
@@ -152,32 +175,46 @@ internal fn Hub.stop(edit self) uses Clock, tasks {
 // The flush signal. It goes straight to every stage, whether that's blocked, working or waiting for
 // a frame's time, and so never queues behind data.
 fn Hub.signal_all(edit self) {
+  claim @is_up_to_date()
+  claim every signal in @signals { wake(signal) called }
+
   @is_blocked = [false; 5]
-  for signal in @signals { signal.wake_all() }
+  for signal in @signals { wake(signal) }
   @wake_waiters()
 }
 
 // Wakes just those who can now go on. Every change ends with this, so that no wake can be missed.
 fn Hub.wake_waiters(edit self) {
+  claim @is_up_to_date()
+  claim every slot, signal in @signals {
+    if (old @is_blocked)[slot] and not @is_blocked[slot] { wake(signal) called }
+  }
+
+  claim if @jumps_signaled != old @jumps_signaled { wake(@signals[Int(Stage.reader)]) called }
+  claim if @milestones != old @milestones { wake(@progress) called }
+
   for slot, stage in Stage.all {
     if @is_blocked[slot] and @pipeline.has_job_for(stage) {
       @is_blocked[slot] = false
-      @signals[slot].wake_all()
+      wake(@signals[slot])
     }
   }
 
   // A jump makes the read that's under way useless.
   if @jumps_signaled != @pipeline.feed.jumps {
     @jumps_signaled = @pipeline.feed.jumps
-    @signals[Int(Stage.reader)].wake_all()
+    wake(@signals[Int(Stage.reader)])
   }
 
   milestones = milestones_of(@pipeline)
   if milestones != @milestones {
     @milestones = milestones
-    @progress.wake_all()
+    wake(@progress)
   }
 }
+
+// Every wake goes through here, since a claim can't ask about calls of `wake_all` itself.
+fn wake(signal: tasks.Notify) { signal.wake_all() }
 
 pub type Phase = priming | playing | paused | ended | stopped
 

@@ -74,6 +74,10 @@ type Ending<R: Owned, E: Copy> = returned(R) | failed(E)
 // on, no frame of an earlier segment is presented. It doesn't wait for the new frames, so call it
 // as often as the viewer moves, and each call replaces the one before.
 pub fn seek(time: Duration) -> Size fails PlayerError uses Player, tasks {
+  claim if succeeds {
+    Player.seek(time) called and after Player.seek(_) returned _ { was_acknowledged() }
+  }
+
   segment = Player.seek(time)
   wait_for_acknowledgment()
   segment
@@ -81,6 +85,10 @@ pub fn seek(time: Duration) -> Size fails PlayerError uses Player, tasks {
 
 // Once this returns, nothing is presented until `resume`, except the picture that a seek lands on.
 pub fn pause() fails PlayerError uses Player, tasks {
+  claim if succeeds {
+    Player.pause called and after Player.pause returned _ { was_acknowledged() }
+  }
+
   Player.pause()
   wait_for_acknowledgment()
 }
@@ -89,6 +97,10 @@ pub fn resume() fails PlayerError uses Player { Player.resume() }
 
 // Once this returns, nothing is presented again. Stopping twice does no harm.
 pub fn stop() fails PlayerError uses Player, tasks {
+  claim if succeeds {
+    Player.stop called and after Player.stop returned _ { was_acknowledged() }
+  }
+
   Player.stop()
   wait_for_acknowledgment()
 }
@@ -104,6 +116,10 @@ pub fn wait_for_end() fails PlayerError uses Player, tasks {
 }
 
 pub fn status() -> Status uses Player { Player.status() }
+
+spec fn was_acknowledged() -> Bool {
+  any Player.reached returned reached { reached.has_acknowledged }
+}
 
 fn wait_for_acknowledgment() fails PlayerError { wait_for(reached => reached.has_acknowledged) }
 
