@@ -357,7 +357,139 @@ test "a jump cuts short the read that it makes useless" {
       wait_for_arrival()
 
       // Two blocks fill the pictures' queues. The third is given up for the first block of sound.
-      expect (Clock.monotonic() - started) / 1s == 3 * 60 and status().jumps == 1
+      // Two packets of each track are split while no useful read is under way.
+      expect Clock.monotonic() - started == 3 * 1m + 4 * 1ms and status().jumps == 1
     })
+  }
+}
+
+type Reaction = gives_up | breaks | carries_on
+
+// An output that takes 2 ms for each frame, and reacts in the given way if it's interrupted.
+fn reacting(reaction: Reaction, frame: Frame, bytes: [u8]) -> Outcome {
+  if tasks.sleep(2ms) is :woke { return record(frame, bytes) }
+  match reaction {
+    :gives_up => :interrupted
+    :breaks => fail Broken {}
+    :carries_on => record(frame, bytes)
+  }
+}
+
+type Gaps = List<Gap> where it.size <= 4
+
+test "two viewers' pauses neither lose nor repeat a frame" (
+  runs: Runs,
+  reaction: Reaction,
+  a: Gaps,
+  b: Gaps,
+) {
+  packets = model.packets_of(runs)
+  with Player = open(Media.new(packets), small) {
+    simulate(
+      only: [],
+      () => run(
+        (frame, bytes) => reacting(reaction, frame, bytes),
+        () => {
+          tasks.each_index(
+            2,
+            viewer => for gap in [a, b][viewer] {
+              _ = tasks.sleep(gap * 1ms)
+              pause()
+              resume()
+            },
+          )
+
+          wait_for_end()
+        },
+      ),
+    )
+
+    expect presented_in(0) == model.frames_from(packets, 0s)
+  }
+}
+
+test "the frame that a pause interrupts is presented once" {
+  sim.set_max_delay(0ms)
+  reaction = each(Reaction.all)
+  with Player = open(Clip { length: 40ms }.media(), small) {
+    run(
+      (frame, bytes) => reacting(reaction, frame, bytes),
+      () => {
+        _ = tasks.sleep(3ms)
+        pause()
+        resume()
+        wait_for_end()
+      },
+    )
+  }
+
+  expect presented_in(0).map(frame => (frame.track, frame.number))
+    == [(:video, 0), (:audio, 0), (:audio, 1)]
+}
+
+test "every caller that waits for the end is woken" {
+  with Player = open(Clip { length: 100ms }.media(), small) {
+    simulate(only: [], () => run(record, () => tasks.each_index(3, _ => wait_for_end())))
+    expect Screen.all().size == 3 + 5
+  }
+}
+
+test "a deadline stops playback without waiting for `control`" {
+  sim.set_max_delay(0ms)
+  with Player = open(Clip { length: 10s }.media(), small) {
+    _ = tasks.limit_waits(50ms, () => run(record, () => {
+      _ = tasks.uncanceled(2s, () => tasks.sleep(1s))
+      expect status().phase is :stopped and status().buffers_out == 0
+    }))
+  }
+}
+
+test "the status counts the buffers that are out, and those that were borrowed" {
+  sim.set_max_delay(0ms)
+  with Player = open(Clip { length: 10s, audio_lag: 280ms }.media(), Options {
+    ..small,
+    video_decode_time: 1ms,
+  }) {
+    pause()
+    run(record, () => {
+      _ = tasks.sleep(1s)
+
+      // Nine pictures come before the third sound, which is five more than their share. What's left
+      // queued is two blocks, six and two packets, and two frames of each track.
+      expect (status().buffers_out, status().most_borrowed, status().jumps) == (14, 5, 0)
+    })
+  }
+}
+
+test "the status stays at the end, even if the viewer pauses there" {
+  with Player = open(Clip { length: 1s }.media(), small) {
+    run(record, () => {
+      _ = seek(900ms)
+      wait_for_end()
+      _ = tasks.sleep(1m)
+      if each(false, true) { pause() }
+      expect status() is Status { phase: :ended, segment: 1, .. } and status().position == 1s
+    })
+  }
+}
+
+test "a seek hasn't landed until its sound is primed, even where there's no picture" {
+  sim.set_max_delay(0ms)
+  sound = Packet { track: :audio, duration: 1s, is_key: true, content: 0 }
+  with Player = open(Media.new([sound; 3]), Options { ..small, audio_decode_time: 1m }) {
+    started = Clock.monotonic()
+    run(record, wait_for_arrival)
+    expect Clock.monotonic() - started == small.prime_frames * 1m
+  }
+}
+
+test "each track's frames have its own size, and without pacing the position follows them" {
+  options = Options { ..small, video_frame_size: 24, audio_frame_size: each(0, 9), is_paced: false }
+  with Player = open(Clip { length: 200ms }.media(), options) {
+    run((frame, bytes) => {
+      expect bytes.size == if frame.track is :video { 24 } else { options.audio_frame_size }
+      expect status().position == frame.start
+      :presented
+    }, wait_for_end)
   }
 }

@@ -57,3 +57,14 @@ test "a restart drops what's queued, and goes back to a self-contained frame" {
   feed.restart(1_030ms)
   expect feed.consume(:video) == 20 and feed.consume(:audio) == 51
 }
+
+test "the most that was borrowed is remembered when less is borrowed later" {
+  var feed = feed_of(400ms)
+  feed.restart(40ms)
+  feed.fill()
+  most = small.spare_packets - feed.spare.size()
+  feed.restart(0s)
+  feed.fill()
+  expect 0 < small.spare_packets - feed.spare.size() < most
+  expect feed.most_borrowed == most
+}

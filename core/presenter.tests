@@ -115,3 +115,10 @@ test "a frame that a pause interrupts is offered again" {
   presenter.resume()
   expect presenter.present_all(1s) == "audio 1"
 }
+
+test "a frame has to be more than `max_lateness` late to set the clock back" {
+  (late, presented) = each((50ms, "audio 1, video 1, audio 2, audio 3"), (50ms + 1us, "audio 1"))
+  var presenter = paced_and_primed()
+  expect presenter.present_all(0s) == "video 0, audio 0"
+  expect presenter.present_all(20ms + late) == presented
+}
