@@ -230,6 +230,7 @@ pub data Status {
 
 internal fn Hub.status(self) -> Status uses Clock {
   claim never panics
+  claim result.buffers_out == @pipeline.queued_buffers() + @pipeline.held_buffers()
 
   Status {
     phase: phase_of(@milestones, @pipeline.presenter.is_paused),

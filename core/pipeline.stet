@@ -51,6 +51,10 @@ pub type Pipeline {
   claim if @is_stopped { @feed.is_exhausted() and @is_drained() }
   claim every pub method { @is_stopped or not old @is_stopped }
   claim every pub method { @shares() == (old self).shares() }
+  // Only a flush, or a decoder's taking a packet, changes which packets the decoders get next.
+  claim every pub method except [seek, stop, start_decode] {
+    every slot in 0..2 { @feed.packets[slot].front == (old @feed).packets[slot].front }
+  }
   claim every pub method { @all_buffers() == (old self).all_buffers() }
 
 pub fn Pipeline.new(take media: Frozen<Media>, options: Options) -> Pipeline {
@@ -207,6 +211,11 @@ pub fn Pipeline.start_decode(edit self, track: Track) -> Decode? {
       }
   }
 
+  claim every slot in 0..2 {
+    (slot == Int(track) and result is not none)
+      or @feed.packets[slot].front == (old @feed).packets[slot].front
+  }
+
   if not @can_decode(track) { return none }
   packet = @feed.take_packet(track)
   Decode { track, frame: @presenter.take_empty(track, packet.number), packet }
@@ -279,7 +288,7 @@ spec fn Pipeline.shares(self) -> [Size; 6] {
   ]
 }
 
-spec fn Pipeline.queued_buffers(self) -> Int {
+pub spec fn Pipeline.queued_buffers(self) -> Int {
   @feed.blocks.queued()
     + @feed.packets[0].queued()
     + @feed.packets[1].queued()
@@ -287,7 +296,7 @@ spec fn Pipeline.queued_buffers(self) -> Int {
     + @presenter.frames[1].queued()
 }
 
-spec fn Pipeline.held_buffers(self) -> Int {
+pub spec fn Pipeline.held_buffers(self) -> Int {
   @feed.blocks.in_use()
     + @feed.packets[0].in_use()
     + @feed.packets[1].in_use()
