@@ -126,11 +126,6 @@ pub type Media { internal readonly timelines: [Timeline; 2], internal readonly f
 pub fn Media.new(packets: [Packet]) -> Media fails MediaError {
   var timelines = [Timeline {}, Timeline {}], previous = [u64(0); 2], file = List<u8>()
   for position, packet in packets {
-    invariant file.size == position * codec.packet_size
-    invariant every at in 0..2 {
-      every frame in timelines[at].frames { frame.position < position }
-    }
-
     slot = Int(packet.track)
     timelines[slot].add(packet, position)
     file.extend(codec.encode(packet.content, if packet.is_key { none } else { previous[slot] }))

@@ -151,8 +151,13 @@ pub proof fn never_deadlocks(pipeline: Pipeline, track: Track) {
     or pipeline.has_job_for(:audio_decoder)
     or pipeline.has_job_for(:presenter)
 
+  // A presenter that waits has room for some track's next frame.
   presenter.waits_with_room(pipeline.presenter)
+
+  // Room for a picture gives an earlier stage a job.
   room_makes_work(pipeline, :video)
+
+  // So does room for a sound.
   room_makes_work(pipeline, :audio)
 }
 
