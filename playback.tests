@@ -493,3 +493,16 @@ test "each track's frames have its own size, and without pacing the position fol
     }, wait_for_end)
   }
 }
+
+test "a caller that waits for the end doesn't use up the wake of one that waits for a landing" {
+  sim.set_max_delay(0ms)
+  lands = each(0..3)
+  with Player = open(Clip { length: 1s }.media(), Options { ..small, read_time: 1ms }) {
+    run(record, () => tasks.each_index(3, caller => if caller == lands {
+      wait_for_arrival()
+      expect Clock.monotonic() == Screen.all()[0].at
+    } else {
+      wait_for_end()
+    }))
+  }
+}

@@ -106,7 +106,7 @@ fn scrub_once(round: Int) {
       if round % 2 == 0 {
         seek(19s)
         resume()
-        playback.wait_for_end()
+        tasks.each_index(3, _ => playback.wait_for_end())  // One wake has to reach them all.
         check(Viewer.has_reached(clip.length), "both tracks play to the end")
       }
     })
