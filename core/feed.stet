@@ -128,9 +128,10 @@ pub fn Read.perform(edit self, media: Media) {
 }
 
 pub fn Feed.can_read(self) -> Bool {
-  if @blocks.filling is not none { return false }
-  is_wanted = Track.all.any(track => @demand(track).position is not none)
-  is_wanted and @blocks.free() > 0 and @blocks.back * @block_size() < @media.file.size
+  @blocks.free() > 0
+    and @blocks.filling is none
+    and @blocks.back * @block_size() < @media.file.size
+    and Track.all.any(track => @demand(track).position is not none)
 }
 
 pub fn Feed.start_read(edit self) -> Read? {
@@ -160,8 +161,9 @@ pub fn Split.perform(edit self) {
 }
 
 pub fn Feed.can_split(self) -> Bool {
-  if @blocks.emptying is not none { return false }
-  @route is some(route) and @blocks.next_number() == route.position / @packets_per_block
+  @route is some(route)
+    and @blocks.emptying is none
+    and @blocks.next_number() == route.position / @packets_per_block
 }
 
 pub fn Feed.start_split(edit self) -> Split? {

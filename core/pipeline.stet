@@ -196,7 +196,7 @@ pub fn Decode.perform(edit self, edit decoder: Decoder) {
 
 fn Pipeline.can_decode(self, track: Track) -> Bool {
   packets = @feed.packets[Int(track)]
-  packets.emptying is none and packets.queued() > 0 and @presenter.frames[Int(track)].free() > 0
+  @presenter.frames[Int(track)].free() > 0 and packets.queued() > 0 and packets.emptying is none
 }
 
 pub fn Pipeline.start_decode(edit self, track: Track) -> Decode? {

@@ -212,13 +212,13 @@ pub fn Presenter.has_arrived(self) -> Bool {
   spec picture = @media.timelines[0].frames.get(@next_frame[0])
   claim result == (@is_primed and not (picture is some(entry) and entry.start <= @target))
 
-  @is_primed and not (@upcoming() is some(frame) and @is_preview(frame))
+  @is_primed and not (@upcoming_in(:video) is some(frame) and @is_preview(frame))
 }
 
 pub fn Presenter.has_ended(self) -> Bool {
   claim result == every slot in 0..2 { @next_frame[slot] >= @media.timelines[slot].frames.size }
 
-  @upcoming() is none
+  @upcoming_in(:video) is none and @upcoming_in(:audio) is none
 }
 
 // Returns the next frame, if it's decoded and may be presented.
