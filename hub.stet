@@ -21,6 +21,19 @@ pub port type Hub {
   claim every method {
     if (old self).is_up_to_date() { @is_up_to_date() }
   }
+  // A stage is woken as it stops being blocked, the reader after a jump, and callers at a
+  // milestone.
+  claim every method except [next_job] {
+    every slot, signal in @signals {
+      if (old @is_blocked)[slot] and not @is_blocked[slot] { wake(signal) called }
+    }
+  }
+  claim every method {
+    if @jumps_signaled != old @jumps_signaled { wake(@signals[Int(Stage.reader)]) called }
+  }
+  claim every method {
+    if @milestones != old @milestones { wake(@progress) called }
+  }
 
 // Whether every stage that's marked as blocked has nothing to do, and callers see the pipeline's
 // true state.
@@ -85,6 +98,13 @@ internal fn Hub.next_job(edit self, stage: Stage) -> Job uses Clock, tasks {
   // A stage that's sent to wait is marked as blocked, unless it's waiting for a frame's time.
   claim if result is :wait(_) {
     @is_blocked[Int(stage)] or (stage is :presenter and @pipeline.has_job_for(stage))
+  }
+
+  // The stage that's asking is already awake.
+  claim every slot, signal in @signals {
+    if slot != Int(stage) and (old @is_blocked)[slot] and not @is_blocked[slot] {
+      wake(signal) called
+    }
   }
 
   if @pipeline.is_stopped { return :quit }
@@ -186,12 +206,6 @@ fn Hub.signal_all(edit self) {
 // Wakes just those who can now go on. Every change ends with this, so that no wake can be missed.
 fn Hub.wake_waiters(edit self) {
   claim @is_up_to_date()
-  claim every slot, signal in @signals {
-    if (old @is_blocked)[slot] and not @is_blocked[slot] { wake(signal) called }
-  }
-
-  claim if @jumps_signaled != old @jumps_signaled { wake(@signals[Int(Stage.reader)]) called }
-  claim if @milestones != old @milestones { wake(@progress) called }
 
   for slot, stage in Stage.all {
     if @is_blocked[slot] and @pipeline.has_job_for(stage) {
