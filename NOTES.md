@@ -19,6 +19,7 @@
 - Frames are presented in order of time, a picture before a sound that's due with it. Frames are stored in that order within a track, with no gaps.
 - The first frames after a seek are presented whole, though they may start before the requested time.
 - No frame is dropped for being late. One that's more than `max_lateness` late sets the clock back.
+- The position stands still while playback is priming or paused, and after a stop it stays where playback had got to. It never passes a frame that's still to be presented, or the end.
 - Opening counts as a seek to 0s, numbered 0. Commands given before `run` take effect when it starts.
 - After a stop, or once `run` has returned, seek, pause, resume and the two waits fail with `:stopped`. To play again, open a new pipeline.
 - A command whose wait for acknowledgment is canceled fails with `:canceled`, but still takes effect. That's also what a seek from inside `present` does.

@@ -50,18 +50,33 @@ core/ is the whole pipeline as a plain value, with no threads. hub.stet puts it 
 bench/main.stet plays a two-hour film of 540,000 frames without pacing or simulated delays. On a noisy four-core machine that took 3 to 9 s, and a seek reached its picture in a median of 0.2 to 0.4 ms.
 
 ## What's proved
-These are about core/, and about calls that return.
-- A seek inside the media is never refused until playback stops. It empties every queue and starts a new segment, and nothing from before a flush gets back into a queue.
-- Only frames of the newest segment are offered for presentation, and no seek counts as acknowledged while an older frame is on offer.
-- After a seek, each track's next frame is the one that contains the requested time, and a track only moves on when a frame is presented, by one frame.
-- Nothing is offered until both tracks are primed, and no sound is offered while paused.
-- The index gives the nearest self-contained frame at or before any frame.
-- Every buffer is in a pool, in a queue or in a stage's hands, and stopping empties the queues. The compiler also refuses a stage that drops or copies a buffer.
-- Given the state of the queues, the splitter's rule never chooses to wait while a track is starving, and only borrows for a starving track.
+These hold for any file and options, and any order of commands and stages' steps. They're about the bookkeeping in core/ and hub.stet. The threads' loop in stages.stet, and `run`, are only tested.
 
-That an offered buffer is the one for its frame is checked on every call.
+**Seeking and pausing**
+- A seek inside the media is never refused until playback stops. It empties every queue and starts a new segment, and nothing from before a flush gets back into a queue.
+- Only frames of the newest segment are offered for presentation. A seek or a stop doesn't count as acknowledged while an older frame is on offer, and a pause doesn't while anything but the picture at the target is.
+- `seek`, `pause` and `stop` only succeed once they've given their command and then seen an acknowledgment.
+- After a seek, each decoder gets its packets in order, starting at the last self-contained frame at or before the requested time. The reader and the splitter are told the right place in the file for each.
+- After a seek, each track's next frame is the one that contains the requested time, and a track only moves on when a frame is presented, by one frame. The buffer that's offered is the one that the decoder was given for that frame.
+- Nothing is offered until both tracks are primed, and no sound is offered while paused.
+- A seek leaves the position standing at its time, and a pause or a stop leaves it standing where it was.
+
+**Starving and waiting**
+- While a decoder waits for a packet that's still to come, the reader or the splitter has a job or can start one, whatever state the other track is in. Space is only borrowed for the sake of a track that's starving.
+- Until playback stops, some stage has a job or is due one, unless it has reached the end, or is paused and its seek has landed. That rules out a deadlock among the queues, but not work that never gets anywhere.
+- No change leaves a stage marked as blocked when it has a job, and a wake is sent to each stage that it unblocks. One is also sent to every stage at a seek, pause or stop, to the reader at a jump, and to callers when what they can wait for changes. That a wake arrives is only tested.
+
+**Buffers**
+- Every buffer is in a pool, in a queue or in a stage's hands, and `buffers_out` counts the last two. The compiler also refuses a stage that drops or copies a buffer.
+- After a stop, the queues stay empty and no stage gets a job. Once the stages have handed back theirs, each pool, the spare one included, has as many buffers as it was opened with. Packet buffers are all alike, so a queue may repay a different one from the one it borrowed.
+
+**Panics**
+- Starting a job, handing one back, giving a command and reading the status can't panic under the lock, so "frames are out of order" can't happen. There are two exceptions: the check below, and a count that overflows after 2^56 flushes. This doesn't cover building media, `open`, or the copying and decoding that's done outside the lock.
+
+## What's checked at run time
+Each job that's handed back is checked against the numbers and segments of the one that its stage was given. A mismatch is a panic.
 
 ## What's only tested
-- That playback always gets to the end, with the right content in every frame, and that a stop brings every buffer home. The core runs against a plain model, with generated files, pool sizes, commands and orders of steps.
-- All that involves threads: that commands wake blocked stages and wait for their acknowledgment, and that no wake is lost. Simulations vary the order of threads, with two viewers scrubbing at once, and test/scrub.stet scrubs on real ones.
-- Pacing, and how soon a seek lands.
+- That playback always gets to the end, with the two tracks merged in order of time and the right content in every frame, and that the index matches the packets that it was built from. The core runs against a plain model, with generated files, pool sizes, commands and orders of steps.
+- What the threads do: that a wake reaches its stage and cuts its work short, that `present` is only called while its frame is on offer, that a frame which a pause interrupts is presented once, and that every job is handed back however `run` ends. Simulations vary the order of threads, with two viewers scrubbing or pausing at once, and test/scrub.stet scrubs on real ones.
+- Pacing, how soon a seek lands, and the rest of the status.
