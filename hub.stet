@@ -52,6 +52,11 @@ internal data Milestones {
 }
 
 fn milestones_of(pipeline: Pipeline) -> Milestones {
+  claim result.has_acknowledged == pipeline.presenter.has_acknowledged()
+
+  // Once a stop is acknowledged, no frame is on offer.
+  claim if pipeline.is_stopped and result.has_acknowledged { pipeline.presenter.offered is none }
+
   Milestones {
     has_acknowledged: pipeline.presenter.has_acknowledged(),
     has_arrived: pipeline.presenter.has_arrived(),
@@ -163,6 +168,10 @@ internal fn Hub.progress_signal(self) -> tasks.Notify { @progress }
 internal fn Hub.seek(edit self, time: Duration) -> Size fails PlayerError uses tasks {
   claim never panics except [lane.one_more_flush]
   claim if succeeds { Hub.signal_all called }
+  claim fails == (old @pipeline.is_stopped or time < 0s or time > @pipeline.media.duration())
+  claim if succeeds {
+    @pipeline.presenter.target == time and result == @pipeline.presenter.segment()
+  }
 
   segment = @pipeline.seek(time)
   @signal_all()
@@ -172,6 +181,7 @@ internal fn Hub.seek(edit self, time: Duration) -> Size fails PlayerError uses t
 internal fn Hub.pause(edit self) fails PlayerError uses Clock, tasks {
   claim never panics
   claim if succeeds { Hub.signal_all called }
+  claim if not @pipeline.is_stopped { succeeds and @pipeline.presenter.is_paused }
 
   @pipeline.pause(Clock.monotonic())
   @signal_all()
@@ -187,6 +197,7 @@ internal fn Hub.resume(edit self) fails PlayerError uses tasks {
 internal fn Hub.stop(edit self) uses Clock, tasks {
   claim never panics except [lane.one_more_flush]
   claim Hub.signal_all called
+  claim @pipeline.is_stopped
 
   @pipeline.stop(Clock.monotonic())
   @signal_all()
