@@ -506,3 +506,32 @@ test "a caller that waits for the end doesn't use up the wake of one that waits 
     }))
   }
 }
+
+// Returns the most that any frame was presented after its time.
+fn worst_lateness() -> Duration {
+  all = Screen.all()
+  (all.map(seen => (seen.at - all[0].at - seen.frame.start).micros()).max() else 0) * 1us
+}
+
+test "a slide show's sound doesn't stall while later pictures are read" {
+  sim.set_max_delay(0ms)
+  media = Clip { length: 100s, video_frame: 1s }.media()
+  with Player = open(media, Options { video_frame_size: 8, audio_frame_size: 8, read_time: 50ms }) {
+    run(record, wait_for_end)
+  }
+
+  expect worst_lateness() == 0s
+}
+
+test "a seek doesn't wait for one track's queue to fill, however long that queue is" {
+  sim.set_max_delay(0ms)
+  media = Clip { length: 400s, audio_lag: each(1h, -1h) }.media()
+  with Player = open(media, Options { packets: each(32, 8192), read_time: 10ms }) {
+    _ = seek(10s)
+    started = Clock.monotonic()
+    run(record, wait_for_arrival)
+
+    // That's one block of each track.
+    expect Clock.monotonic() - started == 2 * 10ms
+  }
+}
