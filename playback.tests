@@ -535,3 +535,36 @@ test "a seek doesn't wait for one track's queue to fill, however long that queue
     expect Clock.monotonic() - started == 2 * 10ms
   }
 }
+
+type FrameMilliseconds = Int where 10 <= it <= 250
+type LagMilliseconds = Int where -6000 <= it <= 6000
+
+test "no frame is late, whatever the tracks' frame rates and interleaving" (
+  dense: Track,
+  sparse_frame: FrameMilliseconds,
+  lag: LagMilliseconds,
+) {
+  set_time_limit(120s)
+  sim.set_max_delay(0ms)
+  media = Clip {
+    length: 6s,
+    video_frame: if dense is :video { 10ms } else { sparse_frame * 1ms },
+    audio_frame: if dense is :audio { 10ms } else { sparse_frame * 1ms },
+    audio_lag: lag * 1ms,
+  }.media()
+
+  // Eight frames last 80 ms or more. That's time to read through all the packets that a track can
+  // hold or borrow, which is six blocks, and to jump there and back.
+  options = Options {
+    ..small,
+    packets_per_block: 8,
+    packets: 32,
+    spare_packets: 16,
+    frames: 8,
+    prime_frames: 8,
+    read_time: 9ms,
+  }
+
+  with Player = open(media, options) { run(record, wait_for_end) }
+  expect worst_lateness() == 0s
+}

@@ -3,7 +3,7 @@
 
 import ./codec { packet_size }
 import ./lane { Buffer, Lane, Pool }
-import ./media { Media, Track }
+import ./media { Entry, Media, Track }
 import ./options { Count, Options }
 import ./routing { Demand, Route }
 
@@ -49,6 +49,19 @@ spec fn Feed.starves(self, track: Track) -> Bool {
   packets.back < @media.timelines[Int(track)].frames.size
     and packets.free() > 0
     and 4 * packets.queued() < packets.share
+}
+
+// Whether a track's next packet is needed no later than the other's, or is on the way to it with a
+// buffer for each packet in between.
+spec fn Feed.is_worth_waiting_for(self, track: Track) -> Bool {
+  ours = @next_entry(track) else return false
+  theirs = @next_entry(track.other()) else return true
+  ours.start <= theirs.start
+    or 0 < theirs.position - ours.position <= @packets[Int(track)].free() + @spare.size()
+}
+
+spec fn Feed.next_entry(self, track: Track) -> Entry? {
+  @media.timelines[Int(track)].frames.get(@packets[Int(track)].back)
 }
 
 // While a decoder waits for a packet, the reader or the splitter has work, whatever state the other
@@ -220,6 +233,12 @@ pub fn Feed.release_packet(edit self, track: Track, take packet: Buffer) {
 // that could affect the choice.
 fn Feed.steer(edit self) {
   claim @is_steered()
+
+  // Each new block brings a starving track nearer to its packet, unless it's for an earlier frame.
+  claim if @route is some(route) and @starves(route.track.other()) {
+    route.position / @packets_per_block == old @cursor / @packets_per_block
+      or @is_worth_waiting_for(route.track)
+  }
 
   @packets[0].repay(edit @spare)
   @packets[1].repay(edit @spare)
