@@ -43,7 +43,7 @@ demo/main.stet pauses and scrubs through a badly interleaved clip. Build it with
 ## How it works
 - **Flushing.** A seek empties every queue at once, starts a new numbered segment and signals each stage directly. Whatever a stage was holding comes back with an old number, and goes to its pool.
 - **Restarting.** Each track restarts from its nearest self-contained frame. Frames before the target are decoded and not shown, and playback resumes when both tracks have `prime_frames` ready.
-- **Borrowing.** When one track's full queue would starve the other, it borrows spare buffers. If those wouldn't be enough, the reader jumps ahead and comes back later, so memory stays fixed and no frame is dropped.
+- **Borrowing.** When one track's full queue would starve the other, it borrows spare buffers. If those wouldn't be enough, the reader jumps ahead and comes back later, so memory stays fixed and no frame is dropped. It doesn't put that jump off to read frames that are needed later.
 
 core/ is the whole pipeline as a plain value, with no threads. hub.stet puts it behind one lock, which only covers bookkeeping, and stages.stet has the threads' loop.
 
@@ -63,6 +63,7 @@ These hold for any file and options, and any order of commands and stages' steps
 
 **Starving and waiting**
 - While a decoder waits for a packet that's still to come, the reader or the splitter has a job or can start one, whatever state the other track is in. Space is only borrowed for the sake of a track that's starving.
+- While a track is starving, and apart from the first block after a seek, the splitter only goes to a new block for the other track if that track's frame starts no later, or if reading on reaches the starving track with the buffers that are free. How long that takes is only tested.
 - Until playback stops, some stage has a job or is due one, unless it has reached the end, or is paused and its seek has landed. That rules out a deadlock among the queues, but not work that never gets anywhere.
 - No change leaves a stage marked as blocked when it has a job, and a wake is sent to each stage that it unblocks. One is also sent to every stage at a seek, pause or stop, to the reader at a jump, and to callers when what they can wait for changes. That a wake arrives is only tested.
 

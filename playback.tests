@@ -356,9 +356,9 @@ test "a jump cuts short the read that it makes useless" {
     run(record, () => {
       wait_for_arrival()
 
-      // Two blocks fill the pictures' queues. The third is given up for the first block of sound.
-      // Two packets of each track are split while no useful read is under way.
-      expect Clock.monotonic() - started == 3 * 1m + 4 * 1ms and status().jumps == 1
+      // The first block's four pictures are split. Then the second block is given up for the first
+      // block of sound, and two of its packets are split.
+      expect Clock.monotonic() - started == 2 * 1m + 6 * 1ms and status().jumps == 1
     })
   }
 }

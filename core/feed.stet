@@ -262,9 +262,14 @@ fn Feed.skip_to_block(edit self, block: Size) {
 
 fn Feed.demand(self, track: Track) -> Demand {
   packets = @packets[Int(track)]
+  timeline = @media.timelines[Int(track)]
+  next = timeline.frames.get(packets.back)
   Demand {
-    position: @media.timelines[Int(track)].frames.get(packets.back)?.position,
-    has_room: packets.free() > 0,
+    position: next?.position,
+    start: next?.start else timeline.duration(),
+    is_in_hand: next is some(entry)
+      and entry.position / @packets_per_block == @cursor / @packets_per_block,
+    room: packets.free(),
     // Acting before the queue is empty leaves time for a slow read.
     is_low: packets.queued() * 4 < packets.share,
   }

@@ -2,24 +2,27 @@
 //
 // It follows the file for as long as there's room. When a full queue stands between a starving
 // track and its next packet, the full queue borrows spare buffers. If those wouldn't be enough, the
-// splitter jumps to the starving track's packet, and comes back later for what it passed over. So
-// memory is bounded and nothing is dropped, however the file is interleaved.
+// splitter jumps to the starving track's packet, and comes back later for what it passed over. It
+// doesn't put that jump off to read frames that are needed later. So memory is bounded and nothing
+// is dropped, however the file is interleaved.
 
 import ./media { Track }
 
 // What the splitter knows about one track.
 pub data Demand {
-  position: Size?,  // where its next packet is, or none if they've all been split
-  has_room: Bool,
-  is_low: Bool,  // whether its decoder is about to run out of packets
+  position: Size?,   // where its next packet is, or none if they've all been split
+  start: Duration,   // when that packet's frame starts
+  is_in_hand: Bool,  // whether that packet is in the block that the splitter last went to
+  room: Size,        // how many free buffers the track has
+  is_low: Bool,      // whether its decoder is about to run out of packets
 }
 
 // A track can only be called starving if a packet for it would have somewhere to go.
-fn Demand.is_starving(self) -> Bool { @position is not none and @has_room and @is_low }
+fn Demand.is_starving(self) -> Bool { @position is not none and @room > 0 and @is_low }
 
 // The claims' own version of that rule, so that a slip in one can't change both.
 spec fn starves(demand: Demand) -> Bool {
-  demand is Demand { position: some(_), has_room: true, is_low: true }
+  demand is Demand { position: some(_), is_low: true, .. } and demand.room != 0
 }
 
 // The packet to split next. If its track has no room, it borrows a buffer.
@@ -35,7 +38,7 @@ pub fn choose(video: Demand, audio: Demand, cursor: Size, spare: Size) -> Route?
     (chosen, other) = if route.track is :video { (video, audio) } else { (audio, video) }
 
     // No packet is skipped, and space is only borrowed if it's there and the other track needs it.
-    chosen.position == route.position and (chosen.has_room or (spare > 0 and starves(other)))
+    chosen.position == route.position and (chosen.room > 0 or (spare > 0 and starves(other)))
   }
 
   (track, near, far) = if comes_first(video.position, audio.position, cursor) {
@@ -45,12 +48,17 @@ pub fn choose(video: Demand, audio: Demand, cursor: Size, spare: Size) -> Route?
   }
 
   position = try near.position
-  if near.has_room { return Route { track, position } }
-  if not far.is_starving() { return none }
+  if not far.is_starving() {
+    return if near.room > 0 { Route { track, position } } else { none }
+  }
 
   // Each packet in the gap needs one buffer at most.
   far_position = try far.position
-  if 0 < far_position - position <= spare {
+  is_on_the_way = 0 < far_position - position <= near.room + spare
+
+  // Finishing a block costs no read, and keeps two starving tracks from jumping for each packet.
+  goes_first = near.room > 0 and (near.is_in_hand or near.start <= far.start)
+  if is_on_the_way or goes_first {
     Route { track, position }
   } else {
     Route { track: track.other(), position: far_position }

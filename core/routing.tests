@@ -1,10 +1,10 @@
-fn full(position: Size) -> Demand { Demand { position, has_room: false, is_low: false } }
+const finished = Demand { position: none, start: 0s, is_in_hand: false, room: 1, is_low: true }
 
-fn content(position: Size) -> Demand { Demand { position, has_room: true, is_low: false } }
+fn starving(position: Size) -> Demand { Demand { ..finished, position } }
 
-fn starving(position: Size) -> Demand { Demand { position, has_room: true, is_low: true } }
+fn content(position: Size) -> Demand { Demand { ..starving(position), is_low: false } }
 
-const finished = Demand { position: none, has_room: true, is_low: true }
+fn full(position: Size) -> Demand { Demand { ..content(position), room: 0 } }
 
 fn to(track: Track, position: Size) -> Route { Route { track, position } }
 
@@ -26,4 +26,13 @@ test "the splitter only goes back for a track that starves, or is the last one l
   expect choose(content(5), full(90), 89, 9) is none
   expect choose(starving(5), full(90), 89, 9) == to(:video, 5)
   expect choose(content(5), finished, 89, 9) == to(:video, 5)
+}
+
+test "a track with room gives way to a starving one whose frame is earlier and out of reach" {
+  later = Demand { ..each(content(5), starving(5)), start: 1s, room: 3 }
+  expect choose(later, starving(each(2, 18)), 4, 9)?.track == :audio
+  expect choose(later, starving(17), 4, 9) == to(:video, 5)
+  expect choose(later, content(18), 4, 9) == to(:video, 5)
+  expect choose(later, Demand { ..starving(18), start: 1s }, 4, 9) == to(:video, 5)
+  expect choose(Demand { ..later, is_in_hand: true }, starving(18), 4, 9) == to(:video, 5)
 }
