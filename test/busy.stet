@@ -3,16 +3,52 @@
 
 import playback { Clip, Phase, Player }
 
+const length = 60ms
+
+type Command = nothing | seek | pause | resume | stop
+
 // Polls without waiting.
-fn spin_until(phase: Phase) {
+fn spin_until(phases: [Phase]) {
   started = Clock.monotonic()
-  while playback.status().phase != phase {
+  while not phases.has(playback.status().phase) {
     if Clock.monotonic() - started > 20s { panic("playback is held up") }
   }
 }
 
+// Gives the commands, and sees each take its full effect before the next.
+fn give_all(commands: [Command], starts_paused: Bool) {
+  var is_paused = starts_paused
+  for command in commands {
+    match command {
+      :nothing => {}
+      :seek => _ = playback.seek(10ms)
+      :pause => {
+        playback.pause()
+        is_paused = true
+      }
+      :resume => {
+        playback.resume()
+        is_paused = false
+      }
+      :stop => {
+        playback.stop()
+        return spin_until([:stopped])
+      }
+    }
+
+    spin_until(if is_paused { [:paused, :ended] } else { [:ended] })
+  }
+}
+
 fn main() {
-  with Player = playback.open(Clip { length: 100ms }.media()) {
-    playback.run((_, _) => :presented, () => spin_until(:ended))
+  for starts_paused in [false, true] {
+    for first in Command.all {
+      for second in Command.all {
+        with Player = playback.open(Clip { length }.media()) {
+          if starts_paused { playback.pause() }
+          playback.run((_, _) => :presented, () => give_all([first, second], starts_paused))
+        }
+      }
+    }
   }
 }
