@@ -31,7 +31,7 @@ demo/main.stet pauses and scrubs through a badly interleaved clip. Build it with
 |-|-|
 | `Media.new(packets)`, `Clip { … }.media()` | Makes a simulated file, from your own packets in any interleaving, or at a steady frame rate. |
 | `open(media, options)` | Allocates every buffer. core/options.stet lists the sizes, the pacing and how long each stage's work takes. |
-| `run(present, control)` | Plays while `control` runs, then stops and returns its result. Call it from `main`'s own task. |
+| `run(present, control)` | Plays while `control` runs, then stops and returns its result. Call it from `main`'s own task. To start paused or at another time, give those commands first. |
 | `seek(time)` | Returns the new segment's number once the seek is acknowledged, without waiting for the new frames. |
 | `pause()`, `resume()` | While paused, only the picture that a seek lands on is presented. |
 | `stop()` | Ends playback for good. |
@@ -79,5 +79,5 @@ Each job that's handed back is checked against the numbers and segments of the o
 
 ## What's only tested
 - That playback always gets to the end, with the two tracks merged in order of time and the right content in every frame, and that the index matches the packets that it was built from. The core runs against a plain model, with generated files, pool sizes, commands and orders of steps.
-- What the threads do: that a wake reaches its stage and cuts its work short, that `present` is only called while its frame is on offer, that a frame which a pause interrupts is presented once, and that every job is handed back however `run` ends. Simulations vary the order of threads, with two viewers scrubbing or pausing at once, and test/scrub.stet scrubs on real ones.
+- What the threads do: that a wake reaches its stage and cuts its work short, that `present` is only called while its frame is on offer, that a frame which a pause interrupts is presented once, and that every job is handed back however `run` ends. Simulations vary the order of threads, with two viewers scrubbing or pausing at once, and test/scrub.stet scrubs on real ones. test/busy.stet has a caller that never waits.
 - Pacing, how soon a seek lands, and the rest of the status.

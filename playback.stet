@@ -54,6 +54,9 @@ pub fn run<R: Owned, E: Copy>(
   (_, ending) = tasks.all(
     () => run_stages(present),
     () => {
+      // This task starts first, and the stages' threads can't start until it waits.
+      _ = tasks.sleep(0s)
+
       ended = Ending<R, E>.returned(control()) catch e { :failed(e) }
       Player.stop()
       ended
