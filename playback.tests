@@ -568,3 +568,20 @@ test "no frame is late, whatever the tracks' frame rates and interleaving" (
   with Player = open(media, options) { run(record, wait_for_end) }
   expect worst_lateness() == 0s
 }
+
+test "a caller that's waiting for the end gets there, even if another moves on at once" {
+  sim.set_max_delay(0ms)
+  (mover, loops) = (each(0, 1), each(false, true))
+  with Player = open(Clip { length: 100ms }.media(), small) {
+    run(record, () => tasks.each_index(2, caller => {
+      wait_for_end()
+      if caller != mover {
+        expect status().segment <= 1 and presented_in(1).size < presented_in(0).size
+      } else if loops {
+        _ = seek(0s)
+      } else {
+        stop()
+      }
+    }))
+  }
+}
