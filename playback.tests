@@ -585,3 +585,30 @@ test "a caller that's waiting for the end gets there, even if another moves on a
     }))
   }
 }
+
+type Goal = arrival | ending
+type Caller = Int where 0 <= it < 3
+
+test "every waiter returns when its goal is reached, whatever commands come next" (
+  goal: Goal,
+  mover: Caller,
+  commands: [Command; 2],
+) {
+  sim.set_max_delay(0ms)
+  with Player = open(Clip { length: 6s }.media(), Options { ..small, read_time: 1ms }) {
+    _ = seek(5_900ms)
+    times = simulate(only: [], () => run(record, () => tasks.map_index(3, caller => {
+      if goal is :arrival { wait_for_arrival() } else { wait_for_end() }
+      returned = Clock.monotonic()
+      for command in commands {
+        if caller == mover and status().phase is not :stopped { give(command) }
+      }
+
+      returned
+    })))
+
+    shown = Screen.all().filter(seen => seen.frame.segment == 1)
+    reached = if goal is :arrival { shown[0].at } else { shown[shown.size - 1].at }
+    expect times == [reached; 3]
+  }
+}
