@@ -22,5 +22,6 @@
 - The position stands still while playback is priming or paused, and after a stop it stays where playback had got to. It never passes a frame that's still to be presented, or the end.
 - Opening counts as a seek to 0s, numbered 0. Commands given before `run` take effect when it starts.
 - After a stop, or once `run` has returned, seek, pause, resume and the two waits fail with `:stopped`. To play again, open a new pipeline.
+- A wait that has begun succeeds once its landing or end comes, even if another caller seeks or stops before it wakes.
 - A command whose wait for acknowledgment is canceled fails with `:canceled`, but still takes effect. That's also what a seek from inside `present` does.
 - A failure of `present` ends `run`, unless a command had just canceled its waits. Then it counts as `:interrupted`.

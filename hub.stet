@@ -38,30 +38,34 @@ pub port type Hub {
 // Whether every stage that's marked as blocked has nothing to do, and callers see the pipeline's
 // true state.
 spec fn Hub.is_up_to_date(self) -> Bool {
-  @milestones == milestones_of(@pipeline)
+  @milestones == @milestones.updated(@pipeline)
     and @jumps_signaled == @pipeline.feed.jumps
     and every slot, stage in Stage.all { not (@is_blocked[slot] and @pipeline.has_job_for(stage)) }
 }
 
-// What a caller can wait for.
+// What a caller can wait for. A landing or an end is remembered by its segment, since another
+// command may come before the caller wakes.
 internal data Milestones {
-  has_acknowledged: Bool,
-  has_arrived: Bool,
-  has_ended: Bool,
-  is_stopped: Bool,
+  has_acknowledged: Bool = true,
+  is_stopped: Bool = false,
+  segment: Size = 0,
+  last_arrived: Size? = none,
+  last_ended: Size? = none,
 }
 
-fn milestones_of(pipeline: Pipeline) -> Milestones {
+fn Milestones.updated(self, pipeline: Pipeline) -> Milestones {
   claim result.has_acknowledged == pipeline.presenter.has_acknowledged()
 
   // Once a stop is acknowledged, no frame is on offer.
   claim if pipeline.is_stopped and result.has_acknowledged { pipeline.presenter.offered is none }
 
+  segment = pipeline.presenter.segment()
   Milestones {
     has_acknowledged: pipeline.presenter.has_acknowledged(),
-    has_arrived: pipeline.presenter.has_arrived(),
-    has_ended: pipeline.presenter.has_ended(),
     is_stopped: pipeline.is_stopped,
+    segment,
+    last_arrived: if pipeline.presenter.has_arrived() { segment } else { @last_arrived },
+    last_ended: if pipeline.presenter.has_ended() { segment } else { @last_ended },
   }
 }
 
@@ -73,7 +77,7 @@ fn Hub.new(take media: Media, options: Options) -> Hub {
     options,
     signals: Stage.all.map(_ => tasks.Notify.new()),
     progress: tasks.Notify.new(),
-    milestones: milestones_of(state),
+    milestones: Milestones {}.updated(state),
     jumps_signaled: state.feed.jumps,
     buffer_count: state.free_buffers(),
     pipeline: state,
@@ -231,7 +235,7 @@ fn Hub.wake_waiters(edit self) {
     wake(@signals[Int(Stage.reader)])
   }
 
-  milestones = milestones_of(@pipeline)
+  milestones = @milestones.updated(@pipeline)
   if milestones != @milestones {
     @milestones = milestones
     wake(@progress)
@@ -258,7 +262,7 @@ internal fn Hub.status(self) -> Status uses Clock {
   claim result.buffers_out == @pipeline.queued_buffers() + @pipeline.held_buffers()
 
   Status {
-    phase: phase_of(@milestones, @pipeline.presenter.is_paused),
+    phase: phase_of(@pipeline),
     position: @pipeline.presenter.position(Clock.monotonic()),
     segment: @pipeline.presenter.segment(),
     blocked: Stage.all.filter(stage => @is_blocked[Int(stage)]),
@@ -268,9 +272,9 @@ internal fn Hub.status(self) -> Status uses Clock {
   }
 }
 
-fn phase_of(reached: Milestones, is_paused: Bool) -> Phase {
-  if reached.is_stopped { return :stopped }
-  if reached.has_ended { return :ended }
-  if not reached.has_arrived { return :priming }
-  if is_paused { :paused } else { :playing }
+fn phase_of(pipeline: Pipeline) -> Phase {
+  if pipeline.is_stopped { return :stopped }
+  if pipeline.presenter.has_ended() { return :ended }
+  if not pipeline.presenter.has_arrived() { return :priming }
+  if pipeline.presenter.is_paused { :paused } else { :playing }
 }

@@ -110,12 +110,12 @@ pub fn stop() fails PlayerError uses Player, tasks {
 
 // Waits until the newest seek has landed: both tracks are primed, and its picture was presented.
 pub fn wait_for_arrival() fails PlayerError uses Player, tasks {
-  wait_while_running(reached => reached.has_arrived)
+  wait_while_running(reached => reached.last_arrived)
 }
 
 // Waits until the last frame has been presented.
 pub fn wait_for_end() fails PlayerError uses Player, tasks {
-  wait_while_running(reached => reached.has_ended)
+  wait_while_running(reached => reached.last_ended)
 }
 
 pub fn status() -> Status uses Player { Player.status() }
@@ -126,10 +126,15 @@ spec fn was_acknowledged() -> Bool {
 
 fn wait_for_acknowledgment() fails PlayerError { wait_for(reached => reached.has_acknowledged) }
 
-fn wait_while_running(is_done: pure fn(Milestones) -> Bool) fails PlayerError {
-  wait_for(reached => reached.is_stopped or is_done(reached))
-  if Player.reached().is_stopped { fail :stopped }
+// Waits until the current segment, or a later one, has reached the milestone that `last` picks.
+fn wait_while_running(last: pure fn(Milestones) -> Size?) fails PlayerError {
+  asked = Player.reached()
+  if asked.is_stopped { fail :stopped }
+  wait_for(reached => reached.is_stopped or is_since(last(reached), asked.segment))
+  if not is_since(last(Player.reached()), asked.segment) { fail :stopped }
 }
+
+fn is_since(reached: Size?, segment: Size) -> Bool { reached is some(last) and last >= segment }
 
 fn wait_for(is_done: pure fn(Milestones) -> Bool) fails PlayerError {
   if not Player.progress_signal().wait_until(() => is_done(Player.reached())) { fail :canceled }

@@ -589,6 +589,10 @@ test "a caller that's waiting for the end gets there, even if another moves on a
 type Goal = arrival | ending
 type Caller = Int where 0 <= it < 3
 
+fn wait_for_goal(goal: Goal) {
+  if goal is :arrival { wait_for_arrival() } else { wait_for_end() }
+}
+
 test "every waiter returns when its goal is reached, whatever commands come next" (
   goal: Goal,
   mover: Caller,
@@ -598,7 +602,7 @@ test "every waiter returns when its goal is reached, whatever commands come next
   with Player = open(Clip { length: 6s }.media(), Options { ..small, read_time: 1ms }) {
     _ = seek(5_900ms)
     times = simulate(only: [], () => run(record, () => tasks.map_index(3, caller => {
-      if goal is :arrival { wait_for_arrival() } else { wait_for_end() }
+      wait_for_goal(goal)
       returned = Clock.monotonic()
       for command in commands {
         if caller == mover and status().phase is not :stopped { give(command) }
@@ -610,5 +614,17 @@ test "every waiter returns when its goal is reached, whatever commands come next
     shown = Screen.all().filter(seen => seen.frame.segment == 1)
     reached = if goal is :arrival { shown[0].at } else { shown[shown.size - 1].at }
     expect times == [reached; 3]
+  }
+}
+
+test "a wait isn't satisfied by an earlier segment's end, or by a stop" {
+  sim.set_max_delay(0ms)
+  goal = each(Goal.all)
+  with Player = open(Clip { length: 100ms }.media(), Options { ..small, read_time: 1ms }) {
+    run(record, () => {
+      wait_for_end()
+      _ = seek(0s)
+      _ = tasks.all(() => stop(), () => { expect wait_for_goal(goal) fails :stopped })
+    })
   }
 }
