@@ -628,3 +628,17 @@ test "a wait isn't satisfied by an earlier segment's end, or by a stop" {
     })
   }
 }
+
+test "the position goes on after a pause in the last frame" {
+  sim.set_max_delay(0ms)
+  slide = Packet { track: :video, duration: 10s, is_key: true, content: 0 }
+  with Player = open(Media.new([slide; 2]), small) {
+    run(record, () => {
+      _ = tasks.sleep(12s)
+      pause()
+      resume()
+      _ = tasks.sleep(3s)
+      expect status().position == 15s
+    })
+  }
+}
