@@ -1,7 +1,7 @@
 // The end of the pipeline: the lanes of decoded frames, and which frame is presented when.
 
 import ./lane { Buffer, Label, Lane }
-import ./media { Media, Track }
+import ./media { Media, Timeline, Track }
 import ./options { Options }
 
 pub data Frame {
@@ -50,6 +50,12 @@ pub type Presenter {
   }
   // The clock stands still while playback is paused or priming.
   claim if @is_paused or not @is_primed { @clock.since is none }
+  // Otherwise it only waits for the segment's first frame.
+  claim if not @is_primed or (not @is_paused and @clock.since is none) {
+    @offered?.segment != @frames[0].segment and every slot in 0..2 {
+      is_unplayed(@media.timelines[slot], @next_frame[slot], @target)
+    }
+  }
   // Only a seek changes the segment, so an old one never becomes current again.
   claim every pub method except [restart] { @segment() == (old self).segment() }
   // Only a seek, or a frame's being presented, changes which frames come next.
@@ -69,6 +75,11 @@ pub type Presenter {
   claim every slot in 0..2 { @frames[slot].share >= @options.prime_frames }
 
 pub spec fn Presenter.is_primed_in_time(self) -> Bool { @is_primed or not @has_both_tracks() }
+
+// Whether a track is still at the frame that a seek to `target` starts it at.
+spec fn is_unplayed(timeline: Timeline, next_frame: Int, target: Duration) -> Bool {
+  target < 0s or timeline.is_frame_at(next_frame, target)
+}
 
 spec fn label_on_offer(offered: Frame?, slot: Int) -> Label? {
   frame = try offered
