@@ -59,7 +59,7 @@ These hold for any file and options, and any order of commands and stages' steps
 - After a seek, each decoder gets its packets in order, starting at the last self-contained frame at or before the requested time. The reader and the splitter are told the right place in the file for each.
 - After a seek, each track's next frame is the one that contains the requested time, and a track only moves on when a frame is presented, by one frame. The buffer that's offered is the one that the decoder was given for that frame.
 - Nothing is offered until both tracks are primed, and no sound is offered while paused.
-- A seek leaves the position standing at its time, and a pause or a stop leaves it standing where it was.
+- A seek leaves the position standing at its time, and a pause or a stop leaves it standing where it was. Once a segment has presented a frame, its clock is only stopped while playback is paused.
 
 **Starving and waiting**
 - While a decoder waits for a packet that's still to come, the reader or the splitter has a job or can start one, whatever state the other track is in. Space is only borrowed for the sake of a track that's starving.

@@ -191,10 +191,10 @@ internal fn Hub.pause(edit self) fails PlayerError uses Clock, tasks {
   @signal_all()
 }
 
-internal fn Hub.resume(edit self) fails PlayerError uses tasks {
+internal fn Hub.resume(edit self) fails PlayerError uses Clock, tasks {
   claim never panics
 
-  @pipeline.resume()
+  @pipeline.resume(Clock.monotonic())
   @wake_waiters()
 }
 

@@ -103,12 +103,12 @@ pub fn Pipeline.pause(edit self, now: MonotonicTime) fails PlayerError {
   @presenter.pause(now)
 }
 
-pub fn Pipeline.resume(edit self) fails PlayerError {
+pub fn Pipeline.resume(edit self, now: MonotonicTime) fails PlayerError {
   claim fails == @is_stopped
   claim if succeeds { not @presenter.is_paused }
 
   if @is_stopped { fail :stopped }
-  @presenter.resume()
+  @presenter.resume(now)
 }
 
 // Flushes for the last time. The feed is left with nothing to read, and the presenter where it was.

@@ -148,7 +148,7 @@ fn Rig.seek(edit self, time: Duration) {
 
 fn Rig.set_paused(edit self, is_paused: Bool) {
   @is_paused = is_paused
-  (if is_paused { @pipeline.pause(now) } else { @pipeline.resume() }) catch e { panic("{e}") }
+  (if is_paused { @pipeline.pause(now) } else { @pipeline.resume(now) }) catch e { panic("{e}") }
 }
 
 // Stops the pipeline, has the stages hand back their jobs, and returns the number of free buffers.
@@ -233,7 +233,7 @@ test "a command that's refused changes nothing" {
   pipeline.stop(now)
   expect pipeline.seek(0s) fails :stopped
   expect pipeline.pause(now) fails :stopped
-  expect pipeline.resume() fails :stopped
+  expect pipeline.resume(now) fails :stopped
   expect pipeline.presenter.position(now) == 1s
 }
 

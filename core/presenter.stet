@@ -16,8 +16,8 @@ pub data Frame {
 // or a stop has made it stale.
 pub type Outcome = presented | interrupted
 
-// Read `position` at the time `since`. After a seek or a pause it stands still, until there's a
-// frame to present.
+// Read `position` at the time `since`. It stands still during a pause, and after a seek until
+// there's a frame to present.
 type MediaClock { position: Duration, since: MonotonicTime? = none }
 
 fn MediaClock.read(self, now: MonotonicTime) -> Duration {
@@ -140,9 +140,11 @@ pub fn Presenter.pause(edit self, now: MonotonicTime) {
   @is_paused = true
 }
 
-pub fn Presenter.resume(edit self) {
+pub fn Presenter.resume(edit self, now: MonotonicTime) {
   claim not @is_paused
+  claim @position(now) == (old self).position(now)
 
+  if @is_paused and @is_primed { @clock.since = now }
   @is_paused = false
 }
 

@@ -79,7 +79,7 @@ test "frames wait for their time, which a pause puts off" {
 
   presenter.pause(at(5_025ms))
   expect presenter.present_all(8s) == "" and presenter.position(at(8s)) == 25ms
-  presenter.resume()
+  presenter.resume(at(9s))
   expect presenter.present_all(9s) == "" and presenter.present_all(9_014ms) == ""
   expect presenter.present_all(9_015ms) == "video 1, audio 2"
 }
@@ -100,7 +100,7 @@ test "a seek while paused shows one picture and plays no sound" {
   presenter.decode(:video, [2, 3])
   presenter.decode(:audio, [5, 6])
   expect presenter.present_all() == "video 2"
-  presenter.resume()
+  presenter.resume(at(0s))
   expect presenter.present_all() == "audio 5, video 3, audio 6"
 }
 
@@ -112,7 +112,7 @@ test "a frame that a pause interrupts is offered again" {
   expect not presenter.has_acknowledged()
   presenter.finish_offer(job, :interrupted)
   expect presenter.has_acknowledged()
-  presenter.resume()
+  presenter.resume(at(1s))
   expect presenter.present_all(1s) == "audio 1"
 }
 
