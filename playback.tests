@@ -642,3 +642,15 @@ test "the position goes on after a pause in the last frame" {
     })
   }
 }
+
+test "a stop wakes every waiter on its own thread" {
+  sim.set_max_delay(0ms)
+  with Player = open(Clip { length: 1s }.media(), small) {
+    tasks.each_index(4, caller => if caller == 0 {
+      _ = tasks.sleep(1ms)
+      stop()
+    } else {
+      expect wait_for_end() fails :stopped
+    })
+  }
+}
