@@ -151,6 +151,16 @@ internal unique type Done =
 internal fn Hub.finish(edit self, take done: Done) uses tasks {
   claim never panics except [lane.one_more_flush, lane.wrong_job]
 
+  // A track moves on by one frame when its current one was presented, and at no other time.
+  claim every track: Track {
+    was_presented = old done is :was_offered(job, :presented)
+      and job.frame.track == track
+      and job.frame.segment == (old @pipeline).presenter.segment()
+
+    @pipeline.presenter.next_frame[Int(track)]
+      == (old @pipeline).presenter.next_frame[Int(track)] + Int(was_presented)
+  }
+
   match take done {
     :was_read(job) => @pipeline.finish_read(job)
     :was_split(job) => @pipeline.finish_split(job)
@@ -165,7 +175,13 @@ internal fn Hub.is_stale(self, stage: Stage, segment: Size) -> Bool {
   @pipeline.is_stale(stage, segment)
 }
 
-internal fn Hub.reached(self) -> Milestones { @milestones }
+internal fn Hub.reached(self) -> Milestones {
+  claim if @is_up_to_date() {
+    result.has_acknowledged == @pipeline.presenter.has_acknowledged()
+  }
+
+  @milestones
+}
 
 internal fn Hub.progress_signal(self) -> tasks.Notify { @progress }
 
@@ -193,6 +209,7 @@ internal fn Hub.pause(edit self) fails PlayerError uses Clock, tasks {
 
 internal fn Hub.resume(edit self) fails PlayerError uses Clock, tasks {
   claim never panics
+  claim if not @pipeline.is_stopped { succeeds and not @pipeline.presenter.is_paused }
 
   @pipeline.resume(Clock.monotonic())
   @wake_waiters()

@@ -98,6 +98,9 @@ pub fn Pipeline.seek(edit self, time: Duration) -> Size fails PlayerError {
 pub fn Pipeline.pause(edit self, now: MonotonicTime) fails PlayerError {
   claim fails == @is_stopped
   claim if succeeds { @presenter.is_paused }
+  claim if succeeds {
+    every later: MonotonicTime { @presenter.position(later) == (old @presenter).position(now) }
+  }
 
   if @is_stopped { fail :stopped }
   @presenter.pause(now)

@@ -99,6 +99,8 @@ spec fn Presenter.has_both_tracks(self) -> Bool {
 }
 
 pub fn Presenter.new(take media: Frozen<Media>, options: Options) -> Presenter {
+  claim result.is_primed == result.has_both_tracks()
+
   frames = [
     Lane.new(options.frames, options.video_frame_size),
     Lane.new(options.frames, options.audio_frame_size),
@@ -276,6 +278,12 @@ pub fn Presenter.start_offer(edit self, now: MonotonicTime) -> Offer? {
       and offer.buffer.number == frame.number
       and frame.number == @next_frame[Int(frame.track)]
       and (not @is_paused or (frame.track is :video and frame.start <= @target))
+  }
+
+  // The frame's times are those in the index.
+  claim if result is some(offer) {
+    entry = @media.timelines[Int(offer.frame.track)].frames[offer.frame.number]
+    offer.frame.start == entry.start and offer.frame.end == entry.end
   }
 
   frame = try @ready_frame()
