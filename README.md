@@ -57,7 +57,7 @@ These hold for any file and options, and any order of commands and stages' steps
 - Only frames of the newest segment are offered for presentation. A seek or a stop doesn't count as acknowledged while an older frame is on offer, and a pause doesn't while anything but the picture at the target is.
 - `seek`, `pause` and `stop` only succeed once they've given their command and then seen an acknowledgment.
 - After a seek, each decoder gets its packets in order, starting at the last self-contained frame at or before the requested time. The reader and the splitter are told the right place in the file for each.
-- After a seek, each track's next frame is the one that contains the requested time, and a track only moves on when a frame is presented, by one frame. The buffer that's offered is the one that the decoder was given for that frame.
+- After a seek, each track's next frame is the one that contains the requested time, and a track only moves on when a frame is presented, by one frame. It's offered with the times that the index has for it, in the buffer that the decoder was given for it.
 - Nothing is offered until both tracks are primed, and no sound is offered while paused.
 - A seek leaves the position standing at its time, and a pause or a stop leaves it standing where it was. Once a segment has presented a frame, its clock is only stopped while playback is paused.
 
@@ -80,4 +80,5 @@ Each job that's handed back is checked against the numbers and segments of the o
 ## What's only tested
 - That playback always gets to the end, with the two tracks merged in order of time and the right content in every frame, and that the index matches the packets that it was built from. The core runs against a plain model, with generated files, pool sizes, commands and orders of steps.
 - What the threads do: that a wake reaches its stage and cuts its work short, that `present` is only called while its frame is on offer, that a frame which a pause interrupts is presented once, and that every job is handed back however `run` ends. Simulations vary the order of threads, with two viewers scrubbing or pausing at once, and test/scrub.stet scrubs on real ones. test/busy.stet has a caller that never waits.
-- Pacing, how soon a seek lands, and the rest of the status.
+- When `wait_for_arrival` and `wait_for_end` return.
+- Pacing, that no frame is late if the primed frames outlast the reads in between, how soon a seek lands, and the rest of the status.
