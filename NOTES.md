@@ -1,10 +1,7 @@
 # Notes
 
 ## Open questions
-- SPEC.md gives no number for "quickly". It's taken to mean that a seek never waits for work from before it, and decodes nothing before the nearest self-contained frame.
-- SPEC.md doesn't say what a seek shows while playback is paused. Here it shows the picture at the new position, plays no sound, and stays paused.
-- SPEC.md wants both borrowing and a quick first frame, which can conflict. Here the reader goes straight through any gap that the free and spare buffers can hold, so a seek in a badly interleaved file may take several reads, and more with larger queues. It could jump instead, which would land sooner and read parts of the file twice.
-- SPEC.md doesn't say what "primed" takes. Here it's `prime_frames` of each track, however long they last, so a seek in a slide show also waits for the next slide. It could be a length of time instead.
+None.
 
 ## Rules that must always hold
 1. Once my seek is acknowledged, I see and hear nothing from before it.
@@ -13,8 +10,15 @@
 4. Seek, pause and stop work even while every stage is blocked.
 5. However badly a file is interleaved, sound and picture never starve each other.
 6. Every buffer returns to its pool, whatever state the pipeline is stopped in.
+7. While I drag, pictures keep coming however fast I move, and wherever I rest, the screen ends on exactly the wanted picture, correctly decoded.
+8. Once a drag's beginning or end is acknowledged, I see and hear nothing from before it.
+9. I can drag, release and stop while every stage is blocked, and every buffer still returns to its pool.
 
 ## Other rules
+- A first frame that arrives "quickly" means that a seek never waits for work from before it, and decodes nothing before the nearest self-contained frame.
+- A seek while paused shows the picture at the new position, plays no sound, and stays paused.
+- The reader goes straight through any gap that the free and spare buffers can hold. So a seek in a badly interleaved file may take several reads, and more with larger queues.
+- Priming takes `prime_frames` of each track, however long they last, so a seek in a slide show also waits for the next slide.
 - A seek to a negative time, or past the end, fails with `:out_of_range` and changes nothing. A seek to the very end is allowed, and presents nothing.
 - Reaching the end doesn't stop the pipeline, so the viewer can still seek back.
 - If one track is shorter, the other plays on alone. Either may be empty.
@@ -23,8 +27,26 @@
 - No frame is dropped for being late. One that's more than `max_lateness` late sets the clock back.
 - The position stands still while playback is priming or paused, and after a stop it stays where playback had got to. It never passes a frame that's still to be presented, or the end.
 - Opening counts as a seek to 0s, numbered 0. Commands given before `run` take effect when it starts. A stop takes a number too, so the status's `segment` is then one more than the last seek's.
-- After a stop, or once `run` has returned, seek, pause, resume and the two waits fail with `:stopped`. To play again, open a new pipeline.
-- A wait that has begun succeeds once its landing or end comes, even if another caller seeks or stops before it wakes.
+- After a stop, or once `run` has returned, seek, drag, release, pause, resume and the two waits fail with `:stopped`. To play again, open a new pipeline.
+- A wait that has begun succeeds once its landing or end comes, even if another caller seeks, drags or stops before it wakes.
 - A command whose wait for acknowledgment is canceled fails with `:canceled`, but still takes effect. That's also what a seek from inside `present` does.
 - If several callers give commands at once, one may also wait for the others' acknowledgments.
 - A failure of `present` ends `run`, unless a command had just canceled its waits. Then it counts as `:interrupted`.
+
+### Dragging
+- The first drag command begins a drag. Like a seek, it takes the next segment number, which the drag's pictures carry, and returns it once acknowledged.
+- Later ones only move the drag. A move cancels none of the output's waits, and returns the same number at once, even if another caller is still waiting for the beginning's acknowledgment.
+- Release is exactly a seek to the drag's newest time, and an ordinary seek also ends a drag. With no drag, release changes nothing, and returns the current number once that's acknowledged.
+- A drag command fails as a seek does, and then changes nothing.
+- A drag shows only pictures, each as soon as it's decoded, without waiting for sound, priming or the clock.
+- The wanted picture contains the newest time, or is the last one if the pictures have ended by then. Media without pictures shows nothing.
+- "On screen" is the picture that this drag last presented. It's never presented twice running.
+- The wanted picture's stand-in is the nearest self-contained picture at or before it. It comes first if nothing is on screen, or if it's strictly nearer to the wanted picture than the one on screen is, counting pictures. Otherwise the wanted picture comes directly.
+- Nothing else is presented. One picture is under way at a time, from when it's chosen until the output has presented it, and the moves made meanwhile collapse into the newest.
+- No move cancels a stand-in that's under way, or a picture that the output holds.
+- An exact picture that's under way is given up for a move that calls for a stand-in, or whose picture the decoder has yet to pass on its way there. Any other move waits for it, even one back to the picture on screen.
+- From rest, moving forward never decodes the picture on screen again, or any before it.
+- Pause and resume during a drag leave its pictures alone, and only settle whether playback is paused afterward.
+- During a drag the status's phase is `:dragging`, and its position is the newest time. A stop leaves the position there.
+- Waiting for arrival returns once the wanted picture is on screen and no other is under way, or at once if there are no pictures. If the drag ends first, it waits for that seek's landing.
+- A drag never counts as reaching the end, and nor does a stop during one.
