@@ -43,12 +43,12 @@ spec fn Hub.is_up_to_date(self) -> Bool {
     and every slot, stage in Stage.all { not (@is_blocked[slot] and @pipeline.has_job_for(stage)) }
 }
 
-// What a caller can wait for. A landing or an end is remembered by its segment, since another
-// command may come before the caller wakes.
+// What a caller can wait for. A landing or an end is remembered by the flush that it followed,
+// since another command may come before the caller wakes.
 internal data Milestones {
   has_acknowledged: Bool = true,
   is_stopped: Bool = false,
-  segment: Size = 0,
+  flushes: Size = 0,
   last_arrived: Size? = none,
   last_ended: Size? = none,
 }
@@ -59,13 +59,13 @@ fn Milestones.updated(self, pipeline: Pipeline) -> Milestones {
   // Once a stop is acknowledged, no frame is on offer.
   claim if pipeline.is_stopped and result.has_acknowledged { pipeline.presenter.offered is none }
 
-  segment = pipeline.presenter.segment()
+  flushes = pipeline.presenter.flushes()
   Milestones {
     has_acknowledged: pipeline.presenter.has_acknowledged(),
     is_stopped: pipeline.is_stopped,
-    segment,
-    last_arrived: if pipeline.presenter.has_arrived() { segment } else { @last_arrived },
-    last_ended: if pipeline.presenter.has_ended() { segment } else { @last_ended },
+    flushes,
+    last_arrived: if pipeline.presenter.has_arrived() { flushes } else { @last_arrived },
+    last_ended: if pipeline.presenter.has_ended() { flushes } else { @last_ended },
   }
 }
 
@@ -155,7 +155,7 @@ internal fn Hub.finish(edit self, take done: Done) uses tasks {
   claim every track: Track {
     was_presented = old done is :was_offered(job, :presented)
       and job.frame.track == track
-      and job.frame.segment == (old @pipeline).presenter.segment()
+      and job.frame.segment == (old @pipeline).presenter.segment
 
     @pipeline.presenter.next_frame[Int(track)]
       == (old @pipeline).presenter.next_frame[Int(track)] + Int(was_presented)
@@ -190,7 +190,7 @@ internal fn Hub.seek(edit self, time: Duration) -> Size fails PlayerError uses t
   claim if succeeds { Hub.signal_all called }
   claim fails == (old @pipeline.is_stopped or time < 0s or time > @pipeline.media.duration())
   claim if succeeds {
-    @pipeline.presenter.target == time and result == @pipeline.presenter.segment()
+    @pipeline.presenter.target == time and result == @pipeline.presenter.segment
   }
 
   segment = @pipeline.seek(time)
@@ -281,7 +281,7 @@ internal fn Hub.status(self) -> Status uses Clock {
   Status {
     phase: phase_of(@pipeline),
     position: @pipeline.presenter.position(Clock.monotonic()),
-    segment: @pipeline.presenter.segment(),
+    segment: @pipeline.presenter.segment,
     blocked: Stage.all.filter(stage => @is_blocked[Int(stage)]),
     buffers_out: @buffer_count - @pipeline.free_buffers(),
     most_borrowed: @pipeline.feed.most_borrowed,

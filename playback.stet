@@ -126,15 +126,16 @@ spec fn was_acknowledged() -> Bool {
 
 fn wait_for_acknowledgment() fails PlayerError { wait_for(reached => reached.has_acknowledged) }
 
-// Waits until the current segment, or a later one, has reached the milestone that `last` picks.
+// Waits until the milestone that `last` picks has been reached, after the latest flush or a later
+// one.
 fn wait_while_running(last: pure fn(Milestones) -> Size?) fails PlayerError {
   asked = Player.reached()
   if asked.is_stopped { fail :stopped }
-  wait_for(reached => reached.is_stopped or is_since(last(reached), asked.segment))
-  if not is_since(last(Player.reached()), asked.segment) { fail :stopped }
+  wait_for(reached => reached.is_stopped or is_since(last(reached), asked.flushes))
+  if not is_since(last(Player.reached()), asked.flushes) { fail :stopped }
 }
 
-fn is_since(reached: Size?, segment: Size) -> Bool { reached is some(last) and last >= segment }
+fn is_since(reached: Size?, flushes: Size) -> Bool { reached is some(last) and last >= flushes }
 
 fn wait_for(is_done: pure fn(Milestones) -> Bool) fails PlayerError {
   if not Player.progress_signal().wait_until(() => is_done(Player.reached())) { fail :canceled }

@@ -22,6 +22,7 @@ pub type Feed {
   // Every spare buffer is in its pool, or is counted by the lane that borrowed it.
   claim @spare.size() + @packets[0].borrowed + @packets[1].borrowed == @spare_total
   claim @blocks.borrowed == 0
+  claim @packets[0].segment == @packets[1].segment
   // The splitter holds a block together with one packet, or else nothing.
   claim Int(@blocks.emptying is not none)
     == Int(@packets[0].filling is not none) + Int(@packets[1].filling is not none)
@@ -126,6 +127,8 @@ pub fn Feed.restart(edit self, time: Duration) {
   @blocks.flush(@cursor / @packets_per_block)
   @steer()
 }
+
+pub fn Feed.restarts(self) -> Size { @packets[0].segment }
 
 pub spec fn Feed.starts_for(self, time: Duration) -> Bool {
   every slot in 0..2 {

@@ -76,8 +76,8 @@ pub fn Pipeline.seek(edit self, time: Duration) -> Size fails PlayerError {
   // It succeeds whatever the stages are doing, and leaves nothing of an earlier seek queued.
   claim fails == (old @is_stopped or time < 0s or time > @media.duration())
   claim if succeeds {
-    result == (old @presenter).segment() + 1
-      and result == @presenter.segment()
+    result == (old @presenter).segment + 1
+      and result == @presenter.segment
       and @presenter.target == time
       and @feed.starts_for(time)
       and every slot in 0..2 {
@@ -92,7 +92,7 @@ pub fn Pipeline.seek(edit self, time: Duration) -> Size fails PlayerError {
   if not (0s <= time <= @media.duration()) { fail :out_of_range }
   @feed.restart(time)
   @presenter.restart(time)
-  @presenter.segment()
+  @presenter.segment
 }
 
 pub fn Pipeline.pause(edit self, now: MonotonicTime) fails PlayerError {
@@ -175,10 +175,10 @@ proof fn room_makes_work(pipeline: Pipeline, track: Track) {
   }
 }
 
-// Returns whether a flush has overtaken the job that a stage started in `segment`. The reader's
-// segments are its lane's, which also count the splitter's jumps.
+// Returns whether a flush has overtaken the job that a stage started in `segment`. That's its
+// lane's segment, and not the number that frames carry. The reader's also counts jumps.
 pub fn Pipeline.is_stale(self, stage: Stage, segment: Size) -> Bool {
-  segment != if stage is :reader { @feed.blocks.segment } else { @presenter.segment() }
+  segment != if stage is :reader { @feed.blocks.segment } else { @feed.restarts() }
 }
 
 pub fn Pipeline.start_read(edit self) -> Read? { @feed.start_read() }

@@ -1,6 +1,6 @@
 // The end of the pipeline: the lanes of decoded frames, and which frame is presented when.
 
-import ./lane { Buffer, Label, Lane }
+import ./lane { Buffer, Lane }
 import ./media { Media, Timeline, Track }
 import ./options { Options }
 
@@ -28,6 +28,7 @@ pub type Presenter {
   pub readonly media: Frozen<Media>,
   options: Options,
   pub readonly frames: [Lane; 2],               // by track
+  pub readonly segment: Size = 0,               // the number that frames carry
   pub readonly target: Duration = 0s,           // where this segment starts
   pub readonly next_frame: [Size; 2] = [0, 0],  // for each track, the frame to present next
   pub readonly is_primed: Bool,
@@ -35,29 +36,28 @@ pub type Presenter {
   clock: MediaClock = MediaClock { position: 0s },
   pub readonly offered: Frame? = none,  // the frame that the presentation stage is holding
 }
-  claim @frames[0].segment == @frames[1].segment
   claim @frames[0].borrowed == 0 and @frames[1].borrowed == 0
   // The frame on offer is the only one that's out of its lane.
-  claim every slot in 0..2 { @frames[slot].emptying == label_on_offer(@offered, slot) }
+  claim every slot in 0..2 { is_out_on_offer(@frames[slot], slot, @offered, @segment) }
   // Each lane goes on from the frame to present next, or from the one after if that's on offer.
   claim every slot in 0..2 {
     @frames[slot].front
       == @next_frame[slot]
         + Int(@frames[slot].emptying is some(label) and label.segment == @frames[slot].segment)
   }
-  claim if @offered is some(frame) and frame.segment == @frames[0].segment {
+  claim if @offered is some(frame) and frame.segment == @segment {
     @is_primed and frame.number == @next_frame[Int(frame.track)]
   }
   // The clock stands still while playback is paused or priming.
   claim if @is_paused or not @is_primed { @clock.since is none }
   // Otherwise it only waits for the segment's first frame.
   claim if not @is_primed or (not @is_paused and @clock.since is none) {
-    @offered?.segment != @frames[0].segment and every slot in 0..2 {
+    @offered?.segment != @segment and every slot in 0..2 {
       is_unplayed(@media.timelines[slot], @next_frame[slot], @target)
     }
   }
   // Only a seek changes the segment, so an old one never becomes current again.
-  claim every pub method except [restart] { @segment() == (old self).segment() }
+  claim every pub method except [restart] { @segment == old @segment }
   // Only a seek, or a frame's being presented, changes which frames come next.
   claim every pub method except [restart, finish_offer] { @next_frame == old @next_frame }
   // A frame stays on offer until the presentation stage hands it back, whatever commands come.
@@ -81,12 +81,16 @@ spec fn is_unplayed(timeline: Timeline, next_frame: Int, target: Duration) -> Bo
   target < 0s or timeline.is_frame_at(next_frame, target)
 }
 
-spec fn label_on_offer(offered: Frame?, slot: Int) -> Label? {
-  frame = try offered
-  if Int(frame.track) == slot {
-    Label { number: frame.number, segment: frame.segment }
+// Whether the buffer that's out of a lane is that of the frame on offer, and is stale just if the
+// frame is.
+spec fn is_out_on_offer(frames: Lane, slot: Int, offered: Frame?, segment: Int) -> Bool {
+  if offered is some(frame) and Int(frame.track) == slot {
+    frames.emptying is some(label)
+      and label.number == frame.number
+      and frame.segment <= segment
+      and (label.segment == frames.segment) == (frame.segment == segment)
   } else {
-    none
+    frames.emptying is none
   }
 }
 
@@ -109,11 +113,12 @@ pub fn Presenter.new(take media: Frozen<Media>, options: Options) -> Presenter {
   Presenter { is_primed: media.duration() == 0s, media, options, frames }
 }
 
-pub fn Presenter.segment(self) -> Size { @frames[0].segment }
+// Returns how often the pictures have been sent to a new place. Each landing follows such a flush.
+pub fn Presenter.flushes(self) -> Size { @frames[0].segment }
 
 // Drops all that's queued, and starts a new segment at the frames that contain `time`.
 pub fn Presenter.restart(edit self, time: Duration) {
-  claim @segment() == (old self).segment() + 1 and @target == time
+  claim @segment == old @segment + 1 and @target == time
   claim @frames[0].is_drained() and @frames[1].is_drained()
   claim if time >= 0s {
     every slot in 0..2 { @media.timelines[slot].is_frame_at(@next_frame[slot], time) }
@@ -126,6 +131,7 @@ pub fn Presenter.restart(edit self, time: Duration) {
     every now: MonotonicTime { @position(now) == time }
   }
 
+  @segment = lane.one_more_flush(@segment)
   @target = time
   @clock = MediaClock { position: time }
   @next_frame = [@media.timelines[0].frame_at(time), @media.timelines[1].frame_at(time)]
@@ -191,7 +197,7 @@ pub fn Presenter.upcoming(self) -> Frame? {
 fn Presenter.upcoming_in(self, track: Track) -> Frame? {
   number = @next_frame[Int(track)]
   entry = try @media.timelines[Int(track)].frames.get(number)
-  Frame { track, number, start: entry.start, end: entry.end, segment: @segment() }
+  Frame { track, number, start: entry.start, end: entry.end, segment: @segment }
 }
 
 // A frame that contains the target is due at the target, though it may start earlier.
@@ -205,17 +211,17 @@ fn Presenter.is_preview(self, frame: Frame) -> Bool {
 
 // Returns whether a frame may be presented, as things stand.
 pub fn Presenter.allows(self, frame: Frame) -> Bool {
-  frame.segment == @segment() and (not @is_paused or @is_preview(frame))
+  frame.segment == @segment and (not @is_paused or @is_preview(frame))
 }
 
 // Returns whether the commands so far have taken effect, which is when the presentation stage has
 // let go of any frame that they forbid.
 pub fn Presenter.has_acknowledged(self) -> Bool {
-  claim if result and @offered is some(frame) { frame.segment == @segment() }
+  claim if result and @offered is some(frame) { frame.segment == @segment }
   claim if @offered is none { result }
 
   // A pause waits for any frame but the picture at the target, and nothing else holds one up.
-  claim if @offered is some(frame) and frame.segment == @segment() {
+  claim if @offered is some(frame) and frame.segment == @segment {
     result == (not @is_paused or (frame.track is :video and frame.start <= @target))
   }
 
@@ -273,8 +279,8 @@ pub fn Presenter.start_offer(edit self, now: MonotonicTime) -> Offer? {
     frame = offer.frame
     old @is_primed
       and @offered == frame
-      and frame.segment == @segment()
-      and offer.buffer.segment == @segment()
+      and frame.segment == @segment
+      and offer.buffer.segment == @frames[Int(frame.track)].segment
       and offer.buffer.number == frame.number
       and frame.number == @next_frame[Int(frame.track)]
       and (not @is_paused or (frame.track is :video and frame.start <= @target))
@@ -302,14 +308,14 @@ pub fn Presenter.start_offer(edit self, now: MonotonicTime) -> Offer? {
 }
 
 pub fn Presenter.finish_offer(edit self, take job: Offer, outcome: Outcome) {
-  spec counts = outcome is :presented and (old job).frame.segment == (old self).segment()
+  spec counts = outcome is :presented and (old job).frame.segment == old @segment
   claim every track: Track {
     @next_frame[Int(track)]
       == (old @next_frame)[Int(track)] + Int(counts and track == old job.frame.track)
   }
 
   Offer { frame, buffer } = take job
-  is_current = frame.segment == @segment()
+  is_current = frame.segment == @segment
   if @offered.take() != frame { lane.wrong_job() }
   slot = Int(frame.track)
   match outcome {
