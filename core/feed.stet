@@ -120,8 +120,20 @@ pub fn Feed.restart(edit self, time: Duration) {
   claim if time >= @media.duration() { @is_exhausted() }
   claim @blocks.is_drained() and @packets[0].is_drained() and @packets[1].is_drained()
 
-  @packets[0].flush(@media.timelines[0].key_for(time))
-  @packets[1].flush(@media.timelines[1].key_for(time))
+  @restart_at(@media.timelines[0].key_for(time), @media.timelines[1].key_for(time))
+}
+
+// Sees to it that the video decoder gets to `picture`. Unless it's on its way there already, this
+// drops all that's queued, and starts again at the nearest self-contained picture, with no sound.
+pub fn Feed.head_for(edit self, picture: Size) {
+  key = @media.timelines[0].key_before(picture)
+  if key <= @packets[0].earliest() and @packets[0].front <= picture { return }
+  @restart_at(key, @media.frame_count(:audio))
+}
+
+fn Feed.restart_at(edit self, picture: Size, sound: Size) {
+  @packets[0].flush(picture)
+  @packets[1].flush(sound)
   end = @media.file.size / packet_size
   @cursor = min(@demand(:video).position else end, @demand(:audio).position else end)
   @blocks.flush(@cursor / @packets_per_block)

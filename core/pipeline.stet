@@ -88,11 +88,35 @@ pub fn Pipeline.seek(edit self, time: Duration) -> Size fails PlayerError {
     identical(self, old self)
   }
 
-  if @is_stopped { fail :stopped }
-  if not (0s <= time <= @media.duration()) { fail :out_of_range }
+  @check_destination(time)
   @feed.restart(time)
   @presenter.restart(time)
   @presenter.segment
+}
+
+// Begins a drag at `time`, in a new segment, or else moves the drag there. Returns its number.
+pub fn Pipeline.drag(edit self, time: Duration) -> Size fails PlayerError {
+  @check_destination(time)
+  if @presenter.drag is none {
+    @feed.restart(@media.duration())  // That leaves nothing to read until a picture is asked for.
+    @presenter.begin_drag(time)
+  } else {
+    @presenter.move_drag(time, @feed.packets[0].front)
+  }
+
+  if @presenter.picture_to_decode() is some(picture) { @feed.head_for(picture) }
+  @presenter.segment
+}
+
+// Ends any drag by a seek to its newest time, and returns the current segment's number.
+pub fn Pipeline.release(edit self) -> Size fails PlayerError {
+  if @is_stopped { fail :stopped }
+  if @presenter.drag is none { @presenter.segment } else { @seek(@presenter.target) }
+}
+
+fn Pipeline.check_destination(self, time: Duration) fails PlayerError {
+  if @is_stopped { fail :stopped }
+  if not (0s <= time <= @media.duration()) { fail :out_of_range }
 }
 
 pub fn Pipeline.pause(edit self, now: MonotonicTime) fails PlayerError {
@@ -199,7 +223,7 @@ pub fn Decode.perform(edit self, edit decoder: Decoder) {
 
 fn Pipeline.can_decode(self, track: Track) -> Bool {
   packets = @feed.packets[Int(track)]
-  @presenter.frames[Int(track)].free() > 0 and packets.queued() > 0 and packets.emptying is none
+  @presenter.has_room_for(track) and packets.queued() > 0 and packets.emptying is none
 }
 
 pub fn Pipeline.start_decode(edit self, track: Track) -> Decode? {
@@ -240,6 +264,7 @@ pub fn Pipeline.start_offer(edit self, now: MonotonicTime) -> Offer? { @presente
 
 pub fn Pipeline.finish_offer(edit self, take job: Offer, outcome: Outcome) {
   @presenter.finish_offer(job, outcome)
+  if @presenter.picture_to_decode() is some(picture) { @feed.head_for(picture) }
 }
 
 // Returns how many buffers are in their pools.

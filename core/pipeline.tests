@@ -4,7 +4,8 @@ import random
 import sim
 import tasks
 import ./media { Packet }
-import /tests/model { Expected, Runs }
+import ./presenter { Frame }
+import /tests/model { DragModel, Expected, Runs }
 
 type Few = Int where 1 <= it <= 3
 type Spare = Int where 0 <= it <= 6
@@ -52,6 +53,7 @@ unique type Rig {
   is_paused: Bool = false,
   has_started: Bool = false,
   expected: List<Expected>,
+  dragging: DragModel? = none,
 } must finish
 
 // Has a stage finish its job, or else start one. Returns false if it's blocked.
@@ -61,10 +63,16 @@ fn Rig.advance(edit self, stage: Stage, outcome: Outcome = :presented) -> Bool {
   match stage {
     :reader => if take @pipeline.start_read() is some(job) { put(edit @reading, job) }
     :splitter => if take @pipeline.start_split() is some(job) { put(edit @splitting, job) }
-    :video_decoder => if take @pipeline.start_decode(:video) is some(job) { put(edit @video, job) }
-    :audio_decoder => if take @pipeline.start_decode(:audio) is some(job) { put(edit @audio, job) }
+    :video_decoder => if take @pipeline.start_decode(:video) is some(job) {
+      if @dragging is some(dragging) { check_drag_decode(dragging, job.packet.number) }
+      put(edit @video, job)
+    }
+    :audio_decoder => if take @pipeline.start_decode(:audio) is some(job) {
+      expect @dragging is none
+      put(edit @audio, job)
+    }
     :presenter => if take @pipeline.start_offer(now) is some(job) {
-      @check_offer(job)
+      if @dragging is none { @check_offer(job) } else { @check_drag_offer(job) }
       put(edit @offering, job)
     }
   }
@@ -109,7 +117,14 @@ fn Rig.finish(edit self, stage: Stage, outcome: Outcome) -> Bool {
     }
     :presenter => {
       job = @offering.take() else return false
-      if outcome is :presented and job.frame.segment == @seeks { _ = @expected.remove(0) }
+      if outcome is :presented and job.frame.segment == @seeks {
+        if edit @dragging is some(dragging) {
+          dragging.show(job.frame.number)
+        } else {
+          _ = @expected.remove(0)
+        }
+      }
+
       @pipeline.finish_offer(job, outcome)
     }
   }
@@ -137,13 +152,74 @@ fn Rig.check_offer(edit self, job: Offer) {
   @has_started = true
 }
 
+// A drag only decodes what leads to a picture that may come, and going forward it repeats nothing.
+fn check_drag_decode(dragging: DragModel, number: Int) {
+  expect dragging.may_come.any(picture => dragging.key_of(picture) <= number <= picture)
+  if dragging.has_only_advanced and dragging.on_screen is some(shown) { expect number > shown }
+}
+
+fn Rig.check_drag_offer(edit self, job: Offer) {
+  edit dragging = @dragging else panic("there's a drag")
+  Frame { track, number, start, end, segment } = job.frame
+  expect segment == @seeks and dragging.may_come.has(number)
+  expect Expected { track, number, start, end, content: job.buffer.bytes.load_le64(0) }
+    == dragging.pictures[number]
+
+  dragging.may_come = [number]
+}
+
 fn Rig.seek(edit self, time: Duration) {
+  @expect_seek(@pipeline.seek(time) catch e { panic("{e}") }, time)
+}
+
+fn Rig.expect_seek(edit self, segment: Int, time: Duration) {
   @seeks += 1
-  expect (@pipeline.seek(time) catch e { panic("{e}") }) == @seeks
+  expect segment == @seeks
   expect @pipeline.presenter.has_acknowledged() == (@offering is none)
   @target = time
   @has_started = false
   @expected = model.frames_from(@packets, time)
+  @dragging = none
+}
+
+fn Rig.drag(edit self, time: Duration) {
+  if @dragging is none {
+    @seeks += 1
+    @dragging = DragModel.new(@packets)
+  }
+
+  is_held = @offering is some(job) and job.frame.segment == @seeks
+  if edit @dragging is some(dragging) { dragging.move(time, is_held) }
+  @target = time
+  expect (@pipeline.drag(time) catch e { panic("{e}") }) == @seeks
+  expect @pipeline.presenter.has_acknowledged() == (@offering is none or is_held)
+}
+
+fn Rig.release(edit self) {
+  segment = @pipeline.release() catch e { panic("{e}") }
+  if @dragging is none { expect segment == @seeks } else { @expect_seek(segment, @target) }
+}
+
+// Checks what a viewer can ask about a drag.
+fn Rig.check_drag_status(self) {
+  dragging = @dragging else return
+  presenter = @pipeline.presenter
+  expect presenter.has_arrived() == dragging.may_come.is_empty() and not presenter.has_ended()
+  expect presenter.position(now + 1h) == @target and presenter.is_paused == @is_paused
+}
+
+// Runs the stages until they're all blocked.
+fn Rig.settle(edit self) {
+  loop {
+    var has_moved = false
+    for stage in Stage.all {
+      if @advance(stage) { has_moved = true }
+    }
+
+    if not has_moved { break }
+  }
+
+  if @dragging is some(dragging) { expect dragging.on_screen == dragging.wanted }
 }
 
 fn Rig.set_paused(edit self, is_paused: Bool) {
@@ -173,8 +249,25 @@ type Step =
   | shuffle(steps: u8, seed: u8, stuck: Stage?)
   | seek(thousandths: Thousandths)
   | set_paused(Bool)
+  // Give a drag command for each move, and shuffle after it.
+  | drag(moves: List<Move>, seed: u8)
+  | release
+  | settle
+
+// A move goes anywhere, or else a few milliseconds from the last one.
+data Move { to: Thousandths?, nudge: Nudge, steps: FewSteps }
+type Nudge = Int where -12 <= it <= 12
+type FewSteps = Int where 0 <= it <= 60
 
 type Thousandths = Int where 0 <= it <= 1000
+
+fn Rig.shuffle(edit self, count: Int, edit rng: random.Rng, stuck: Stage?) {
+  for _ in 0..count {
+    stage = Stage.all[rng.below(Stage.all.size)]
+    if stuck != stage { _ = @advance(stage) }
+    @check_drag_status()
+  }
+}
 
 fn rig_after(runs: Runs, sizes: Sizes, steps: [Step]) -> Rig {
   packets = model.packets_of(runs)
@@ -186,19 +279,31 @@ fn rig_after(runs: Runs, sizes: Sizes, steps: [Step]) -> Rig {
     packets,
   }
 
+  duration = model.duration_of(rig.packets)
   for step in steps {
     match step {
       :advance(stage, outcome) => _ = rig.advance(stage, outcome)
       :shuffle(count, seed, stuck) => {
         var rng = random.new(seed)
-        for _ in 0..count {
-          stage = Stage.all[rng.below(Stage.all.size)]
-          if stuck != stage { _ = rig.advance(stage) }
+        rig.shuffle(count, edit rng, stuck)
+      }
+      :seek(thousandths) => rig.seek(duration * thousandths / 1000)
+      :set_paused(is_paused) => rig.set_paused(is_paused)
+      :drag(moves, seed) => {
+        var rng = random.new(seed)
+        for move in moves {
+          nudged = min(max(rig.target + move.nudge * 1ms, 0s), duration)
+          rig.drag(
+            if move.to is some(thousandths) { duration * thousandths / 1000 } else { nudged }
+          )
+          rig.shuffle(move.steps, edit rng, none)
         }
       }
-      :seek(thousandths) => rig.seek(model.duration_of(packets) * thousandths / 1000)
-      :set_paused(is_paused) => rig.set_paused(is_paused)
+      :release => rig.release()
+      :settle => rig.settle()
     }
+
+    rig.check_drag_status()
   }
 
   rig
@@ -206,18 +311,21 @@ fn rig_after(runs: Runs, sizes: Sizes, steps: [Step]) -> Rig {
 
 test "whatever came before, it plays to the end" (runs: Runs, sizes: Sizes, steps: List<Step>) {
   var rig = rig_after(runs, sizes, steps)
+  rig.release()
   rig.set_paused(false)
-  loop {
-    var has_moved = false
-    for stage in Stage.all {
-      if rig.advance(stage) { has_moved = true }
-    }
-
-    if not has_moved { break }
-  }
-
+  rig.settle()
   expect rig.expected.is_empty()
   expect rig.stop() == sizes.total()
+}
+
+test "whatever came before, a drag comes to rest on the wanted picture" (
+  runs: Runs,
+  sizes: Sizes,
+  steps: List<Step>,
+  moves: List<Move>,
+  seed: u8,
+) {
+  expect rig_after(runs, sizes, steps + [:drag(moves, seed), :settle]).stop() == sizes.total()
 }
 
 test "a stop in any state returns every buffer" (runs: Runs, sizes: Sizes, steps: List<Step>) {
@@ -228,10 +336,13 @@ test "a command that's refused changes nothing" {
   media = Media.new([Packet { track: :video, duration: 1s, is_key: true, content: 0 }])
   var pipeline = Pipeline.new(Frozen.of(media), Options {})
   expect pipeline.seek(each(-1us, 1s + 1us)) fails :out_of_range
+  expect pipeline.drag(each(-1us, 1s + 1us)) fails :out_of_range
   expect pipeline.seek(1s) == 1
 
   pipeline.stop(now)
   expect pipeline.seek(0s) fails :stopped
+  expect pipeline.drag(0s) fails :stopped
+  expect pipeline.release() fails :stopped
   expect pipeline.pause(now) fails :stopped
   expect pipeline.resume(now) fails :stopped
   expect pipeline.presenter.position(now) == 1s

@@ -1,5 +1,6 @@
 // The end of the pipeline: the lanes of decoded frames, and which frame is presented when.
 
+import ./drag { Drag, Progress }
 import ./lane { Buffer, Lane }
 import ./media { Media, Timeline, Track }
 import ./options { Options }
@@ -9,7 +10,7 @@ pub data Frame {
   number: Size,  // its place in its track, from 0
   start: Duration,
   end: Duration,
-  segment: Size,  // the number of the seek that it follows, or 0 before the first
+  segment: Size,  // the number of the seek or drag that it follows, or 0 before the first
 }
 
 // What became of a frame that was offered. One that was interrupted is offered again, unless a seek
@@ -29,12 +30,13 @@ pub type Presenter {
   options: Options,
   pub readonly frames: [Lane; 2],               // by track
   pub readonly segment: Size = 0,               // the number that frames carry
-  pub readonly target: Duration = 0s,           // where this segment starts
+  pub readonly target: Duration = 0s,           // where this segment starts, or a drag's time
   pub readonly next_frame: [Size; 2] = [0, 0],  // for each track, the frame to present next
   pub readonly is_primed: Bool,
   pub readonly is_paused: Bool = false,
   clock: MediaClock = MediaClock { position: 0s },
   pub readonly offered: Frame? = none,  // the frame that the presentation stage is holding
+  pub readonly drag: Drag? = none,
 }
   claim @frames[0].borrowed == 0 and @frames[1].borrowed == 0
   // The frame on offer is the only one that's out of its lane.
@@ -132,12 +134,53 @@ pub fn Presenter.restart(edit self, time: Duration) {
   }
 
   @segment = lane.one_more_flush(@segment)
+  @drag = none
   @target = time
   @clock = MediaClock { position: time }
   @next_frame = [@media.timelines[0].frame_at(time), @media.timelines[1].frame_at(time)]
   @frames[0].flush(@next_frame[0])
   @frames[1].flush(@next_frame[1])
   @is_primed = @has_enough_to_start()
+}
+
+// Starts a new segment that has no sound and is never primed, so its clock stands still.
+pub fn Presenter.begin_drag(edit self, time: Duration) {
+  @restart(time)
+  @is_primed = false
+  @next_frame[1] = @media.frame_count(:audio)
+  @frames[1].flush(@next_frame[1])
+  @follow(Drag.new(@media.timelines[0], time))
+}
+
+// Moves the drag. `next_packet` is the one that the video decoder gets next.
+pub fn Presenter.move_drag(edit self, time: Duration, next_packet: Size) {
+  var moved = @drag else panic("there's a drag to move")
+  progress: Progress = if @offered is none { :decoding(next_packet) } else { :offered }
+  moved.move(@media.timelines[0], time, progress)
+  @target = time
+  @follow(moved)
+}
+
+// Takes on a drag's new state. If that has another picture under way, the lane starts again there,
+// which makes any picture that it was decoding stale.
+fn Presenter.follow(edit self, take changed: Drag) {
+  if changed.under_way is some(picture) and picture != @drag?.under_way {
+    @next_frame[0] = picture
+    @frames[0].flush(picture)
+  }
+
+  @drag = changed
+}
+
+// Returns the picture that a drag has under way, until the decoder has started on it.
+pub fn Presenter.picture_to_decode(self) -> Size? {
+  if @drag?.under_way == @frames[0].back { @frames[0].back } else { none }
+}
+
+// Returns whether a track's decoder may go on. In a drag it stops at the picture that's under way,
+// so that a move forward can go on from there.
+pub fn Presenter.has_room_for(self, track: Track) -> Bool {
+  @frames[Int(track)].free() > 0 and (@drag is none or @picture_to_decode() is not none)
 }
 
 pub fn Presenter.pause(edit self, now: MonotonicTime) {
@@ -156,8 +199,10 @@ pub fn Presenter.resume(edit self, now: MonotonicTime) {
   @is_paused = false
 }
 
-// Returns how far playback has got, which is never past a frame that's still to be presented.
+// Returns how far playback has got, which is never past a frame that's still to be presented, or
+// else a drag's newest time.
 pub fn Presenter.position(self, now: MonotonicTime) -> Duration {
+  if @drag is not none { return @target }
   min(@clock.read(now), if @upcoming() is some(frame) { @due(frame) } else { @media.duration() })
 }
 
@@ -176,7 +221,7 @@ pub fn Presenter.take_empty(edit self, track: Track, number: Size) -> Buffer? {
 
 pub fn Presenter.add(edit self, track: Track, take frame: Buffer) {
   @frames[Int(track)].put(frame, :back)
-  if @has_enough_to_start() { @is_primed = true }
+  if @drag is none and @has_enough_to_start() { @is_primed = true }
 }
 
 fn Presenter.has_enough_to_start(self) -> Bool { @has_enough_of(:video) and @has_enough_of(:audio) }
@@ -211,7 +256,7 @@ fn Presenter.is_preview(self, frame: Frame) -> Bool {
 
 // Returns whether a frame may be presented, as things stand.
 pub fn Presenter.allows(self, frame: Frame) -> Bool {
-  frame.segment == @segment and (not @is_paused or @is_preview(frame))
+  frame.segment == @segment and (not @is_paused or @drag is not none or @is_preview(frame))
 }
 
 // Returns whether the commands so far have taken effect, which is when the presentation stage has
@@ -228,23 +273,25 @@ pub fn Presenter.has_acknowledged(self) -> Bool {
   if @offered is some(frame) { @allows(frame) } else { true }
 }
 
-// Returns whether this segment is primed, and its picture, if it has one, has been presented.
+// Returns whether this segment is primed, and its picture, if it has one, has been presented. A
+// drag has arrived while it's at rest.
 pub fn Presenter.has_arrived(self) -> Bool {
   spec picture = @media.timelines[0].frames.get(@next_frame[0])
   claim result == (@is_primed and not (picture is some(entry) and entry.start <= @target))
 
+  if @drag is some(dragging) { return dragging.under_way is none }
   @is_primed and not (@upcoming_in(:video) is some(frame) and @is_preview(frame))
 }
 
 pub fn Presenter.has_ended(self) -> Bool {
   claim result == every slot in 0..2 { @next_frame[slot] >= @media.timelines[slot].frames.size }
 
-  @upcoming_in(:video) is none and @upcoming_in(:audio) is none
+  @drag is none and @upcoming_in(:video) is none and @upcoming_in(:audio) is none
 }
 
 // Returns the next frame, if it's decoded and may be presented.
 pub fn Presenter.ready_frame(self) -> Frame? {
-  if not @is_primed or @offered is not none { return none }
+  if not (@is_primed or @drag is not none) or @offered is not none { return none }
   frame = try @upcoming()
   if @allows(frame) and @frames[Int(frame.track)].queued() > 0 { frame } else { none }
 }
@@ -293,7 +340,7 @@ pub fn Presenter.start_offer(edit self, now: MonotonicTime) -> Offer? {
   }
 
   frame = try @ready_frame()
-  if not @is_paused {
+  if not @is_paused and @drag is none {
     if @clock.since is none { @clock.since = now }
     lateness = @clock.read(now) - @due(frame)
     if @options.is_paced and lateness < 0s { return none }
@@ -322,7 +369,15 @@ pub fn Presenter.finish_offer(edit self, take job: Offer, outcome: Outcome) {
     :interrupted => @frames[slot].put(buffer, :front)
     :presented => {
       @frames[slot].put(buffer, :pool)
-      if is_current { @next_frame[slot] += 1 }
+      if is_current { @move_on(frame.track) }
     }
   }
+}
+
+// Goes on to the frame after the one that was presented, or to the next picture of a drag.
+fn Presenter.move_on(edit self, track: Track) {
+  @next_frame[Int(track)] += 1
+  var advanced = @drag else return
+  advanced.advance(@media.timelines[0])
+  @follow(advanced)
 }

@@ -26,6 +26,67 @@ pub fn duration_of(packets: [Packet]) -> Duration {
   (frames_from(packets, 0s).map(frame => frame.end.micros()).max() else 0) * 1us
 }
 
+// What a drag should show. The rules leave some choices open, so it keeps all that may come next.
+pub data DragModel {
+  pictures: List<Expected>,
+  keys: List<Int>,
+  wanted: Int? = none,
+  on_screen: Int? = none,
+  may_come: List<Int> = [],
+  has_only_advanced: Bool = false,  // whether every move since the last rest went forward
+}
+
+pub fn DragModel.new(packets: [Packet]) -> DragModel {
+  var keys = List<Int>()
+  for number, packet in packets.filter(packet => packet.track is :video) {
+    if packet.is_key { keys.push(number) }
+  }
+
+  DragModel { pictures: frames_from(packets, 0s).filter(frame => frame.track is :video), keys }
+}
+
+// `is_held` says whether the output has the picture that's under way.
+pub fn DragModel.move(edit self, time: Duration, is_held: Bool) {
+  wanted = (@pictures.last_where(picture => picture.start <= time) else return).number
+  if @may_come.is_empty() { @has_only_advanced = true }
+  if not (@wanted is some(before) and before <= wanted) { @has_only_advanced = false }
+  @wanted = wanted
+
+  if @may_come.is_empty() {
+    @may_come = @called_for()
+  } else if not is_held and not @keys.has(@may_come[0]) {
+    if @stand_in() is some(key) {
+      @may_come = [key]
+    } else if wanted != @on_screen and @may_come.any(exact => @is_sooner(wanted, exact)) {
+      @may_come.push(wanted)
+    }
+  }
+}
+
+pub fn DragModel.show(edit self, picture: Int) {
+  @on_screen = picture
+  @may_come = @called_for()
+}
+
+fn DragModel.called_for(self) -> List<Int> {
+  if @stand_in() is some(key) { return [key] }
+  if @wanted is some(wanted) and wanted != @on_screen { [wanted] } else { [] }
+}
+
+// Returns the wanted picture's stand-in, if it's called for.
+fn DragModel.stand_in(self) -> Int? {
+  wanted = try @wanted
+  key = @key_of(wanted)
+  shown = @on_screen else return key
+  if (key - wanted).abs() < (shown - wanted).abs() { key } else { none }
+}
+
+fn DragModel.is_sooner(self, picture: Int, than: Int) -> Bool { @key_of(than) <= picture < than }
+
+pub fn DragModel.key_of(self, picture: Int) -> Int {
+  @keys.last_where(key => key <= picture) else panic("the first picture is self-contained")
+}
+
 // Packets of one track that are stored together. Long runs make for bad interleaving.
 pub data Run { track: Track, count: RunLength, milliseconds: FrameLength, starts_with_key: Bool }
 pub type RunLength = Int where 1 <= it <= 12
