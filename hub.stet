@@ -59,13 +59,19 @@ fn Milestones.updated(self, pipeline: Pipeline) -> Milestones {
   // Once a stop is acknowledged, no frame is on offer.
   claim if pipeline.is_stopped and result.has_acknowledged { pipeline.presenter.offered is none }
 
+  // A stop's own flush reaches nothing, though a drag may have left it at the very end.
+  is_running = not pipeline.is_stopped
   flushes = pipeline.presenter.flushes()
   Milestones {
     has_acknowledged: pipeline.presenter.has_acknowledged(),
     is_stopped: pipeline.is_stopped,
     flushes,
-    last_arrived: if pipeline.presenter.has_arrived() { flushes } else { @last_arrived },
-    last_ended: if pipeline.presenter.has_ended() { flushes } else { @last_ended },
+    last_arrived: if is_running and pipeline.presenter.has_arrived() {
+      flushes
+    } else {
+      @last_arrived
+    },
+    last_ended: if is_running and pipeline.presenter.has_ended() { flushes } else { @last_ended },
   }
 }
 
@@ -161,6 +167,7 @@ internal fn Hub.finish(edit self, take done: Done) uses tasks {
       == (old @pipeline).presenter.next_frame[Int(track)] + Int(was_presented)
   }
 
+  restarts = @pipeline.feed.restarts()
   match take done {
     :was_read(job) => @pipeline.finish_read(job)
     :was_split(job) => @pipeline.finish_split(job)
@@ -168,7 +175,7 @@ internal fn Hub.finish(edit self, take done: Done) uses tasks {
     :was_offered(job, outcome) => @pipeline.finish_offer(job, outcome)
   }
 
-  @wake_waiters()
+  @signal_change(restarts)
 }
 
 internal fn Hub.is_stale(self, stage: Stage, segment: Size) -> Bool {
@@ -195,6 +202,24 @@ internal fn Hub.seek(edit self, time: Duration) -> Size fails PlayerError uses t
 
   segment = @pipeline.seek(time)
   @signal_all()
+  segment
+}
+
+// What a drag command did.
+internal type Dragged = began(segment: Size) | moved(segment: Size)
+
+internal fn Hub.drag(edit self, time: Duration) -> Dragged fails PlayerError uses tasks {
+  begins = @pipeline.presenter.drag is none
+  restarts = @pipeline.feed.restarts()
+  segment = @pipeline.drag(time)
+  @signal_change(restarts)
+  if begins { :began(segment) } else { :moved(segment) }
+}
+
+internal fn Hub.release(edit self) -> Size fails PlayerError uses tasks {
+  restarts = @pipeline.feed.restarts()
+  segment = @pipeline.release()
+  @signal_change(restarts)
   segment
 }
 
@@ -235,6 +260,12 @@ fn Hub.signal_all(edit self) {
   @wake_waiters()
 }
 
+// Sends the flush signal if the feed has restarted since it had `restarts`, as a drag can make it
+// do. That alone cancels none of the output's waits, which only end for an acknowledgment.
+fn Hub.signal_change(edit self, restarts: Size) {
+  if @pipeline.feed.restarts() != restarts { @signal_all() } else { @wake_waiters() }
+}
+
 // Wakes just those who can now go on. Every change ends with this, so that no wake can be missed.
 fn Hub.wake_waiters(edit self) {
   claim @is_up_to_date()
@@ -262,7 +293,7 @@ fn Hub.wake_waiters(edit self) {
 // Every wake goes through here, since a claim can't ask about calls of `wake_all` itself.
 fn wake(signal: tasks.Notify) { signal.wake_all() }
 
-pub type Phase = priming | playing | paused | ended | stopped
+pub type Phase = priming | playing | paused | ended | stopped | dragging
 
 pub data Status {
   phase: Phase,
@@ -271,7 +302,7 @@ pub data Status {
   blocked: List<Stage>,  // the stages that are waiting for input or for room
   buffers_out: Int,      // how many buffers aren't in their pools
   most_borrowed: Size,   // the most spare packet buffers that were in use at once
-  jumps: Size,           // how often the reader had to leave the file's order, apart from seeks
+  jumps: Size,           // how often the reader had to leave the file's order, apart from restarts
 }
 
 internal fn Hub.status(self) -> Status uses Clock {
@@ -291,6 +322,7 @@ internal fn Hub.status(self) -> Status uses Clock {
 
 fn phase_of(pipeline: Pipeline) -> Phase {
   if pipeline.is_stopped { return :stopped }
+  if pipeline.presenter.drag is not none { return :dragging }
   if pipeline.presenter.has_ended() { return :ended }
   if not pipeline.presenter.has_arrived() { return :priming }
   if pipeline.presenter.is_paused { :paused } else { :playing }

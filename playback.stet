@@ -43,8 +43,9 @@ pub fn open(take media: Media, options: Options = Options {}) -> Hub uses tasks 
 // threads have ended and every buffer is back in its pool. Only `main`'s own task can call it.
 //
 // `present` is called on the presenter's thread with each frame and its bytes. It may wait, as for
-// a full sound card. A seek, pause or stop cancels its waits, and it should then return promptly,
-// with `:interrupted` if it didn't present the frame. A failure after such a cancel counts as that.
+// a full sound card. A seek, pause or stop cancels its waits, as a drag's beginning or end does,
+// and it should then return promptly, with `:interrupted` if it didn't present the frame. A failure
+// after such a cancel counts as that.
 //
 // If either function fails, the pipeline stops, the other's waits are canceled, and this fails too.
 pub fn run<R: Owned, E: Copy>(
@@ -74,8 +75,8 @@ pub fn run<R: Owned, E: Copy>(
 type Ending<R: Owned, E: Copy> = returned(R) | failed(E)
 
 // Moves to `time`, and returns the new segment's number. Returning is the acknowledgment: from then
-// on, no frame of an earlier segment is presented. It doesn't wait for the new frames, so call it
-// as often as the viewer moves, and each call replaces the one before.
+// on, no frame of an earlier segment is presented. It doesn't wait for the new frames, and each
+// call replaces the one before, so use `drag` to show pictures while the viewer is still moving.
 pub fn seek(time: Duration) -> Size fails PlayerError uses Player, tasks {
   claim if succeeds {
     Player.seek(time) called and after Player.seek(_) returned _ { was_acknowledged() }
@@ -86,7 +87,31 @@ pub fn seek(time: Duration) -> Size fails PlayerError uses Player, tasks {
   segment
 }
 
-// Once this returns, nothing is presented until `resume`, except the picture that a seek lands on.
+// Drags to `time`, and returns the drag's segment number. Call it as often as the viewer moves.
+//
+// The first call begins the drag, and is acknowledged as a seek is. Later ones only move it, and
+// return at once. Until `release` or a seek, only pictures are presented: the one at the newest
+// time, and before it the nearest self-contained one, if that's nearer than the picture on screen.
+pub fn drag(time: Duration) -> Size fails PlayerError uses Player, tasks {
+  match Player.drag(time) {
+    :began(segment) => {
+      wait_for_acknowledgment()
+      segment
+    }
+    :moved(segment) => segment
+  }
+}
+
+// Ends a drag by a seek to its newest time, and returns that seek's number. With no drag, it
+// changes nothing and returns the current number.
+pub fn release() -> Size fails PlayerError uses Player, tasks {
+  segment = Player.release()
+  wait_for_acknowledgment()
+  segment
+}
+
+// Once this returns, nothing is presented until `resume`, except the picture that a seek lands on,
+// and a drag's pictures.
 pub fn pause() fails PlayerError uses Player, tasks {
   claim if succeeds {
     Player.pause called and after Player.pause returned _ { was_acknowledged() }
@@ -109,11 +134,12 @@ pub fn stop() fails PlayerError uses Player, tasks {
 }
 
 // Waits until the newest seek has landed: both tracks are primed, and its picture was presented.
+// During a drag, it waits until the wanted picture is on screen to stay.
 pub fn wait_for_arrival() fails PlayerError uses Player, tasks {
   wait_while_running(reached => reached.last_arrived)
 }
 
-// Waits until the last frame has been presented.
+// Waits until the last frame has been presented. A drag's pictures don't count.
 pub fn wait_for_end() fails PlayerError uses Player, tasks {
   wait_while_running(reached => reached.last_ended)
 }

@@ -16,7 +16,7 @@ pub type Feed {
   pub readonly spare_total: Size,
   cursor: Size = 0,
   route: Route? = none,
-  pub readonly jumps: Size = 0,  // how often the reader was sent elsewhere, apart from seeks
+  pub readonly jumps: Size = 0,  // how often the reader was sent elsewhere, apart from restarts
   pub readonly most_borrowed: Size = 0,
 }
   // Every spare buffer is in its pool, or is counted by the lane that borrowed it.

@@ -1,0 +1,246 @@
+// Dragging, as a caller sees it.
+
+import playback { Clip, Frame, Media, Options, Outcome, Packet, Player, Track }
+import playback { drag, open, pause, release, resume, run, seek, status, stop }
+import playback { wait_for_arrival, wait_for_end }
+import sim
+import tasks
+
+data Seen { frame: Frame, content: u64, at: MonotonicTime }
+type Recording { seen: List<Seen> = [], cancels: Size = 0 }
+
+fn Recording.add(edit self, take seen: Seen) { @seen.push(seen) }
+
+fn Recording.all(self) -> List<Seen> { @seen }
+
+fn Recording.add_cancel(edit self) { @cancels += 1 }
+
+fn Recording.cancel_count(self) -> Size { @cancels }
+
+locked port Screen = Recording { add, all, add_cancel, cancel_count }
+
+with Screen = Recording {}
+
+fn record(frame: Frame, bytes: [u8]) -> Outcome {
+  Screen.add(Seen { frame, content: bytes.load_le64(0), at: Clock.monotonic() })
+  :presented
+}
+
+// Takes a frame, and then waits until it's canceled.
+fn jam(frame: Frame, bytes: [u8]) -> Outcome {
+  _ = record(frame, bytes)
+  _ = tasks.sleep(forever)
+  Screen.add_cancel()
+  :interrupted
+}
+
+// Names the frames of a clip that were presented in a segment, and checks their content.
+fn shown_in(segment: Int) -> List<Text> {
+  Screen.all().filter(seen => seen.frame.segment == segment).map(seen => {
+    expect Int(seen.content) == seen.frame.start.micros()
+    "{seen.frame.track} {seen.frame.number}"
+  })
+}
+
+// Drags to `time`, waits for arrival, and returns the pictures that came meanwhile.
+fn rest_at(time: Duration, segment: Int = 1) -> List<Size> {
+  before = shown_in(segment).size
+  expect drag(time) == segment
+  wait_for_arrival()
+  expect shown_in(segment).all(name => name.starts_with("video"))
+  Screen.all()
+    .filter(seen => seen.frame.segment == segment)[before..]
+    .map(seen => seen.frame.number)
+}
+
+fn film(key_interval: Size = 50) -> Media { Clip { length: 120s, key_interval }.media() }
+
+test "a paused drag shows the stand-in and then the picture, and its release is a seek" {
+  with Player = open(film()) {
+    pause()
+    run(record, () => {
+      wait_for_arrival()
+      expect rest_at(5_300ms) == [100, 132]
+      expect (status().phase, status().position, status().segment) == (:dragging, 5_300ms, 1)
+
+      expect release() == 2
+      _ = tasks.sleep(1s)
+      expect shown_in(2) == ["video 132"] and status().phase is :paused
+
+      resume()
+      _ = tasks.sleep(1s)
+      expect shown_in(2)[1..4] == ["audio 265", "video 133", "audio 266"]
+    })
+  }
+}
+
+test "a move shows a stand-in only if that's nearer than the picture on screen" {
+  with Player = open(film()) {
+    run(record, () => {
+      _ = rest_at(5_300ms)
+      expect rest_at(5_310ms) == []
+      expect rest_at(5_320ms) == [133]
+      expect rest_at(5_200ms) == [130]
+      expect rest_at(4_200ms) == [100, 105]
+      expect rest_at(3_960ms) == [99]
+      expect rest_at(6s) == [150]
+      expect rest_at(5s) == [125]
+    })
+  }
+}
+
+test "pictures keep coming when reads are slower than the moves" {
+  sim.set_max_delay(0ms)
+  with Player = open(film(), Options { read_time: 40ms, video_decode_time: 5ms }) {
+    run(record, () => {
+      for step in 0..179 {
+        expect drag(200ms + step * 610ms) == 1
+        _ = tasks.sleep(16ms)
+      }
+
+      expect shown_in(1).size >= 40
+      expect rest_at(200ms + 179 * 610ms).last() == 2734
+    })
+  }
+
+  numbers = Screen.all().map(seen => seen.frame.number)
+  expect numbers.is_sorted() and Set.of(numbers).size == numbers.size
+}
+
+test "a nudge forward takes one decode, and a stand-in doesn't wait for an exact picture" {
+  sim.set_max_delay(0ms)
+  with Player = open(film(key_interval: 250), Options { read_time: 5ms, video_decode_time: 5ms }) {
+    run(record, () => {
+      expect rest_at(9_600ms) == [0, 240]
+      nudged = Clock.monotonic()
+      expect rest_at(9_640ms) == [241] and Clock.monotonic() - nudged == 5ms
+
+      _ = drag(9s)
+      _ = tasks.sleep(100ms)
+      moved = Clock.monotonic()
+      expect rest_at(60_500ms) == [1500, 1512] and Screen.all()[3].at - moved == 10ms
+    })
+  }
+
+  expect shown_in(1) == ["video 0", "video 240", "video 241", "video 1500", "video 1512"]
+}
+
+test "a drag that's refused, or a release with no drag, doesn't disturb playback" {
+  sim.set_max_delay(0ms)
+  with Player = open(film()) {
+    run(record, () => {
+      _ = tasks.sleep(105ms)
+      expect drag(-1ms) fails :out_of_range
+      expect drag(120_001ms) fails :out_of_range
+      expect release() == 0 and status().phase is :playing
+      _ = tasks.sleep(885ms)
+    })
+  }
+
+  all = Screen.all()
+  expect shown_in(0).size == 25 + 50
+  expect all.all(seen => seen.at - all[0].at == seen.frame.start)
+}
+
+test "a drag to the very end only ends playback when it's released" {
+  sim.set_max_delay(0ms)
+  with Player = open(film()) {
+    run(record, () => {
+      (ended, released) = tasks.all(
+        () => {
+          wait_for_end()
+          Clock.monotonic()
+        },
+        () => {
+          _ = tasks.sleep(105ms)
+          expect rest_at(120s) == [2950, 2999]
+          _ = tasks.sleep(1s)
+          expect release() == 2
+          Clock.monotonic()
+        },
+      )
+
+      expect ended == released and shown_in(2) == []
+    })
+  }
+}
+
+test "pause and resume leave a drag's pictures alone, and a seek ends it" {
+  with Player = open(film()) {
+    run(record, () => {
+      _ = tasks.sleep(105ms)
+      _ = rest_at(5_300ms)
+      pause()
+      expect rest_at(20s) == [500]
+
+      resume()
+      _ = tasks.sleep(1s)
+      expect shown_in(1).size == 3
+
+      _ = drag(50s)
+      expect seek(30s) == 2
+      seen = Screen.all().size
+      _ = tasks.sleep(1s)
+      expect Screen.all()[seen..].all(later => later.frame.segment == 2)
+      expect shown_in(2)[..2] == ["video 750", "audio 1500"]
+    })
+  }
+}
+
+test "a viewer can drag and stop while the output is jammed and every queue is full" {
+  sim.set_max_delay(0ms)
+  with Player = open(film()) {
+    run(jam, () => {
+      _ = tasks.sleep(1s)
+      expect status().blocked == [:reader, :splitter, :video_decoder, :audio_decoder]
+      expect drag(5_300ms) == 1 and Screen.cancel_count() == 1
+
+      // The simulator moves its clock on after 1,000 calls with no wait, so each is timed alone.
+      for step in 1..=1000 {
+        _ = tasks.sleep(1ms)
+        before = Clock.monotonic()
+        expect drag(step * 70ms) == 1 and Clock.monotonic() == before
+      }
+
+      _ = tasks.sleep(1s)
+      expect shown_in(1) == ["video 100"] and Screen.cancel_count() == 1
+      stop()
+      expect Screen.cancel_count() == 2
+    })
+
+    expect status().position == 70s and status().buffers_out == 0
+    expect drag(1s) fails :stopped
+    expect release() fails :stopped
+  }
+}
+
+test "a drag doesn't wait for sound" {
+  sim.set_max_delay(0ms)
+  with Player = open(film(), Options { audio_decode_time: 10s }) {
+    run(record, () => {
+      _ = tasks.sleep(each(1s, 25s))
+      before = Clock.monotonic()
+      expect rest_at(5_300ms) == [100, 132] and Clock.monotonic() == before
+    })
+  }
+}
+
+test "without pictures, a drag shows nothing and has arrived at once" {
+  sim.set_max_delay(0ms)
+  sounds = List.filled_by(6000, number => Packet {
+    track: :audio,
+    duration: 20ms,
+    is_key: true,
+    content: u64(number * 20_000),
+  })
+
+  with Player = open(Media.new(sounds), Options { read_time: 5ms }) {
+    run(record, () => {
+      before = Clock.monotonic()
+      expect rest_at(5_300ms) == [] and Clock.monotonic() == before
+      expect release() == 2
+      _ = tasks.sleep(1s)
+      expect shown_in(1) == [] and shown_in(2)[0] == "audio 265"
+    })
+  }
+}
