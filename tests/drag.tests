@@ -1,10 +1,11 @@
 // Dragging, as a caller sees it.
 
-import playback { Clip, Frame, Media, Options, Outcome, Packet, Player, Track }
+import playback { Clip, Frame, Media, Options, Outcome, Packet, Player }
 import playback { drag, open, pause, release, resume, run, seek, status, stop }
 import playback { wait_for_arrival, wait_for_end }
 import sim
 import tasks
+import ./model { Expected, Runs }
 
 data Seen { frame: Frame, content: u64, at: MonotonicTime }
 type Recording { seen: List<Seen> = [], cancels: Size = 0 }
@@ -242,5 +243,246 @@ test "without pictures, a drag shows nothing and has arrived at once" {
       _ = tasks.sleep(1s)
       expect shown_in(1) == [] and shown_in(2)[0] == "audio 265"
     })
+  }
+}
+
+test "a stop during a drag is neither an arrival nor the end" {
+  sim.set_max_delay(0ms)
+  time = each(5_300ms, 120s)
+  with Player = open(film(), Options { read_time: 1m }) {
+    run(record, () => {
+      _ = drag(time)
+      tasks.each_index(3, caller => match caller {
+        0 => { expect wait_for_arrival() fails :stopped }
+        1 => { expect wait_for_end() fails :stopped }
+        else => {
+          _ = tasks.sleep(1s)
+          stop()
+        }
+      })
+    })
+
+    expect status().position == time and status().phase is :stopped
+  }
+}
+
+test "a picture that's on screen hasn't arrived while another is under way" {
+  sim.set_max_delay(0ms)
+  with Player = open(film(), Options { video_decode_time: 5ms }) {
+    run(record, () => {
+      _ = rest_at(5_300ms)
+      _ = drag(5_600ms)
+      expect rest_at(5_300ms) == [140, 132]
+    })
+  }
+}
+
+test "a move back takes a picture that the decoder has yet to pass, and doesn't start again" {
+  sim.set_max_delay(0ms)
+  with Player = open(film(), Options { read_time: 5ms, video_decode_time: 5ms }) {
+    run(record, () => {
+      _ = rest_at(5_300ms)
+      started = Clock.monotonic()
+      _ = drag(5_200ms)
+      _ = tasks.sleep(52ms)
+      expect rest_at(4_800ms) == [120] and Clock.monotonic() - started == 5ms + 21 * 5ms
+    })
+  }
+}
+
+test "a stand-in doesn't wait for any slow work on the picture that it replaces" {
+  sim.set_max_delay(0ms)
+  options =
+    each(Options { read_time: 1m }, Options { split_time: 1m }, Options { video_decode_time: 1m })
+
+  // The first pair needs the decoder's very next packet.
+  (exact, stand_in) = each((149, 150), (147, 2000))
+  with Player = open(film(), options) {
+    run(record, () => {
+      _ = rest_at(148 * 40ms)
+      _ = drag(exact * 40ms)
+      _ = tasks.sleep(10s)
+      moved = Clock.monotonic()
+      expect rest_at(stand_in * 40ms).last() == stand_in and Clock.monotonic() - moved <= 1m
+    })
+  }
+}
+
+test "the picture after one that the output held doesn't wait for reads that are of no use" {
+  sim.set_max_delay(0ms)
+  with Player = open(film(), Options { read_time: 1m }) {
+    _ = drag(4s)
+    _ = drag(80s)
+    started = Clock.monotonic()
+    run((frame, bytes) => {
+      _ = tasks.sleep(10s)
+      record(frame, bytes)
+    }, wait_for_arrival)
+
+    expect shown_in(1) == ["video 100", "video 2000"]
+    expect Clock.monotonic() - started == 2 * (1m + 10s)
+  }
+}
+
+test "only a drag's beginning and end cancel the output's wait, and they take no time" {
+  sim.set_max_delay(0ms)
+  with Player = open(film()) {
+    run(jam, () => {
+      _ = tasks.sleep(1s)
+      expect release() == 0 and Screen.cancel_count() == 0
+      _ = drag(5_300ms)
+      _ = tasks.sleep(1s)
+
+      before = Clock.monotonic()
+      pause()
+      resume()
+      pause()
+      expect drag(70s) == 1 and Screen.cancel_count() == 1
+      expect release() == 2 and Screen.cancel_count() == 2 and Clock.monotonic() == before
+    })
+
+    expect status().buffers_out == 0
+  }
+}
+
+test "after a release, playback is paused or not as the last pause or resume left it" {
+  (was_paused, becomes_paused) = (each(false, true), each<Bool?>(none, false, true))
+  with Player = open(film()) {
+    if was_paused { pause() }
+    run(record, () => {
+      _ = rest_at(5_300ms)
+      if becomes_paused == true { pause() } else if becomes_paused == false { resume() }
+      _ = tasks.sleep(1s)
+      expect status().phase is :dragging and status().position == 5_300ms
+
+      _ = release()
+      wait_for_arrival()
+      expect status().phase == if becomes_paused else was_paused { :paused } else { :playing }
+    })
+  }
+}
+
+test "a move from inside `present` returns at once" {
+  with Player = open(film()) {
+    _ = drag(5_300ms)
+    run((frame, bytes) => {
+      if frame.number == 100 { expect drag(20s) == 1 }
+      record(frame, bytes)
+    }, wait_for_arrival)
+  }
+
+  expect shown_in(1) == ["video 100", "video 500"]
+}
+
+test "a caller that waits through a release returns when that seek lands" {
+  sim.set_max_delay(0ms)
+  with Player = open(film(), Options { video_decode_time: 5ms }) {
+    _ = drag(5_300ms)
+    run(record, () => tasks.each_index(2, caller => if caller == 0 {
+      wait_for_arrival()
+      expect shown_in(1) == ["video 100"] and shown_in(2).first() == "video 132"
+    } else {
+      _ = tasks.sleep(22ms)
+      _ = release()
+    }))
+  }
+}
+
+type Caller = Int where 0 <= it < 3
+
+test "every caller that waits for a rest returns then, though one of them moves on" (
+  mover: Caller,
+) {
+  sim.set_max_delay(0ms)
+  with Player = open(film(), Options { video_frame_size: 8, video_decode_time: 1ms }) {
+    _ = drag(4_080ms)
+    times = simulate(only: [], () => run(record, () => tasks.map_index(3, caller => {
+      wait_for_arrival()
+      if caller == mover { _ = drag(4_400ms) }
+      Clock.monotonic()
+    })))
+
+    expect times == [Screen.all()[1].at; 3]
+  }
+}
+
+// An output that's slow, and presents its frame even if it's interrupted.
+fn stubborn(frame: Frame, bytes: [u8]) -> Outcome {
+  _ = tasks.uncanceled(1s, () => tasks.sleep(2ms))
+  record(frame, bytes)
+}
+
+type Gap = Int where 0 <= it <= 12
+type Percent = Int where 0 <= it <= 100
+type Gesture = drag(Percent) | release | seek(Percent) | pause | resume
+type Gestures = List<(Gap, Gesture)> where it.size <= 6
+
+// A segment that has been acknowledged, and how many frames had been presented by then.
+data Acknowledged { segment: Int, seen: Int }
+
+fn perform(gestures: Gestures, duration: Duration) -> List<Acknowledged> {
+  var acknowledged = List<Acknowledged>()
+  for (gap, gesture) in gestures {
+    _ = tasks.sleep(gap * 1ms)
+    match gesture {
+      :drag(percent) => _ = drag(duration * percent / 100)
+      :pause => pause()
+      :resume => resume()
+      :release => acknowledged.push(Acknowledged { segment: release(), seen: Screen.all().size })
+      :seek(percent) => {
+        segment = seek(duration * percent / 100)
+        acknowledged.push(Acknowledged { segment, seen: Screen.all().size })
+      }
+    }
+  }
+
+  acknowledged
+}
+
+test "two viewers drag at once, see nothing stale, and end on the wanted picture" (
+  runs: Runs,
+  a: Gestures,
+  b: Gestures,
+  last: Percent,
+) {
+  packets = model.packets_of(runs)
+  duration = model.duration_of(packets)
+  options = Options {
+    blocks: 2,
+    packets_per_block: 4,
+    packets: 4,
+    spare_packets: 8,
+    frames: 2,
+    video_frame_size: 8,
+    audio_frame_size: 8,
+    read_time: 1ms,
+    video_decode_time: 1ms,
+  }
+
+  with Player = open(Media.new(packets), options) {
+    (acknowledged, segment) = simulate(only: [], () => run(stubborn, () => {
+      both = tasks.map([a, b], gestures => perform(gestures, duration))
+      final = Acknowledged { segment: drag(duration * last / 100), seen: Screen.all().size }
+      wait_for_arrival()
+      (both.flatten() + [final], final.segment)
+    }))
+
+    all = Screen.all()
+    for done in acknowledged {
+      expect all[done.seen..].all(seen => seen.frame.segment >= done.segment)
+    }
+
+    frames = model.frames_from(packets, 0s)
+    for seen in all {
+      Frame { track, number, start, end, .. } = seen.frame
+      expect frames.has(Expected { track, number, start, end, content: seen.content })
+    }
+
+    dragged = all.filter(seen => seen.frame.segment == segment).map(seen => seen.frame)
+    wanted =
+      frames.last_where(frame => frame.track is :video and frame.start <= duration * last / 100)
+    expect dragged.last()?.number == wanted?.number and dragged.all(frame => frame.track is :video)
+    expect every at in 1..dragged.size { dragged[at] != dragged[at - 1] }
+    expect status().buffers_out == 0
   }
 }
