@@ -5,7 +5,7 @@ import playback { Clip, Phase, Player }
 
 const length = 60ms
 
-type Command = nothing | seek | pause | resume | stop
+type Command = nothing | seek | drag | release | pause | resume | stop
 
 // Polls without waiting.
 fn spin_until(phases: [Phase]) {
@@ -17,11 +17,18 @@ fn spin_until(phases: [Phase]) {
 
 // Gives the commands, and sees each take its full effect before the next.
 fn give_all(commands: [Command], starts_paused: Bool) {
-  var is_paused = starts_paused
+  var is_paused = starts_paused, is_dragging = false
   for command in commands {
     match command {
       :nothing => {}
-      :seek => _ = playback.seek(10ms)
+      :seek | :release => {
+        _ = if command is :seek { playback.seek(10ms) } else { playback.release() }
+        is_dragging = false
+      }
+      :drag => {
+        _ = playback.drag(10ms)
+        is_dragging = true
+      }
       :pause => {
         playback.pause()
         is_paused = true
@@ -36,7 +43,9 @@ fn give_all(commands: [Command], starts_paused: Bool) {
       }
     }
 
-    spin_until(if is_paused { [:paused, :ended] } else { [:ended] })
+    spin_until(
+      if is_dragging { [:dragging] } else if is_paused { [:paused, :ended] } else { [:ended] }
+    )
   }
 }
 

@@ -1,0 +1,132 @@
+// Drags at random on real threads, which the simulated tests only stand in for, and then across a
+// two-hour film. A broken rule is a panic.
+
+import playback { Clip, Frame, Options, Outcome, Player }
+import tasks
+
+const rounds = 40
+const commands_per_round = 200
+const picture = 40ms
+
+// Follows what's presented, and what the viewer has been promised.
+type Audit {
+  acknowledged: Size = 0,
+  drag: Size? = none,  // the newest drag's number
+  last: Frame? = none,
+  count: Size = 0,
+}
+
+locked port Viewer = Audit { acknowledge, see, on_screen, seen }
+
+fn check(holds: Bool, rule: Str) {
+  if not holds { panic("broken: {rule}") }
+}
+
+fn Audit.acknowledge(edit self, segment: Size, is_drag: Bool) {
+  @acknowledged = segment
+  if is_drag { @drag = segment }
+}
+
+fn Audit.on_screen(self) -> Frame? { @last }
+
+fn Audit.seen(self) -> Size { @count }
+
+fn Audit.see(edit self, frame: Frame, content: u64) {
+  check(frame.segment >= @acknowledged, "nothing from before a drag's beginning or end comes")
+  check(Int(content) == frame.start.micros(), "frames are decoded correctly")
+  check(frame.segment != @drag or frame.track is :video, "a drag has no sound")
+  check(frame != @last, "nothing is presented twice running")
+  @last = frame
+  @count += 1
+}
+
+fn present(frame: Frame, bytes: [u8]) -> Outcome {
+  Viewer.see(frame, bytes.load_le64(bytes.size - 8))
+  :presented
+}
+
+// Sometimes dawdles, so that commands often find a frame in the presenter's hands.
+fn present_slowly(frame: Frame, bytes: [u8]) -> Outcome {
+  if Random.below(4) == 0 and tasks.sleep(200us) is not :woke { return :interrupted }
+  present(frame, bytes)
+}
+
+fn drag(time: Duration) -> Size {
+  segment = playback.drag(time)
+  Viewer.acknowledge(segment, true)
+  segment
+}
+
+fn rest_at(time: Duration) {
+  segment = drag(time)
+  playback.wait_for_arrival()
+  check(
+    Viewer.on_screen() is some(frame)
+      and frame.segment == segment
+      and frame.start <= time < frame.end,
+    "a drag rests on the wanted picture",
+  )
+}
+
+fn fidget(length: Duration) {
+  var time = 0s
+  for _ in 0..commands_per_round {
+    step = if Random.below(4) == 0 { Random.below(length.ms()) } else { Random.below(401) - 200 }
+    time = (time.ms() + step).floor_mod(length.ms()) * 1ms
+    match Random.below(12) {
+      0 => playback.pause()
+      1 => playback.resume()
+      2 => Viewer.acknowledge(playback.release(), false)
+      3 | 4 => rest_at(time)
+      5 | 6 => _ = tasks.sleep(Random.below(500) * 1us)
+      else => _ = drag(time)
+    }
+  }
+}
+
+fn drag_once(round: Int) {
+  clip = Clip { length: 20s, audio_lag: [0s, 1s, -1s, 1h, -1h][round % 5] }
+  options = Options {
+    blocks: 1 + Random.below(3),
+    packets_per_block: 1 + Random.below(16),
+    packets: 1 + Random.below(8),
+    spare_packets: Random.below(64),
+    frames: 1 + Random.below(3),
+    prime_frames: 1,
+    is_paced: false,
+  }
+
+  with Player = playback.open(clip.media(), options), Viewer = Audit {} {
+    playback.run(present_slowly, () => fidget(clip.length))
+    check(playback.status().buffers_out == 0, "every buffer returns to its pool")
+  }
+}
+
+// The viewer never waits, and is never at the same place twice running.
+fn drag_without_rest() {
+  with Player = playback.open(Clip { length: 2h }.media()), Viewer = Audit {} {
+    _ = drag(0s)
+    playback.run(present, () => {
+      started = Clock.monotonic()
+      while Viewer.seen() < 500 {
+        _ = drag(Random.below(2h.ms()) * 1ms)
+        check(Clock.monotonic() - started < 60s, "pictures keep coming")
+      }
+    })
+  }
+}
+
+// With one self-contained picture in the film, nudges that decoded from there would take hours.
+fn nudge_far_from_a_key() {
+  media = Clip { length: 2h, key_interval: 1_000_000 }.media()
+  with Player = playback.open(media), Viewer = Audit {} {
+    playback.run(present, () => for left in reverse 1..=5000 { rest_at(2h - left * picture) })
+    check(playback.status().buffers_out == 0, "every buffer returns to its pool")
+  }
+}
+
+fn main() {
+  for round in 0..rounds { drag_once(round) }
+  drag_without_rest()
+  nudge_far_from_a_key()
+}
