@@ -1,4 +1,4 @@
-// Plays a badly interleaved clip, scrubs through it while every queue is full, and stops.
+// Plays a badly interleaved clip, scrubs through it while every queue is full, drags, and stops.
 
 import playback { Clip, Frame, Options, Outcome, Player }
 import tasks
@@ -27,6 +27,26 @@ fn watch() {
 
   Console.print("resume")
   playback.resume()
+  _ = tasks.sleep(130ms)
+
+  drag_back()
+}
+
+// A real program would call `drag` for each move of the pointer, and `release` when it's let go.
+fn drag_back() {
+  Console.print("drag back to 20.13s, in 30 moves")
+  for second in reverse 20..50 {
+    _ = playback.drag(second * 1s + 130ms)
+    _ = tasks.sleep(16ms)
+  }
+
+  playback.wait_for_arrival()
+  Console.print("nudge one picture forward")
+  _ = playback.drag(20_170ms)
+  playback.wait_for_arrival()
+
+  Console.print("release")
+  _ = playback.release()
   _ = tasks.sleep(130ms)
 }
 
