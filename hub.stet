@@ -31,6 +31,10 @@ pub port type Hub {
   claim every method {
     if @jumps_signaled != old @jumps_signaled { wake(@signals[Int(Stage.reader)]) called }
   }
+  // Every stage is woken when the feed restarts, since its work may now be stale.
+  claim every method {
+    if @pipeline.feed.restarts() != (old @pipeline).feed.restarts() { Hub.signal_all called }
+  }
   claim every method {
     if @milestones != old @milestones { wake(@progress) called }
   }
@@ -58,6 +62,11 @@ fn Milestones.updated(self, pipeline: Pipeline) -> Milestones {
 
   // Once a stop is acknowledged, no frame is on offer.
   claim if pipeline.is_stopped and result.has_acknowledged { pipeline.presenter.offered is none }
+
+  // A drag never counts as reaching the end, and nor does a stop.
+  claim if pipeline.is_stopped or pipeline.presenter.drag is not none {
+    result.last_ended == @last_ended
+  }
 
   // A stop's own flush reaches nothing, though a drag may have left it at the very end.
   is_running = not pipeline.is_stopped
@@ -157,14 +166,25 @@ internal unique type Done =
 internal fn Hub.finish(edit self, take done: Done) uses tasks {
   claim never panics except [lane.one_more_flush, lane.wrong_job]
 
-  // A track moves on by one frame when its current one was presented, and at no other time.
+  // Outside a drag, a track moves on by one frame when its current one was presented, and at no
+  // other time.
   claim every track: Track {
     was_presented = old done is :was_offered(job, :presented)
       and job.frame.track == track
       and job.frame.segment == (old @pipeline).presenter.segment
 
-    @pipeline.presenter.next_frame[Int(track)]
-      == (old @pipeline).presenter.next_frame[Int(track)] + Int(was_presented)
+    old @pipeline.presenter.drag is not none
+      or @pipeline.presenter.next_frame[Int(track)]
+        == (old @pipeline).presenter.next_frame[Int(track)] + Int(was_presented)
+  }
+
+  // A drag's picture is on screen once it was presented, and not before.
+  claim if old @pipeline.presenter.drag is some(before) {
+    was_presented = old done is :was_offered(job, :presented)
+      and job.frame.segment == (old @pipeline).presenter.segment
+
+    @pipeline.presenter.drag?.on_screen
+      == if was_presented { before.under_way } else { before.on_screen }
   }
 
   restarts = @pipeline.feed.restarts()
@@ -209,6 +229,19 @@ internal fn Hub.seek(edit self, time: Duration) -> Size fails PlayerError uses t
 internal type Dragged = began(segment: Size) | moved(segment: Size)
 
 internal fn Hub.drag(edit self, time: Duration) -> Dragged fails PlayerError uses tasks {
+  claim never panics except [lane.one_more_flush]
+  claim fails == (old @pipeline.is_stopped or time < 0s or time > @pipeline.media.duration())
+  claim if succeeds {
+    current = @pipeline.presenter.segment
+    @pipeline.presenter.drag is not none
+      and @pipeline.presenter.target == time
+      and if old @pipeline.presenter.drag is none {
+        result == :began(current) and Hub.signal_all called
+      } else {
+        result == :moved(current)
+      }
+  }
+
   begins = @pipeline.presenter.drag is none
   restarts = @pipeline.feed.restarts()
   segment = @pipeline.drag(time)
@@ -217,6 +250,14 @@ internal fn Hub.drag(edit self, time: Duration) -> Dragged fails PlayerError use
 }
 
 internal fn Hub.release(edit self) -> Size fails PlayerError uses tasks {
+  claim never panics except [lane.one_more_flush]
+  claim fails == old @pipeline.is_stopped
+  claim if succeeds {
+    result == @pipeline.presenter.segment and @pipeline.presenter.drag is none
+  }
+
+  claim if old @pipeline.presenter.drag is not none { Hub.signal_all called }
+
   restarts = @pipeline.feed.restarts()
   segment = @pipeline.release()
   @signal_change(restarts)
@@ -263,6 +304,8 @@ fn Hub.signal_all(edit self) {
 // Sends the flush signal if the feed has restarted since it had `restarts`, as a drag can make it
 // do. That alone cancels none of the output's waits, which only end for an acknowledgment.
 fn Hub.signal_change(edit self, restarts: Size) {
+  claim @is_up_to_date()
+
   if @pipeline.feed.restarts() != restarts { @signal_all() } else { @wake_waiters() }
 }
 

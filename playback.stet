@@ -93,6 +93,10 @@ pub fn seek(time: Duration) -> Size fails PlayerError uses Player, tasks {
 // return at once. Until `release` or a seek, only pictures are presented: the one at the newest
 // time, and before it the nearest self-contained one, if that's nearer than the picture on screen.
 pub fn drag(time: Duration) -> Size fails PlayerError uses Player, tasks {
+  claim if succeeds {
+    Player.drag(time) called and after Player.drag(_) returned :began(_) { was_acknowledged() }
+  }
+
   match Player.drag(time) {
     :began(segment) => {
       wait_for_acknowledgment()
@@ -105,6 +109,10 @@ pub fn drag(time: Duration) -> Size fails PlayerError uses Player, tasks {
 // Ends a drag by a seek to its newest time, and returns that seek's number. With no drag, it
 // changes nothing and returns the current number.
 pub fn release() -> Size fails PlayerError uses Player, tasks {
+  claim if succeeds {
+    Player.release called and after Player.release returned _ { was_acknowledged() }
+  }
+
   segment = Player.release()
   wait_for_acknowledgment()
   segment

@@ -116,6 +116,7 @@ pub fn Feed.new(take media: Frozen<Media>, options: Options) -> Feed {
 // reach `time`.
 pub fn Feed.restart(edit self, time: Duration) {
   claim @blocks.queued() == 0 and @packets[0].queued() == 0 and @packets[1].queued() == 0
+  claim @restarts() == (old self).restarts() + 1
   claim if time >= 0s { @starts_for(time) }
   claim if time >= @media.duration() { @is_exhausted() }
   claim @blocks.is_drained() and @packets[0].is_drained() and @packets[1].is_drained()
@@ -126,18 +127,43 @@ pub fn Feed.restart(edit self, time: Duration) {
 // Sees to it that the video decoder gets to `picture`. Unless it's on its way there already, this
 // drops all that's queued, and starts again at the nearest self-contained picture, with no sound.
 pub fn Feed.head_for(edit self, picture: Size) {
+  spec before = (old @packets)[0]
+  spec nearest_key = (old @media).timelines[0].frames[picture].nearest_key
+
+  proved require picture < @media.timelines[0].frames.size
+  claim if nearest_key <= before.earliest() and before.front <= picture {
+    identical(self, old self)
+  } else {
+    @has_restarted_at(old self, nearest_key, @media.timelines[1].frames.size)
+  }
+
   key = @media.timelines[0].key_before(picture)
   if key <= @packets[0].earliest() and @packets[0].front <= picture { return }
   @restart_at(key, @media.frame_count(:audio))
 }
 
 fn Feed.restart_at(edit self, picture: Size, sound: Size) {
+  proved require picture <= @media.timelines[0].frames.size
+  proved require sound <= @media.timelines[1].frames.size
+  claim @has_restarted_at(old self, picture, sound) and @is_steered()
+
   @packets[0].flush(picture)
   @packets[1].flush(sound)
   end = @media.file.size / packet_size
   @cursor = min(@demand(:video).position else end, @demand(:audio).position else end)
   @blocks.flush(@cursor / @packets_per_block)
   @steer()
+}
+
+// Whether all that `before` had queued was dropped, and these are the decoders' next packets.
+spec fn Feed.has_restarted_at(self, before: Feed, picture: Int, sound: Int) -> Bool {
+  @restarts() == before.restarts() + 1
+    and @packets[0].front == picture
+    and @packets[1].front == sound
+    and @blocks.is_drained()
+    and every slot in 0..2 {
+      @packets[slot].is_drained() and @packets[slot].emptying == before.packets[slot].emptying
+    }
 }
 
 pub fn Feed.restarts(self) -> Size { @packets[0].segment }

@@ -5,6 +5,7 @@
 // them, and whatever a stage was holding is recognized by its segment number when it comes back.
 
 import ./codec { Decoder }
+import ./drag { Drag, Progress }
 import ./feed { Feed, Read, Split }
 import ./lane { Buffer }
 import ./media { Media, Track }
@@ -36,6 +37,7 @@ pub type Pipeline {
 }
   claim identical(@feed.media, @media) and identical(@presenter.media, @media)
   claim @presenter.target <= @media.duration()
+    and (@presenter.drag is none or @presenter.target >= 0s)
   // A decoder only holds a frame together with a packet.
   claim every slot in 0..2 {
     @presenter.frames[slot].filling is none or @feed.packets[slot].emptying is not none
@@ -46,16 +48,50 @@ pub type Pipeline {
     wanted = @presenter.frames[slot].back
     @is_stopped or packet == wanted or (packet < wanted and wanted == @presenter.next_frame[slot])
   }
+  claim if @presenter.drag is some(dragging) {
+    not @is_stopped and is_decoding_for(@feed, dragging)
+  }
   claim @feed.is_steered() and @presenter.is_primed_in_time()
   // After a stop the queues stay empty, whatever the stages hand back.
   claim if @is_stopped { @feed.is_exhausted() and @is_drained() }
   claim every pub method { @is_stopped or not old @is_stopped }
   claim every pub method { @shares() == (old self).shares() }
   // Only a flush, or a decoder's taking a packet, changes which packets the decoders get next.
-  claim every pub method except [seek, stop, start_decode] {
+  claim every pub method except [seek, drag, release, stop, start_decode, finish_offer] {
     every slot in 0..2 { @feed.packets[slot].front == (old @feed).packets[slot].front }
   }
+  // A move or a presented frame only does so by a drag's flush, to a self-contained picture.
+  claim every pub method except [seek, release, stop, start_decode] {
+    if @feed.restarts() == (old @feed).restarts() {
+      every slot in 0..2 { @feed.packets[slot].front == (old @feed).packets[slot].front }
+    } else {
+      @presenter.drag is some(dragging)
+        and (dragging.wanted is none
+          or @media.timelines[0].frames.get(@feed.packets[0].front)?.is_key == true)
+    }
+  }
+  // Whatever undoes a landing or an end is a flush, so a later one can't be mistaken for it.
+  claim every pub method {
+    before = old @presenter
+    is_undone = (before.has_arrived() and not @presenter.has_arrived())
+      or (before.has_ended() and not @presenter.has_ended())
+
+    @presenter.flushes() >= before.flushes() + Int(is_undone)
+  }
   claim every pub method { @all_buffers() == (old self).all_buffers() }
+
+// Whether the decoders only have the packets to come that a drag needs: no sound, and nothing
+// before its picture's nearest self-contained one. Unless it's going back, that's nothing up to the
+// picture on screen either.
+spec fn is_decoding_for(feed: Feed, dragging: Drag) -> Bool {
+  packets = feed.packets[0]
+  feed.packets[1].front == feed.media.timelines[1].frames.size and match dragging.under_way {
+    some(picture) => feed.media.timelines[0].frames.get(picture) is some(entry)
+      and entry.nearest_key <= packets.earliest()
+      and not (dragging.on_screen is some(shown) and packets.front <= shown < picture)
+    none => packets.front == (dragging.on_screen else -1) + 1
+  }
+}
 
 pub fn Pipeline.new(take media: Frozen<Media>, options: Options) -> Pipeline {
   claim result.pool_sizes() == result.shares()
@@ -75,15 +111,11 @@ pub fn Pipeline.new(take media: Frozen<Media>, options: Options) -> Pipeline {
 pub fn Pipeline.seek(edit self, time: Duration) -> Size fails PlayerError {
   // It succeeds whatever the stages are doing, and leaves nothing of an earlier seek queued.
   claim fails == (old @is_stopped or time < 0s or time > @media.duration())
+  claim if succeeds { @feed.restarts() > (old @feed).restarts() }
   claim if succeeds {
     result == (old @presenter).segment + 1
       and result == @presenter.segment
-      and @presenter.target == time
-      and @feed.starts_for(time)
-      and every slot in 0..2 {
-        @media.timelines[slot].is_frame_at(@presenter.next_frame[slot], time)
-      }
-      and @queued_buffers() == 0
+      and @has_restarted_at(time)
   } else {
     identical(self, old self)
   }
@@ -94,8 +126,63 @@ pub fn Pipeline.seek(edit self, time: Duration) -> Size fails PlayerError {
   @presenter.segment
 }
 
+// Whether nothing is queued, and playback is to go on from the frames that contain `time`.
+spec fn Pipeline.has_restarted_at(self, time: Duration) -> Bool {
+  @presenter.target == time
+    and @presenter.drag is none
+    and @feed.starts_for(time)
+    and every slot in 0..2 {
+      @media.timelines[slot].is_frame_at(@presenter.next_frame[slot], time)
+    }
+    and @queued_buffers() == 0
+}
+
 // Begins a drag at `time`, in a new segment, or else moves the drag there. Returns its number.
 pub fn Pipeline.drag(edit self, time: Duration) -> Size fails PlayerError {
+  spec pictures = (old @media).timelines[0]
+  spec progress = if old @presenter.offered is none {
+    Progress.decoding((old @feed).packets[0].front)
+  } else {
+    :offered
+  }
+
+  claim fails == (old @is_stopped or time < 0s or time > @media.duration())
+  claim if fails { identical(self, old self) }
+  claim if succeeds {
+    result == @presenter.segment
+      and @presenter.target == time
+      and @presenter.drag is some(dragging)
+      and if old @presenter.drag is some(before) {
+        result == old @presenter.segment and dragging.has_moved_from(before, pictures, progress)
+      } else {
+        result == old @presenter.segment + 1
+          and @queued_buffers() == 0
+          and dragging.on_screen is none
+          and dragging.is_up_to_date(pictures)
+      }
+  }
+
+  claim if succeeds and old @presenter.drag is none { @feed.restarts() > (old @feed).restarts() }
+
+  // A move cancels none of the output's waits.
+  claim if old @presenter.drag is not none {
+    @presenter.has_acknowledged() == (old @presenter).has_acknowledged()
+  }
+
+  // The work on a picture that's under way is only thrown away for a stand-in that replaces it.
+  claim if old @presenter.drag?.under_way is some(current)
+      and @feed.restarts() != (old @feed).restarts() {
+    @presenter.drag is some(dragging)
+      and dragging.under_way != current
+      and dragging.under_way == dragging.stand_in(pictures)
+  }
+
+  // That stand-in is the next packet, and the decoder isn't left working on an earlier one.
+  claim if @presenter.drag?.under_way is some(picture)
+      and picture != old @presenter.drag?.under_way {
+    if pictures.frames[picture].is_key { @feed.packets[0].earliest() == picture }
+  }
+
   @check_destination(time)
   if @presenter.drag is none {
     @feed.restart(@media.duration())  // That leaves nothing to read until a picture is asked for.
@@ -110,6 +197,16 @@ pub fn Pipeline.drag(edit self, time: Duration) -> Size fails PlayerError {
 
 // Ends any drag by a seek to its newest time, and returns the current segment's number.
 pub fn Pipeline.release(edit self) -> Size fails PlayerError {
+  claim fails == old @is_stopped
+  claim if succeeds { result == @presenter.segment }
+  claim if old @presenter.drag is none {
+    identical(self, old self)
+  } else {
+    @presenter.segment == old @presenter.segment + 1
+      and @has_restarted_at(old @presenter.target)
+      and @feed.restarts() > (old @feed).restarts()
+  }
+
   if @is_stopped { fail :stopped }
   if @presenter.drag is none { @presenter.segment } else { @seek(@presenter.target) }
 }
@@ -163,14 +260,15 @@ pub fn Pipeline.has_job_for(self, stage: Stage) -> Bool {
   }
 }
 
-// The stages never all wait for each other while there's a frame to play, or a seek that's yet to
-// land.
+// The stages never all wait for each other while there's a frame to play, or a seek or a drag
+// that's yet to land.
 pub proof fn never_deadlocks(pipeline: Pipeline, track: Track) {
   spec has_more =
     pipeline.presenter.next_frame[Int(track)] < pipeline.media.timelines[Int(track)].frames.size
 
   require not pipeline.is_stopped and pipeline.held_buffers() == 0
-  require (has_more and not pipeline.presenter.is_paused) or not pipeline.presenter.has_arrived()
+  require (has_more and not pipeline.presenter.is_paused and pipeline.presenter.drag is none)
+    or not pipeline.presenter.has_arrived()
 
   claim pipeline.has_job_for(:reader)
     or pipeline.has_job_for(:splitter)
@@ -263,6 +361,11 @@ pub fn Pipeline.finish_decode(edit self, take job: Decode) {
 pub fn Pipeline.start_offer(edit self, now: MonotonicTime) -> Offer? { @presenter.start_offer(now) }
 
 pub fn Pipeline.finish_offer(edit self, take job: Offer, outcome: Outcome) {
+  claim if old @presenter.drag is some(before) {
+    counts = outcome is :presented and (old job).frame.segment == old @presenter.segment
+    @presenter.drag?.on_screen == if counts { before.under_way } else { before.on_screen }
+  }
+
   @presenter.finish_offer(job, outcome)
   if @presenter.picture_to_decode() is some(picture) { @feed.head_for(picture) }
 }

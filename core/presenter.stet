@@ -48,24 +48,41 @@ pub type Presenter {
         + Int(@frames[slot].emptying is some(label) and label.segment == @frames[slot].segment)
   }
   claim if @offered is some(frame) and frame.segment == @segment {
-    @is_primed and frame.number == @next_frame[Int(frame.track)]
+    (@is_primed or @drag is not none) and frame.number == @next_frame[Int(frame.track)]
   }
   // The clock stands still while playback is paused or priming.
   claim if @is_paused or not @is_primed { @clock.since is none }
   // Otherwise it only waits for the segment's first frame.
-  claim if not @is_primed or (not @is_paused and @clock.since is none) {
+  claim if @drag is none and (not @is_primed or (not @is_paused and @clock.since is none)) {
     @offered?.segment != @segment and every slot in 0..2 {
       is_unplayed(@media.timelines[slot], @next_frame[slot], @target)
     }
   }
-  // Only a seek changes the segment, so an old one never becomes current again.
-  claim every pub method except [restart] { @segment == old @segment }
-  // Only a seek, or a frame's being presented, changes which frames come next.
-  claim every pub method except [restart, finish_offer] { @next_frame == old @next_frame }
+  // A drag follows its newest time, isn't primed, and has no sound to come.
+  claim if @drag is some(dragging) {
+    dragging.is_for(@media.timelines[0], @target)
+      and not @is_primed
+      and @next_frame[1] == @media.timelines[1].frames.size
+      and @frames[1].is_drained()
+  }
+  // Its lane only holds the picture that's under way.
+  claim if @drag is some(dragging) {
+    match dragging.under_way {
+      some(picture) => @next_frame[0] == picture and @frames[0].back <= picture + 1
+      none => @frames[0].back == @next_frame[0]
+    }
+  }
+  // Only a seek or a new drag changes the segment, so an old one never becomes current again.
+  claim every pub method except [restart, begin_drag] { @segment == old @segment }
+  // Only a seek, a drag or a frame's being presented changes which frames come next.
+  claim every pub method except [restart, begin_drag, move_drag, finish_offer] {
+    @next_frame == old @next_frame and @drag == old @drag and @target == old @target
+  }
   // A frame stays on offer until the presentation stage hands it back, whatever commands come.
   claim every pub method except [start_offer, finish_offer] { @offered == old @offered }
   // A pause lasts until it's ended, even through a seek.
   claim every pub method except [resume] { @is_paused or not old @is_paused }
+  claim every pub method except [pause] { old @is_paused or not @is_paused }
   // Priming only ends once both tracks have their frames.
   claim every pub method {
     if @is_primed and not old @is_primed { @has_both_tracks() }
@@ -76,7 +93,9 @@ pub type Presenter {
   }
   claim every slot in 0..2 { @frames[slot].share >= @options.prime_frames }
 
-pub spec fn Presenter.is_primed_in_time(self) -> Bool { @is_primed or not @has_both_tracks() }
+pub spec fn Presenter.is_primed_in_time(self) -> Bool {
+  @is_primed or @drag is not none or not @has_both_tracks()
+}
 
 // Whether a track is still at the frame that a seek to `target` starts it at.
 spec fn is_unplayed(timeline: Timeline, next_frame: Int, target: Duration) -> Bool {
@@ -120,7 +139,7 @@ pub fn Presenter.flushes(self) -> Size { @frames[0].segment }
 
 // Drops all that's queued, and starts a new segment at the frames that contain `time`.
 pub fn Presenter.restart(edit self, time: Duration) {
-  claim @segment == old @segment + 1 and @target == time
+  claim @segment == old @segment + 1 and @target == time and @drag is none
   claim @frames[0].is_drained() and @frames[1].is_drained()
   claim if time >= 0s {
     every slot in 0..2 { @media.timelines[slot].is_frame_at(@next_frame[slot], time) }
@@ -145,31 +164,37 @@ pub fn Presenter.restart(edit self, time: Duration) {
 
 // Starts a new segment that has no sound and is never primed, so its clock stands still.
 pub fn Presenter.begin_drag(edit self, time: Duration) {
+  claim @segment == old @segment + 1 and @target == time
+  claim @drag is some(dragging)
+    and dragging.on_screen is none
+    and dragging.is_up_to_date(@media.timelines[0])
+  claim @frames[0].is_drained() and @frames[0].back == @next_frame[0]
+  claim if @drag?.under_way is none { @next_frame[0] == 0 }
+
   @restart(time)
+  dragging = Drag.new(@media.timelines[0], time)
+  @drag = dragging
   @is_primed = false
-  @next_frame[1] = @media.frame_count(:audio)
-  @frames[1].flush(@next_frame[1])
-  @follow(Drag.new(@media.timelines[0], time))
+  turn_to(dragging.under_way, edit @frames[0], edit @next_frame[0])
+  turn_to(@media.frame_count(:audio), edit @frames[1], edit @next_frame[1])
 }
 
 // Moves the drag. `next_packet` is the one that the video decoder gets next.
 pub fn Presenter.move_drag(edit self, time: Duration, next_packet: Size) {
-  var moved = @drag else panic("there's a drag to move")
   progress: Progress = if @offered is none { :decoding(next_packet) } else { :offered }
-  moved.move(@media.timelines[0], time, progress)
+  edit dragging = @drag else panic("there's a drag to move")
+  before = dragging.under_way
+  dragging.move(@media.timelines[0], time, progress)
   @target = time
-  @follow(moved)
+  if dragging.under_way != before {
+    turn_to(dragging.under_way, edit @frames[0], edit @next_frame[0])
+  }
 }
 
-// Takes on a drag's new state. If that has another picture under way, the lane starts again there,
-// which makes any picture that it was decoding stale.
-fn Presenter.follow(edit self, take changed: Drag) {
-  if changed.under_way is some(picture) and picture != @drag?.under_way {
-    @next_frame[0] = picture
-    @frames[0].flush(picture)
-  }
-
-  @drag = changed
+// Starts a track again at `frame`, if there is one. Any that it was decoding becomes stale.
+fn turn_to(frame: Size?, edit frames: Lane, edit next_frame: Size) {
+  next_frame = frame else return
+  frames.flush(next_frame)
 }
 
 // Returns the picture that a drag has under way, until the decoder has started on it.
@@ -202,6 +227,8 @@ pub fn Presenter.resume(edit self, now: MonotonicTime) {
 // Returns how far playback has got, which is never past a frame that's still to be presented, or
 // else a drag's newest time.
 pub fn Presenter.position(self, now: MonotonicTime) -> Duration {
+  claim if @drag is not none { result == @target }
+
   if @drag is not none { return @target }
   min(@clock.read(now), if @upcoming() is some(frame) { @due(frame) } else { @media.duration() })
 }
@@ -213,6 +240,7 @@ pub fn Presenter.take_empty(edit self, track: Track, number: Size) -> Buffer? {
   proved require @frames[Int(track)].filling is none
   proved require number < @next_frame[Int(track)] or number == @frames[Int(track)].back
   proved require number < @media.frame_count(track)
+  proved require @drag is none or (track is :video and @picture_to_decode() is not none)
   claim never panics
 
   if number < @next_frame[Int(track)] { return none }
@@ -265,9 +293,11 @@ pub fn Presenter.has_acknowledged(self) -> Bool {
   claim if result and @offered is some(frame) { frame.segment == @segment }
   claim if @offered is none { result }
 
-  // A pause waits for any frame but the picture at the target, and nothing else holds one up.
+  // A pause waits for any frame but a drag's or the picture at the target, and nothing else holds
+  // one up.
   claim if @offered is some(frame) and frame.segment == @segment {
-    result == (not @is_paused or (frame.track is :video and frame.start <= @target))
+    result
+      == (not @is_paused or @drag is not none or (frame.track is :video and frame.start <= @target))
   }
 
   if @offered is some(frame) { @allows(frame) } else { true }
@@ -277,14 +307,20 @@ pub fn Presenter.has_acknowledged(self) -> Bool {
 // drag has arrived while it's at rest.
 pub fn Presenter.has_arrived(self) -> Bool {
   spec picture = @media.timelines[0].frames.get(@next_frame[0])
-  claim result == (@is_primed and not (picture is some(entry) and entry.start <= @target))
+  claim if @drag is some(dragging) {
+    result == (dragging.on_screen == dragging.wanted and dragging.under_way is none)
+  } else {
+    result == (@is_primed and not (picture is some(entry) and entry.start <= @target))
+  }
 
   if @drag is some(dragging) { return dragging.under_way is none }
   @is_primed and not (@upcoming_in(:video) is some(frame) and @is_preview(frame))
 }
 
 pub fn Presenter.has_ended(self) -> Bool {
-  claim result == every slot in 0..2 { @next_frame[slot] >= @media.timelines[slot].frames.size }
+  claim result
+    == (@drag is none
+      and every slot in 0..2 { @next_frame[slot] >= @media.timelines[slot].frames.size })
 
   @drag is none and @upcoming_in(:video) is none and @upcoming_in(:audio) is none
 }
@@ -299,14 +335,17 @@ pub fn Presenter.ready_frame(self) -> Frame? {
 // Whether a track has another frame to decode, and a buffer for it.
 pub spec fn Presenter.has_room_for_next(self, track: Track) -> Bool {
   frames = @frames[Int(track)]
-  frames.free() > 0 and frames.back < @media.timelines[Int(track)].frames.size
+  frames.free() > 0
+    and frames.back < @media.timelines[Int(track)].frames.size
+    and (@drag is none or @drag?.under_way == frames.back)
 }
 
 // The presenter only ever waits for a frame that it has room for.
 pub proof fn waits_with_room(presenter: Presenter) {
   require presenter.is_primed_in_time()
   require presenter.frames[0].in_use() == 0 and presenter.frames[1].in_use() == 0
-  require not (presenter.has_arrived() and (presenter.is_paused or presenter.has_ended()))
+  require not (presenter.has_arrived()
+    and (presenter.is_paused or presenter.has_ended() or presenter.drag is not none))
   claim presenter.ready_frame() is not none
     or presenter.has_room_for_next(:video)
     or presenter.has_room_for_next(:audio)
@@ -324,13 +363,21 @@ pub fn Presenter.start_offer(edit self, now: MonotonicTime) -> Offer? {
   claim never panics
   claim if result is some(offer) {
     frame = offer.frame
-    old @is_primed
-      and @offered == frame
+    @offered == frame
       and frame.segment == @segment
       and offer.buffer.segment == @frames[Int(frame.track)].segment
       and offer.buffer.number == frame.number
       and frame.number == @next_frame[Int(frame.track)]
-      and (not @is_paused or (frame.track is :video and frame.start <= @target))
+      and if @drag is some(dragging) {
+        frame.track is :video and dragging.under_way == frame.number
+      } else {
+        old @is_primed and (not @is_paused or (frame.track is :video and frame.start <= @target))
+      }
+  }
+
+  // A drag's picture is offered as soon as it's decoded and the output is free.
+  claim if @drag is not none and old @offered is none and (old @frames)[0].queued() > 0 {
+    result is not none
   }
 
   // The frame's times are those in the index.
@@ -356,10 +403,23 @@ pub fn Presenter.start_offer(edit self, now: MonotonicTime) -> Offer? {
 
 pub fn Presenter.finish_offer(edit self, take job: Offer, outcome: Outcome) {
   spec counts = outcome is :presented and (old job).frame.segment == old @segment
-  claim every track: Track {
-    @next_frame[Int(track)]
-      == (old @next_frame)[Int(track)] + Int(counts and track == old job.frame.track)
+  claim if old @drag is none {
+    every track: Track {
+      @next_frame[Int(track)]
+        == (old @next_frame)[Int(track)] + Int(counts and track == old job.frame.track)
+    }
   }
+
+  // What a drag has on screen is what it last presented, and it then turns to the newest move.
+  claim if old @drag is not none and counts {
+    @drag is some(dragging)
+      and dragging.on_screen == (old job).frame.number
+      and dragging.is_up_to_date(@media.timelines[0])
+  } else {
+    @drag == old @drag
+  }
+
+  claim @target == old @target
 
   Offer { frame, buffer } = take job
   is_current = frame.segment == @segment
@@ -369,15 +429,12 @@ pub fn Presenter.finish_offer(edit self, take job: Offer, outcome: Outcome) {
     :interrupted => @frames[slot].put(buffer, :front)
     :presented => {
       @frames[slot].put(buffer, :pool)
-      if is_current { @move_on(frame.track) }
+      if not is_current { return }
+      @next_frame[slot] += 1
+      if edit @drag is some(dragging) {
+        dragging.advance(@media.timelines[0])
+        turn_to(dragging.under_way, edit @frames[0], edit @next_frame[0])
+      }
     }
   }
-}
-
-// Goes on to the frame after the one that was presented, or to the next picture of a drag.
-fn Presenter.move_on(edit self, track: Track) {
-  @next_frame[Int(track)] += 1
-  var advanced = @drag else return
-  advanced.advance(@media.timelines[0])
-  @follow(advanced)
 }
