@@ -1,5 +1,5 @@
 # playback
-A playback pipeline core that can seek, pause and stop while every stage is blocked. Simulated reading, splitting, decoding and presentation run on five threads, joined by bounded queues of pooled buffers.
+A playback pipeline core that can seek, drag, pause and stop while every stage is blocked. Simulated reading, splitting, decoding and presentation run on five threads, joined by bounded queues of pooled buffers.
 
     reader -> splitter -> video decoder -> presenter -> your `present`
                        -> audio decoder ->
@@ -25,7 +25,7 @@ fn main() {
 }
 ```
 
-demo/main.stet pauses and scrubs through a badly interleaved clip. Build it with `stet build demo/main.stet -o tmp/demo`, and run tmp/demo.
+demo/main.stet pauses, scrubs and drags through a badly interleaved clip. Build it with `stet build demo/main.stet -o tmp/demo`, and run tmp/demo.
 
 | Call | What it does |
 |-|-|
@@ -33,17 +33,37 @@ demo/main.stet pauses and scrubs through a badly interleaved clip. Build it with
 | `open(media, options)` | Allocates every buffer. core/options.stet lists the sizes, the pacing and how long each stage's work takes. |
 | `run(present, control)` | Plays while `control` runs, then stops and returns its result. Call it from `main`'s own task. To start paused or at another time, give those commands first. |
 | `seek(time)` | Returns the new segment's number once the seek is acknowledged, without waiting for the new frames. |
-| `pause()`, `resume()` | While paused, only the picture that a seek lands on is presented. |
+| `drag(time)`, `release()` | Keeps the picture moving while the viewer drags, and then seeks to where they let go. See below. |
+| `pause()`, `resume()` | While paused, only the picture that a seek lands on is presented, or a drag's pictures. |
 | `stop()` | Ends playback for good. |
-| `wait_for_arrival()`, `wait_for_end()` | Waits for the newest seek to land, or for the last frame. |
+| `wait_for_arrival()`, `wait_for_end()` | Waits for the newest seek to land or a drag to rest, or for the last frame. |
 | `status()` | Gives the phase, the position, the blocked stages and the buffers that are out of their pools. |
 
-`present` may wait, as for a full sound card. A seek, pause or stop cancels its waits, and is acknowledged when it returns. If it didn't present the frame, it should return `:interrupted`. Code that blocks without waiting delays the acknowledgment for as long as it blocks.
+`present` may wait, as for a full sound card. A seek, pause or stop cancels its waits, and is acknowledged when it returns. So is a drag's beginning or end. If it didn't present the frame, it should return `:interrupted`. Code that blocks without waiting delays the acknowledgment for as long as it blocks.
+
+## Dragging
+Each seek cancels the last, so seeking for every move of the pointer freezes the screen. Call `drag` for those instead, and `release` when the viewer lets go.
+
+```stet
+_ = playback.drag(5_300ms)   // Begins the drag. Nothing from before it is presented once it returns.
+_ = playback.drag(20s)       // Moves it, and returns the same number at once.
+playback.wait_for_arrival()  // The picture at 20s is on screen to stay.
+_ = playback.release()       // Seeks to 20s.
+```
+
+- A drag presents only pictures, each as soon as it's decoded, and they all carry its segment number. Wherever the viewer rests, it ends on the picture at that time, or on the last one if the pictures have ended.
+- That picture may take many decodes. So the nearest self-contained one at or before it comes first, as a stand-in, if nothing is on screen yet or it's nearer than what is. No move cancels a stand-in, which keeps pictures coming however fast the moves are. Moves made meanwhile collapse into the newest.
+- A small move forward goes on decoding from the picture on screen. A move back decodes from a self-contained picture again.
+- A move never cancels the waits in `present`, and nor does a pause during a drag. Pause and resume only settle whether playback is paused after the release.
+- `status()` gives the phase `:dragging`, with the newest time as its position. A drag never counts as reaching the end, and an ordinary seek ends it too.
+
+NOTES.md has the exact rules.
 
 ## How it works
 - **Flushing.** A seek empties every queue at once, starts a new numbered segment and signals each stage directly. Whatever a stage was holding comes back with an old number, and goes to its pool.
 - **Restarting.** Each track restarts from its nearest self-contained frame. Frames before the target are decoded and not shown, and playback resumes when both tracks have `prime_frames` ready.
 - **Borrowing.** When one track's full queue would starve the other, it borrows spare buffers. If those wouldn't be enough, the reader jumps ahead and comes back later, so memory stays fixed and no frame is dropped. It doesn't put that jump off to read frames that are needed later.
+- **Dragging.** One picture is under way at a time, and the decoder stops there. To reach one that isn't on the decoder's way, the queues are flushed as for a seek, but the segment stays the same and the output is left alone.
 
 core/ is the whole pipeline as a plain value, with no threads. hub.stet puts it behind one lock, which only covers bookkeeping, and stages.stet has the threads' loop.
 
@@ -54,18 +74,26 @@ These hold for any file and options, and any order of commands and stages' steps
 
 **Seeking and pausing**
 - A seek inside the media is never refused until playback stops. It empties every queue and starts a new segment, and nothing from before a flush gets back into a queue.
-- Only frames of the newest segment are offered for presentation. A seek or a stop doesn't count as acknowledged while an older frame is on offer, and a pause doesn't while anything but the picture at the target is.
-- `seek`, `pause` and `stop` only succeed once they've given their command and then seen an acknowledgment.
+- Only frames of the newest segment are offered for presentation. A seek, a stop, or a drag's beginning or end doesn't count as acknowledged while an older frame is on offer, and a pause doesn't while anything but a drag's picture or the one at the target is.
+- `seek`, `pause`, `stop`, `release` and a `drag` that begins one only succeed once they've given their command and then seen an acknowledgment.
 - After a seek, each decoder gets its packets in order, starting at the last self-contained frame at or before the requested time. The reader and the splitter are told the right place in the file for each.
-- After a seek, each track's next frame is the one that contains the requested time, and a track only moves on when a frame is presented, by one frame. It's offered with the times that the index has for it, in the buffer that the decoder was given for it.
-- Nothing is offered until both tracks are primed, and no sound is offered while paused.
-- A seek leaves the position standing at its time, and a pause or a stop leaves it standing where it was. Once a segment has presented a frame, its clock is only stopped while playback is paused.
+- After a seek, each track's next frame is the one that contains the requested time, and outside a drag a track only moves on when a frame is presented, by one frame. It's offered with the times that the index has for it, in the buffer that the decoder was given for it.
+- Outside a drag, nothing is offered until both tracks are primed. No sound is offered while paused.
+- A seek leaves the position standing at its time, and a pause or a stop leaves it standing where it was. Once a seek's segment has presented a frame, its clock is only stopped while playback is paused.
+
+**Dragging**
+- A drag command is refused just when a seek would be, and then changes nothing. The first starts a new segment with empty queues. Later ones keep its number, and need no acknowledgment. A release leaves the queues, the next frames and the number as a seek to the newest time does, and with no drag it changes nothing.
+- A drag offers only the picture that's under way, and can do so as soon as it's decoded and the output is free. That's never the picture on screen. When it's chosen, it's the stand-in if that's called for, and otherwise the wanted picture.
+- No move replaces a stand-in, or a picture that the output holds. An exact picture always gives way to a stand-in that's called for, and otherwise only to an earlier picture that the decoder has yet to pass, with no flush of the packets.
+- A drag only counts as arrived with the wanted picture on screen and none under way. Once the moves stop, at most two pictures follow the one that's under way.
+- No sound is decoded. Each flush starts the video decoder at a self-contained picture, and it gets no packet from before the nearest one. On the way to a later picture than the one on screen, it gets neither that one nor any before it.
+- The position is the newest time, a drag never counts as the end, and only pause and resume change whether playback is paused.
 
 **Starving and waiting**
 - While a decoder waits for a packet that's still to come, the reader or the splitter has a job or can start one, whatever state the other track is in. Space is only borrowed for the sake of a track that's starving.
 - While a track is starving, and apart from the first block after a seek, the splitter only goes to a new block for the other track if that track's frame starts no later, or if reading on reaches the starving track with the buffers that are free. How long that takes is only tested.
-- Until playback stops, some stage has a job or is due one, unless it has reached the end, or is paused and its seek has landed. That rules out a deadlock among the queues, but not work that never gets anywhere.
-- No change leaves a stage marked as blocked when it has a job, and a wake is sent to each stage that it unblocks. One is also sent to every stage at a seek, pause or stop, to the reader at a jump, and to callers when what they can wait for changes. That a wake arrives is only tested.
+- Until playback stops, some stage has a job or is due one, unless it has reached the end, is paused and its seek has landed, or has a drag at rest. That rules out a deadlock among the queues, but not work that never gets anywhere.
+- No change leaves a stage marked as blocked when it has a job, and a wake is sent to each stage that it unblocks. One is also sent to every stage at a seek, pause or stop and at each flush of a drag's packets, to the reader at a jump, and to callers when what they can wait for changes. That a wake arrives is only tested.
 
 **Buffers**
 - Every buffer is in a pool, in a queue or in a stage's hands, and `buffers_out` counts the last two. The compiler also refuses a stage that drops or copies a buffer.
@@ -79,6 +107,7 @@ Each job that's handed back is checked against the numbers and segments of the o
 
 ## What's only tested
 - That playback always gets to the end, with the two tracks merged in order of time and the right content in every frame, and that the index matches the packets that it was built from. The core runs against a plain model, with generated files, pool sizes, commands and orders of steps.
-- What the threads do: that a wake reaches its stage and cuts its work short, that `present` is only called while its frame is on offer, that a frame which a pause interrupts is presented once, and that every job is handed back however `run` ends. Simulations vary the order of threads, with two viewers scrubbing or pausing at once, and test/scrub.stet scrubs on real ones. test/busy.stet has a caller that never waits.
+- That a drag's pictures do come, with the right content, and how soon. The same model has the rules for dragging, tests/drag.tests has two viewers dragging at once, and test/drag.stet drags on real threads.
+- What the threads do: that a wake reaches its stage and cuts its work short, that `present` is only called while its frame is on offer, that a frame which a pause interrupts is presented once, that a move returns at once and cancels no wait, and that every job is handed back however `run` ends. Simulations vary the order of threads, with two viewers scrubbing or pausing at once, and test/scrub.stet scrubs on real ones. test/busy.stet has a caller that never waits.
 - When `wait_for_arrival` and `wait_for_end` return.
 - Pacing, that no frame is late if the primed frames outlast the reads in between, how soon a seek lands, and the rest of the status.

@@ -1,4 +1,4 @@
-// A playback pipeline that can seek, pause and stop while every stage is blocked.
+// A playback pipeline that can seek, drag, pause and stop while every stage is blocked.
 //
 //     reader -> splitter -> video decoder -> presenter
 //                        -> audio decoder ->
