@@ -5,6 +5,8 @@ fn pictures_of(length: Duration) -> Timeline { Clip { length }.media().timelines
 
 // Presents pictures until the drag is at rest, and returns their numbers.
 fn Drag.rest(edit self, pictures: Timeline) -> List<Size> {
+  require if @wanted is some(wanted) { wanted < pictures.frames.size }
+
   var shown = List<Size>()
   while @under_way is some(picture) {
     shown.push(picture)
