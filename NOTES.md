@@ -1,11 +1,12 @@
 # Notes
 
 ## Open questions
-None.
+1. What should a release do if the drag hasn't shown its picture yet? The ticket on releasing takes it that it has, but a viewer can let go while still moving. Skipping the picture would break rule 2, and leave a paused viewer looking at the wrong one. So that release is still a seek, and presents it.
+2. May a release decode earlier pictures if the decoder has left the one on screen? That happens when the viewer moves away and back, and lets go before the drag rests. The next picture can't be decoded correctly without them (rule 2), so it decodes them and presents none. That can take as long as a seek, in spite of rule 10.
 
 ## Rules that must always hold
 1. Once my seek is acknowledged, I see and hear nothing from before it.
-2. Playback resumes at the frame that contains the time I asked for, with both sound and picture ready. From there, every frame comes once, in order, and correctly decoded.
+2. Playback resumes at the frame that contains the time I asked for, with both sound and picture ready. If my drag has left that picture on screen, a release goes on from the next one. From there, every frame comes once, in order, and correctly decoded.
 3. When I scrub, my newest seek wins, and I don't wait for the older ones.
 4. Seek, pause and stop work even while every stage is blocked.
 5. However badly a file is interleaved, sound and picture never starve each other.
@@ -13,6 +14,8 @@ None.
 7. While I drag, pictures keep coming however fast I move, and wherever I rest, the screen ends on exactly the wanted picture, correctly decoded.
 8. Once a drag's beginning or end is acknowledged, I see and hear nothing from before it.
 9. I can drag, release and stop while every stage is blocked, and every buffer still returns to its pool.
+10. Letting go doesn't make me wait for the picture that I'm already looking at.
+11. After I let go, sound and picture are in step.
 
 ## Other rules
 - A first frame that arrives "quickly" means that a seek never waits for work from before it, and decodes nothing before the nearest self-contained frame.
@@ -36,7 +39,7 @@ None.
 ### Dragging
 - The first drag command begins a drag. Like a seek, it takes the next segment number, which the drag's pictures carry, and returns it once acknowledged.
 - Later ones only move the drag. A move cancels none of the output's waits, and returns the same number at once, even if another caller is still waiting for the beginning's acknowledgment.
-- Release is exactly a seek to the drag's newest time, and an ordinary seek also ends a drag. With no drag, release changes nothing, and returns the current number once that's acknowledged.
+- A release ends a drag. So does an ordinary seek, which presents its picture even if that's on screen.
 - A drag command fails as a seek does, and then changes nothing.
 - A drag shows only pictures, each as soon as it's decoded, without waiting for sound, priming or the clock.
 - The wanted picture contains the newest time, or is the last one if the pictures have ended by then. Media without pictures shows nothing.
@@ -48,5 +51,15 @@ None.
 - From rest, moving forward never decodes the picture on screen again, or any before it.
 - Pause and resume during a drag leave its pictures alone, and only settle whether playback is paused afterward.
 - During a drag the status's phase is `:dragging`, and its position is the newest time. A stop leaves the position there.
-- Waiting for arrival returns once the wanted picture is on screen and no other is under way, or at once if there are no pictures. If the drag ends first, it waits for that seek's landing.
+- Waiting for arrival returns once the wanted picture is on screen and no other is under way, or at once if there are no pictures. If the drag ends first, it waits for that release or seek to arrive.
 - A drag never counts as reaching the end, and nor does a stop during one.
+
+### Releasing
+- A release takes the next segment number, which the frames that follow carry, and returns it once acknowledged. Its time is the drag's newest. With no drag, it changes nothing, and returns the current number once that's acknowledged.
+- If the picture that contains its time is on screen, the pictures go on from the next one, or only sound is left if that was the last. Any other release is exactly a seek to its time.
+- Going on decodes neither that picture nor any before it, unless the decoder has left it for another. Then it decodes only what the next picture still needs.
+- If the output holds one of the drag's pictures, what's on screen is settled by `present`'s answer. Until then the release hasn't arrived or reached the end.
+- The sound starts at the frame that contains the release's time.
+- Both tracks are primed first, counting pictures from the next one, while the position stands at the release's time. That picture then comes at its own time.
+- A release that goes on has arrived once it's primed. While paused, it presents nothing and stays paused.
+- If it leaves nothing to play, it has reached the end at once, and the position runs on to the end unless playback is paused.
