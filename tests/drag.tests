@@ -1,60 +1,14 @@
 // Dragging, as a caller sees it.
 
-import playback { Clip, Frame, Media, Options, Outcome, Packet, Player }
+import playback { Frame, Media, Options, Packet, Player }
 import playback { drag, open, pause, release, resume, run, seek, status, stop }
 import playback { wait_for_arrival, wait_for_end }
 import sim
 import tasks
 import ./model { Expected, Runs }
-
-data Seen { frame: Frame, content: u64, at: MonotonicTime }
-type Recording { seen: List<Seen> = [], cancels: Size = 0 }
-
-fn Recording.add(edit self, take seen: Seen) { @seen.push(seen) }
-
-fn Recording.all(self) -> List<Seen> { @seen }
-
-fn Recording.add_cancel(edit self) { @cancels += 1 }
-
-fn Recording.cancel_count(self) -> Size { @cancels }
-
-locked port Screen = Recording { add, all, add_cancel, cancel_count }
+import ./viewer { Recording, Screen, film, jam, record, rest_at, shown_in, stubborn }
 
 with Screen = Recording {}
-
-fn record(frame: Frame, bytes: [u8]) -> Outcome {
-  Screen.add(Seen { frame, content: bytes.load_le64(0), at: Clock.monotonic() })
-  :presented
-}
-
-// Takes a frame, and then waits until it's canceled.
-fn jam(frame: Frame, bytes: [u8]) -> Outcome {
-  _ = record(frame, bytes)
-  _ = tasks.sleep(forever)
-  Screen.add_cancel()
-  :interrupted
-}
-
-// Names the frames of a clip that were presented in a segment, and checks their content.
-fn shown_in(segment: Int) -> List<Text> {
-  Screen.all().filter(seen => seen.frame.segment == segment).map(seen => {
-    expect Int(seen.content) == seen.frame.start.micros()
-    "{seen.frame.track} {seen.frame.number}"
-  })
-}
-
-// Drags to `time`, waits for arrival, and returns the pictures that came meanwhile.
-fn rest_at(time: Duration, segment: Int = 1) -> List<Size> {
-  before = shown_in(segment).size
-  expect drag(time) == segment
-  wait_for_arrival()
-  expect shown_in(segment).all(name => name.starts_with("video"))
-  Screen.all()
-    .filter(seen => seen.frame.segment == segment)[before..]
-    .map(seen => seen.frame.number)
-}
-
-fn film(key_interval: Size = 50) -> Media { Clip { length: 120s, key_interval }.media() }
 
 test "a paused drag shows the stand-in and then the picture, and its release is a seek" {
   with Player = open(film()) {
@@ -404,12 +358,6 @@ test "every caller that waits for a rest returns then, though one of them moves 
 
     expect times == [Screen.all()[1].at; 3]
   }
-}
-
-// An output that's slow, and presents its frame even if it's interrupted.
-fn stubborn(frame: Frame, bytes: [u8]) -> Outcome {
-  _ = tasks.uncanceled(1s, () => tasks.sleep(2ms))
-  record(frame, bytes)
 }
 
 type Gap = Int where 0 <= it <= 12
