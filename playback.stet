@@ -106,8 +106,11 @@ pub fn drag(time: Duration) -> Size fails PlayerError uses Player, tasks {
   }
 }
 
-// Ends a drag by a seek to its newest time, and returns that seek's number. With no drag, it
+// Ends a drag, and returns the new segment's number once that's acknowledged. With no drag, it
 // changes nothing and returns the current number.
+//
+// Playback goes on from the drag's newest time. If the picture there is on screen, it isn't
+// presented again. Otherwise this is a seek to that time.
 pub fn release() -> Size fails PlayerError uses Player, tasks {
   claim if succeeds {
     Player.release called and after Player.release returned _ { was_acknowledged() }
@@ -141,8 +144,8 @@ pub fn stop() fails PlayerError uses Player, tasks {
   wait_for_acknowledgment()
 }
 
-// Waits until the newest seek has landed: both tracks are primed, and its picture was presented.
-// During a drag, it waits until the wanted picture is on screen to stay.
+// Waits until the newest seek or release has landed: both tracks are primed, and its picture is on
+// screen. During a drag, it waits until the wanted picture is on screen to stay.
 pub fn wait_for_arrival() fails PlayerError uses Player, tasks {
   wait_while_running(reached => reached.last_arrived)
 }

@@ -44,6 +44,8 @@ fn decode_packet(setup: Setup, stage: Stage, take job: Decode, edit decoder: Dec
   }
 
   simulate_work(setup, stage, job.packet.segment, time)
+
+  // Even a packet that a flush has overtaken is decoded, since a release goes on from the next one.
   job.perform(edit decoder)
   Player.finish(:was_decoded(job))
 }

@@ -142,6 +142,16 @@ pub fn Feed.head_for(edit self, picture: Size) {
   @restart_at(key, @media.frame_count(:audio))
 }
 
+// Drops all that's queued, and starts the sound again for `time`. The video decoder goes on from
+// where it is if that's on the way to `picture`, and otherwise from the nearest self-contained one.
+pub fn Feed.go_on_to(edit self, picture: Size, time: Duration) {
+  proved require picture <= @media.timelines[0].frames.size
+
+  key = @media.timelines[0].frames.get(picture)?.nearest_key else picture
+  next = @packets[0].front
+  @restart_at(if key <= next <= picture { next } else { key }, @media.timelines[1].key_for(time))
+}
+
 fn Feed.restart_at(edit self, picture: Size, sound: Size) {
   proved require picture <= @media.timelines[0].frames.size
   proved require sound <= @media.timelines[1].frames.size

@@ -195,7 +195,7 @@ pub fn Pipeline.drag(edit self, time: Duration) -> Size fails PlayerError {
   @presenter.segment
 }
 
-// Ends any drag by a seek to its newest time, and returns the current segment's number.
+// Ends any drag by starting a new segment at its newest time. Returns the current segment's number.
 pub fn Pipeline.release(edit self) -> Size fails PlayerError {
   claim fails == old @is_stopped
   claim if succeeds { result == @presenter.segment }
@@ -208,7 +208,16 @@ pub fn Pipeline.release(edit self) -> Size fails PlayerError {
   }
 
   if @is_stopped { fail :stopped }
-  if @presenter.drag is none { @presenter.segment } else { @seek(@presenter.target) }
+  if @presenter.drag is none { return @presenter.segment }
+
+  @presenter.release()
+  if @presenter.opening is :shows_picture {
+    @feed.restart(@presenter.target)
+  } else {
+    @feed.go_on_to(@presenter.next_frame[0], @presenter.target)
+  }
+
+  @presenter.segment
 }
 
 fn Pipeline.check_destination(self, time: Duration) fails PlayerError {

@@ -54,6 +54,7 @@ unique type Rig {
   has_started: Bool = false,
   expected: List<Expected>,
   dragging: DragModel? = none,
+  rested_on: Int? = none,  // the picture that a drag was resting on, if this segment is its release
 } must finish
 
 // Has a stage finish its job, or else start one. Returns false if it's blocked.
@@ -65,6 +66,7 @@ fn Rig.advance(edit self, stage: Stage, outcome: Outcome = :presented) -> Bool {
     :splitter => if take @pipeline.start_split() is some(job) { put(edit @splitting, job) }
     :video_decoder => if take @pipeline.start_decode(:video) is some(job) {
       if @dragging is some(dragging) { check_drag_decode(dragging, job.packet.number) }
+      if @rested_on is some(picture) { expect job.packet.number > picture }
       put(edit @video, job)
     }
     :audio_decoder => if take @pipeline.start_decode(:audio) is some(job) {
@@ -180,12 +182,14 @@ fn Rig.expect_seek(edit self, segment: Int, time: Duration) {
   @has_started = false
   @expected = model.frames_from(@packets, time)
   @dragging = none
+  @rested_on = none
 }
 
 fn Rig.drag(edit self, time: Duration) {
   if @dragging is none {
     @seeks += 1
     @dragging = DragModel.new(@packets)
+    @rested_on = none
   }
 
   is_held = @offering is some(job) and job.frame.segment == @seeks
@@ -197,7 +201,16 @@ fn Rig.drag(edit self, time: Duration) {
 
 fn Rig.release(edit self) {
   segment = @pipeline.release() catch e { panic("{e}") }
-  if @dragging is none { expect segment == @seeks } else { @expect_seek(segment, @target) }
+  dragging = @dragging.take() else {
+    expect segment == @seeks
+    return
+  }
+
+  @expect_seek(segment, @target)
+  if dragging.may_come.is_empty() { @rested_on = dragging.on_screen }
+  if @offering is none {
+    @expected.retain(frame => not dragging.keeps(frame, @target))
+  }
 }
 
 // Checks what a viewer can ask about a drag.
@@ -326,6 +339,24 @@ test "whatever came before, a drag comes to rest on the wanted picture" (
   seed: u8,
 ) {
   expect rig_after(runs, sizes, steps + [:drag(moves, seed), :settle]).stop() == sizes.total()
+}
+
+test "wherever a drag has got to, its release plays to the end" (
+  runs: Runs,
+  sizes: Sizes,
+  first: Thousandths,
+  moves: List<Move>,
+  seed: u8,
+  outcome: Outcome,
+) {
+  // The viewer rests, wanders, and may come back to the same place before letting go.
+  home = Move { to: first, nudge: 0, steps: 0 }
+  wandering = Step.drag(if each(false, true) { moves + [home] } else { moves }, seed)
+  var rig = rig_after(runs, sizes, [:drag([home], seed), :settle, wandering, :release])
+  _ = rig.finish(:presenter, outcome)
+  rig.settle()
+  expect rig.expected.is_empty()
+  expect rig.stop() == sizes.total()
 }
 
 test "a stop in any state returns every buffer" (runs: Runs, sizes: Sizes, steps: List<Step>) {

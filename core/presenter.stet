@@ -10,7 +10,7 @@ pub data Frame {
   number: Size,  // its place in its track, from 0
   start: Duration,
   end: Duration,
-  segment: Size,  // the number of the seek or drag that it follows, or 0 before the first
+  segment: Size,  // the number of the seek, drag or release that it follows, or 0 before the first
 }
 
 // What became of a frame that was offered. One that was interrupted is offered again, unless a seek
@@ -25,6 +25,11 @@ fn MediaClock.read(self, now: MonotonicTime) -> Duration {
   if @since is some(since) { @position + (now - since) } else { @position }
 }
 
+// Whether a segment has to present the picture at its target.
+pub type Opening =
+  | shows_picture
+  | keeps_picture  // A drag left it on screen, so the pictures go on from the next one.
+
 pub type Presenter {
   pub readonly media: Frozen<Media>,
   options: Options,
@@ -37,6 +42,7 @@ pub type Presenter {
   clock: MediaClock = MediaClock { position: 0s },
   pub readonly offered: Frame? = none,  // the frame that the presentation stage is holding
   pub readonly drag: Drag? = none,
+  pub readonly opening: Opening = :shows_picture,
 }
   claim @frames[0].borrowed == 0 and @frames[1].borrowed == 0
   // The frame on offer is the only one that's out of its lane.
@@ -154,6 +160,7 @@ pub fn Presenter.restart(edit self, time: Duration) {
 
   @segment = lane.one_more_flush(@segment)
   @drag = none
+  @opening = :shows_picture
   @target = time
   @clock = MediaClock { position: time }
   @next_frame = [@media.timelines[0].frame_at(time), @media.timelines[1].frame_at(time)]
@@ -189,6 +196,24 @@ pub fn Presenter.move_drag(edit self, time: Duration, next_packet: Size) {
   if dragging.under_way != before {
     turn_to(dragging.under_way, edit @frames[0], edit @next_frame[0])
   }
+}
+
+// Ends the drag as a seek to its newest time does, but keeps the picture there if it's on screen.
+pub fn Presenter.release(edit self) {
+  opening = @opening_after_drag()
+  @restart(@target)
+  if opening is :shows_picture { return }
+
+  @opening = opening
+  turn_to(@next_frame[0] + 1, edit @frames[0], edit @next_frame[0])
+  @is_primed = @has_enough_to_start()
+}
+
+fn Presenter.opening_after_drag(self) -> Opening {
+  // A picture that the output holds may yet replace the one on screen.
+  if @offered is not none { return :shows_picture }
+  picture = @media.timelines[0].frame_at(@target)
+  if @drag?.on_screen == picture { :keeps_picture } else { :shows_picture }
 }
 
 // Starts a track again at `frame`, if there is one. Any that it was decoding becomes stale.

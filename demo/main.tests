@@ -25,7 +25,7 @@ test "the picture keeps moving during the drag, and playback goes on from its re
     "nudge one picture forward",
     "  picture 20.16s to 20.2s, segment 51",
     "release",
-    "  picture 20.16s to 20.2s, segment 52",
     "  picture 20.2s to 20.24s, segment 52",
+    "  picture 20.24s to 20.28s, segment 52",
   ]
 }

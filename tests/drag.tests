@@ -10,25 +10,6 @@ import ./viewer { Recording, Screen, film, jam, record, rest_at, shown_in, stubb
 
 with Screen = Recording {}
 
-test "a paused drag shows the stand-in and then the picture, and its release is a seek" {
-  with Player = open(film()) {
-    pause()
-    run(record, () => {
-      wait_for_arrival()
-      expect rest_at(5_300ms) == [100, 132]
-      expect (status().phase, status().position, status().segment) == (:dragging, 5_300ms, 1)
-
-      expect release() == 2
-      _ = tasks.sleep(1s)
-      expect shown_in(2) == ["video 132"] and status().phase is :paused
-
-      resume()
-      _ = tasks.sleep(1s)
-      expect shown_in(2)[1..4] == ["audio 265", "video 133", "audio 266"]
-    })
-  }
-}
-
 test "a move shows a stand-in only if that's nearer than the picture on screen" {
   with Player = open(film()) {
     run(record, () => {

@@ -68,6 +68,11 @@ pub fn DragModel.show(edit self, picture: Int) {
   @may_come = @called_for()
 }
 
+// Returns whether a release leaves out `frame`, which would follow a seek to `time`.
+pub fn DragModel.keeps(self, frame: Expected, time: Duration) -> Bool {
+  frame.track is :video and frame.start <= time < frame.end and @on_screen == frame.number
+}
+
 fn DragModel.called_for(self) -> List<Int> {
   if @stand_in() is some(key) { return [key] }
   if @wanted is some(wanted) and wanted != @on_screen { [wanted] } else { [] }
