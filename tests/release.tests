@@ -1,8 +1,9 @@
 // Letting go of a drag, as a caller sees it.
 
-import playback { Player }
-import playback { open, pause, release, resume, run, status }
-import playback { wait_for_arrival }
+import playback { Clip, Media, Options, Packet, Player, Track }
+import playback { drag, open, pause, release, resume, run, seek, status, stop }
+import playback { wait_for_arrival, wait_for_end }
+import sim
 import tasks
 import ./viewer { Recording, Screen, film, record, rest_at, shown_in }
 
@@ -27,4 +28,173 @@ test "a paused release presents nothing, and a resume goes on with the next pict
       expect shown_in(2)[..3] == ["audio 265", "video 133", "audio 266"]
     })
   }
+}
+
+test "a release far from a self-contained picture arrives promptly, with the tracks in step" {
+  sim.set_max_delay(0ms)
+  with Player = open(film(key_interval: 250), Options { read_time: 5ms, video_decode_time: 5ms }) {
+    arrived = run(record, () => {
+      expect rest_at(9_600ms).last() == 240
+      released = Clock.monotonic()
+      _ = release()
+      wait_for_arrival()
+      now = Clock.monotonic()
+      expect now - released <= 40ms
+      _ = tasks.sleep(1s)
+      now
+    })
+
+    expect shown_in(2)[..4] == ["audio 480", "audio 481", "video 241", "audio 482"]
+    for seen in Screen.all().filter(seen => seen.frame.segment == 2) {
+      expect seen.at - arrived == seen.frame.start - 9_600ms
+    }
+  }
+}
+
+fn names(track: Track, from: Int, end: Int) -> List<Text> {
+  List.filled_by(end - from, at => "{track} {from + at}")
+}
+
+test "in a badly interleaved file, a release plays every later frame once" {
+  media = Clip { length: 120s, audio_lag: 10s }.media()
+  with Player = open(media, Options { read_time: 40ms }) {
+    run(record, () => {
+      expect rest_at(21_300ms).last() == 532
+      _ = release()
+      wait_for_end()
+    })
+  }
+
+  shown = shown_in(2)
+  expect shown[..3] == ["audio 1065", "video 533", "audio 1066"]
+  expect shown.filter(name => name.starts_with("video")) == names(:video, 533, 3000)
+  expect shown.filter(name => name.starts_with("audio")) == names(:audio, 1065, 6000)
+}
+
+test "a release on the last picture only has sound left to play" {
+  with Player = open(film()) {
+    run(record, () => {
+      expect rest_at(119_970ms).last() == 2999
+      _ = release()
+      wait_for_end()
+    })
+  }
+
+  expect shown_in(2) == ["audio 5998", "audio 5999"]
+}
+
+// One track of a clip.
+fn packets_of(track: Track, length: Duration) -> List<Packet> {
+  (duration, key_interval) = if track is :video { (40ms, 50) } else { (20ms, 1) }
+  List.filled_by(length / duration, number => Packet {
+    track,
+    duration,
+    is_key: number % key_interval == 0,
+    content: u64((duration * number).micros()),
+  })
+}
+
+test "without sound, the next picture still waits for its time" {
+  sim.set_max_delay(0ms)
+  with Player = open(Media.new(packets_of(:video, 120s))) {
+    run(record, () => {
+      _ = rest_at(5_300ms)
+      (released, before) = (Clock.monotonic(), Screen.all().size)
+      _ = release()
+      _ = tasks.sleep(1s)
+      expect shown_in(2)[..2] == ["video 133", "video 134"]
+      expect Screen.all()[before].at - released == 20ms
+    })
+  }
+}
+
+test "a release waits for slow sound, with the position at its time" {
+  with Player = open(film(), Options { audio_decode_time: 100ms }) {
+    run(record, () => {
+      _ = rest_at(5_300ms)
+      _ = release()
+      _ = tasks.sleep(150ms)
+      expect shown_in(2) == [] and (status().phase, status().position) == (:priming, 5_300ms)
+      _ = tasks.sleep(1s)
+      expect shown_in(2)[..2] == ["audio 265", "video 133"]
+    })
+  }
+}
+
+test "a seek to where a drag rests presents the picture again" {
+  with Player = open(film()) {
+    pause()
+    run(record, () => {
+      _ = rest_at(5_300ms)
+      expect seek(5_300ms) == 2
+      wait_for_arrival()
+      expect shown_in(2) == ["video 132"]
+    })
+  }
+}
+
+test "a drag after a release starts afresh, and a stop straight after one returns every buffer" {
+  with Player = open(film()) {
+    pause()
+    run(record, () => {
+      _ = rest_at(5_300ms)
+      _ = release()
+      wait_for_arrival()
+      expect rest_at(5_300ms, segment: 3) == [100, 132]
+      _ = release()
+      stop()
+    })
+
+    expect status().position == 5_300ms and status().buffers_out == 0
+  }
+}
+
+test "a release presents its picture if the drag hasn't" {
+  sim.set_max_delay(0ms)
+  with Player = open(film(), Options { video_decode_time: 5ms }) {
+    pause()
+    run(record, () => {
+      // The screen has nothing of the drag's, the stand-in, or the picture on either side.
+      if each<Duration?>(none, 4s, 5_260ms, 5_340ms) is some(time) { _ = rest_at(time) }
+      _ = drag(5_300ms)
+      expect release() == 2
+      wait_for_arrival()
+      expect shown_in(2) == ["video 132"]
+    })
+  }
+}
+
+test "a release after a move away and back only decodes what the next picture still needs" {
+  sim.set_max_delay(0ms)
+
+  // The move away has taken three packets: 133 to 135, or else 100 to 102.
+  (away, next_packet) = each((5_600ms, 100), (5_200ms, 103))
+  with Player = open(film(), Options { video_decode_time: 5ms }) {
+    run(record, () => {
+      _ = rest_at(5_300ms)
+      _ = drag(away)
+      _ = tasks.sleep(12ms)
+      _ = drag(5_300ms)
+      released = Clock.monotonic()
+      _ = release()
+      wait_for_arrival()
+      expect Clock.monotonic() - released == (135 - next_packet) * 5ms
+
+      _ = tasks.sleep(1s)
+      expect shown_in(1).last() == "video 132"
+      expect shown_in(2)[..3] == ["audio 265", "video 133", "audio 266"]
+    })
+  }
+}
+
+test "a release after the pictures have ended plays the sound from its time" {
+  with Player = open(Media.new(packets_of(:video, 4s) + packets_of(:audio, 6s))) {
+    run(record, () => {
+      expect rest_at(5_300ms) == [50, 99]
+      _ = release()
+      wait_for_end()
+    })
+  }
+
+  expect shown_in(2) == names(:audio, 265, 300)
 }
