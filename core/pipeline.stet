@@ -375,7 +375,9 @@ pub fn Pipeline.finish_offer(edit self, take job: Offer, outcome: Outcome) {
     @presenter.drag?.on_screen == if counts { before.under_way } else { before.on_screen }
   }
 
+  was_in_doubt = @presenter.opening is :keeps_picture_if(_)
   @presenter.finish_offer(job, outcome)
+  if was_in_doubt and @presenter.opening is :shows_picture { @feed.restart(@presenter.target) }
   if @presenter.picture_to_decode() is some(picture) { @feed.head_for(picture) }
 }
 

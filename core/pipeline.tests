@@ -54,7 +54,8 @@ unique type Rig {
   has_started: Bool = false,
   expected: List<Expected>,
   dragging: DragModel? = none,
-  rested_on: Int? = none,  // the picture that a drag was resting on, if this segment is its release
+  released: DragModel? = none,  // a drag that was released while the output held its picture
+  rested_on: Int? = none,       // the picture that a drag rested on, if this segment is its release
 } must finish
 
 // Has a stage finish its job, or else start one. Returns false if it's blocked.
@@ -127,6 +128,12 @@ fn Rig.finish(edit self, stage: Stage, outcome: Outcome) -> Bool {
         }
       }
 
+      if edit @released is some(dragging) {
+        if outcome is :presented { dragging.show(job.frame.number) }
+        @expected.retain(frame => not dragging.keeps(frame, @target))
+      }
+
+      @released = none
       @pipeline.finish_offer(job, outcome)
     }
   }
@@ -182,6 +189,7 @@ fn Rig.expect_seek(edit self, segment: Int, time: Duration) {
   @has_started = false
   @expected = model.frames_from(@packets, time)
   @dragging = none
+  @released = none
   @rested_on = none
 }
 
@@ -189,6 +197,7 @@ fn Rig.drag(edit self, time: Duration) {
   if @dragging is none {
     @seeks += 1
     @dragging = DragModel.new(@packets)
+    @released = none
     @rested_on = none
   }
 
@@ -206,9 +215,12 @@ fn Rig.release(edit self) {
     return
   }
 
+  is_held = @offering is some(job) and job.frame.segment == @seeks
   @expect_seek(segment, @target)
   if dragging.may_come.is_empty() { @rested_on = dragging.on_screen }
-  if @offering is none {
+  if is_held {
+    @released = dragging
+  } else {
     @expected.retain(frame => not dragging.keeps(frame, @target))
   }
 }

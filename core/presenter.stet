@@ -29,6 +29,8 @@ fn MediaClock.read(self, now: MonotonicTime) -> Duration {
 pub type Opening =
   | shows_picture
   | keeps_picture  // A drag left it on screen, so the pictures go on from the next one.
+  // The same, provided that this is what becomes of the drag's picture that the output still holds.
+  | keeps_picture_if(Outcome)
 
 pub type Presenter {
   pub readonly media: Frozen<Media>,
@@ -210,10 +212,20 @@ pub fn Presenter.release(edit self) {
 }
 
 fn Presenter.opening_after_drag(self) -> Opening {
-  // A picture that the output holds may yet replace the one on screen.
-  if @offered is not none { return :shows_picture }
   picture = @media.timelines[0].frame_at(@target)
-  if @drag?.on_screen == picture { :keeps_picture } else { :shows_picture }
+  held = if @offered?.segment == @segment { @offered?.number } else { none }
+  if held == picture { return :keeps_picture_if(:presented) }
+  if @drag?.on_screen != picture { return :shows_picture }
+  if held is none { :keeps_picture } else { :keeps_picture_if(:interrupted) }
+}
+
+// Turns a release into a seek, since its picture isn't on screen. It has offered nothing yet.
+fn Presenter.show_picture_after_all(edit self) {
+  @opening = :shows_picture
+  @is_primed = false
+  @clock = MediaClock { position: @target }
+  turn_to(@next_frame[0] - 1, edit @frames[0], edit @next_frame[0])
+  @frames[1].flush(@next_frame[1])
 }
 
 // Starts a track again at `frame`, if there is one. Any that it was decoding becomes stale.
@@ -328,8 +340,8 @@ pub fn Presenter.has_acknowledged(self) -> Bool {
   if @offered is some(frame) { @allows(frame) } else { true }
 }
 
-// Returns whether this segment is primed, and its picture, if it has one, has been presented. A
-// drag has arrived while it's at rest.
+// Returns whether this segment is primed, and its picture, if it has one, is on screen. A drag has
+// arrived while it's at rest.
 pub fn Presenter.has_arrived(self) -> Bool {
   spec picture = @media.timelines[0].frames.get(@next_frame[0])
   claim if @drag is some(dragging) {
@@ -339,6 +351,7 @@ pub fn Presenter.has_arrived(self) -> Bool {
   }
 
   if @drag is some(dragging) { return dragging.under_way is none }
+  if @opening is :keeps_picture_if(_) { return false }
   @is_primed and not (@upcoming_in(:video) is some(frame) and @is_preview(frame))
 }
 
@@ -347,7 +360,8 @@ pub fn Presenter.has_ended(self) -> Bool {
     == (@drag is none
       and every slot in 0..2 { @next_frame[slot] >= @media.timelines[slot].frames.size })
 
-  @drag is none and @upcoming_in(:video) is none and @upcoming_in(:audio) is none
+  if @drag is not none or @opening is :keeps_picture_if(_) { return false }
+  @upcoming_in(:video) is none and @upcoming_in(:audio) is none
 }
 
 // Returns the next frame, if it's decoded and may be presented.
@@ -452,14 +466,19 @@ pub fn Presenter.finish_offer(edit self, take job: Offer, outcome: Outcome) {
   slot = Int(frame.track)
   match outcome {
     :interrupted => @frames[slot].put(buffer, :front)
+    :presented if not is_current => @frames[slot].put(buffer, :pool)
     :presented => {
       @frames[slot].put(buffer, :pool)
-      if not is_current { return }
       @next_frame[slot] += 1
       if edit @drag is some(dragging) {
         dragging.advance(@media.timelines[0])
         turn_to(dragging.under_way, edit @frames[0], edit @next_frame[0])
       }
     }
+  }
+
+  if @opening is :keeps_picture_if(needed) {
+    @opening = :keeps_picture
+    if outcome != needed { @show_picture_after_all() }
   }
 }

@@ -1,6 +1,6 @@
 // Letting go of a drag, as a caller sees it.
 
-import playback { Clip, Media, Options, Packet, Player, Track }
+import playback { Clip, Frame, Media, Options, Outcome, Packet, Player, Track }
 import playback { drag, open, pause, release, resume, run, seek, status, stop }
 import playback { wait_for_arrival, wait_for_end }
 import sim
@@ -197,4 +197,103 @@ test "a release after the pictures have ended plays the sound from its time" {
   }
 
   expect shown_in(2) == names(:audio, 265, 300)
+}
+
+// Holds a picture of the first drag until it's canceled, and takes another 100 ms to answer.
+fn hold(picture: Int, outcome: Outcome, frame: Frame, bytes: [u8]) -> Outcome {
+  if frame.segment == 1 and frame.number == picture {
+    _ = tasks.sleep(forever)
+    _ = tasks.uncanceled(1s, () => tasks.sleep(100ms))
+    if outcome is :interrupted { return :interrupted }
+  }
+
+  record(frame, bytes)
+}
+
+test "the output's answer for the picture that it holds settles whether a release shows its own" {
+  sim.set_max_delay(0ms)
+  (held, outcome, is_on_screen) = each(
+    (132, Outcome.presented, true),
+    (132, Outcome.interrupted, false),
+    (133, Outcome.presented, false),
+    (133, Outcome.interrupted, true),
+  )
+
+  with Player = open(film()) {
+    pause()
+    run(
+      (frame, bytes) => hold(held, outcome, frame, bytes),
+      () => {
+        for time in [5_300ms, held * 40ms, 5_300ms] {
+          _ = drag(time)
+          _ = tasks.sleep(1s)
+        }
+
+        // The tracks are primed long before the answer, which a second caller still has to wait
+        // for.
+        released = Clock.monotonic()
+        tasks.each_index(2, caller => {
+          if caller == 0 { expect release() == 2 }
+          wait_for_arrival()
+          expect Clock.monotonic() - released == 100ms and Screen.all().last()?.frame.number == 132
+        })
+
+        expect shown_in(2) == if is_on_screen { [] } else { ["video 132"] }
+        before = shown_in(2).size
+        resume()
+        _ = tasks.sleep(1s)
+        expect shown_in(2)[before..before + 3] == ["audio 265", "video 133", "audio 266"]
+      },
+    )
+
+    expect status().buffers_out == 0
+  }
+}
+
+test "a release hasn't reached the end while the last picture may be still to show" {
+  outcome = each(Outcome.all)
+  with Player = open(Media.new(packets_of(:video, 4s))) {
+    _ = drag(3_970ms)
+    run(
+      (frame, bytes) => hold(99, outcome, frame, bytes),
+      () => {
+        _ = tasks.sleep(1s)
+        tasks.each_index(2, caller => {
+          if caller == 0 { _ = release() }
+          wait_for_end()
+          expect shown_in(1) + shown_in(2) == ["video 50", "video 99"]
+        })
+      },
+    )
+  }
+}
+
+type Command = seek | drag | stop
+
+test "a second caller's command wins over a release that's waiting for the output's answer" {
+  sim.set_max_delay(0ms)
+  (command, outcome) = (each(Command.all), each(Outcome.all))
+  with Player = open(film()) {
+    pause()
+    _ = drag(5_300ms)
+    run(
+      (frame, bytes) => hold(132, outcome, frame, bytes),
+      () => {
+        tasks.each_index(2, caller => {
+          _ = tasks.sleep(1s + caller * 50ms)
+          match (caller, command) {
+            (0, _) => _ = release()
+            (_, :seek) => _ = seek(20s)
+            (_, :drag) => _ = drag(20s)
+            (_, :stop) => stop()
+          }
+        })
+
+        _ = tasks.sleep(1s)
+      },
+    )
+
+    expect shown_in(2) == [] and shown_in(3) == if command is :stop { [] } else { ["video 500"] }
+    expect status().buffers_out == 0
+  }
 }
