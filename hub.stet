@@ -249,7 +249,7 @@ internal fn Hub.drag(edit self, time: Duration) -> Dragged fails PlayerError use
   if begins { :began(segment) } else { :moved(segment) }
 }
 
-internal fn Hub.release(edit self) -> Size fails PlayerError uses tasks {
+internal fn Hub.release(edit self) -> Size fails PlayerError uses Clock, tasks {
   claim never panics except [lane.one_more_flush]
   claim fails == old @pipeline.is_stopped
   claim if succeeds {
@@ -259,7 +259,7 @@ internal fn Hub.release(edit self) -> Size fails PlayerError uses tasks {
   claim if old @pipeline.presenter.drag is not none { Hub.signal_all called }
 
   restarts = @pipeline.feed.restarts()
-  segment = @pipeline.release()
+  segment = @pipeline.release(Clock.monotonic())
   @signal_change(restarts)
   segment
 }

@@ -196,7 +196,7 @@ pub fn Pipeline.drag(edit self, time: Duration) -> Size fails PlayerError {
 }
 
 // Ends any drag by starting a new segment at its newest time. Returns the current segment's number.
-pub fn Pipeline.release(edit self) -> Size fails PlayerError {
+pub fn Pipeline.release(edit self, now: MonotonicTime) -> Size fails PlayerError {
   claim fails == old @is_stopped
   claim if succeeds { result == @presenter.segment }
   claim if old @presenter.drag is none {
@@ -210,7 +210,7 @@ pub fn Pipeline.release(edit self) -> Size fails PlayerError {
   if @is_stopped { fail :stopped }
   if @presenter.drag is none { return @presenter.segment }
 
-  @presenter.release()
+  @presenter.release(now)
   if @presenter.opening is :shows_picture {
     @feed.restart(@presenter.target)
   } else {

@@ -209,7 +209,7 @@ fn Rig.drag(edit self, time: Duration) {
 }
 
 fn Rig.release(edit self) {
-  segment = @pipeline.release() catch e { panic("{e}") }
+  segment = @pipeline.release(now) catch e { panic("{e}") }
   dragging = @dragging.take() else {
     expect segment == @seeks
     return
@@ -385,7 +385,7 @@ test "a command that's refused changes nothing" {
   pipeline.stop(now)
   expect pipeline.seek(0s) fails :stopped
   expect pipeline.drag(0s) fails :stopped
-  expect pipeline.release() fails :stopped
+  expect pipeline.release(now) fails :stopped
   expect pipeline.pause(now) fails :stopped
   expect pipeline.resume(now) fails :stopped
   expect pipeline.presenter.position(now) == 1s

@@ -201,7 +201,7 @@ pub fn Presenter.move_drag(edit self, time: Duration, next_packet: Size) {
 }
 
 // Ends the drag as a seek to its newest time does, but keeps the picture there if it's on screen.
-pub fn Presenter.release(edit self) {
+pub fn Presenter.release(edit self, now: MonotonicTime) {
   opening = @opening_after_drag()
   @restart(@target)
   if opening is :shows_picture { return }
@@ -209,6 +209,9 @@ pub fn Presenter.release(edit self) {
   @opening = opening
   turn_to(@next_frame[0] + 1, edit @frames[0], edit @next_frame[0])
   @is_primed = @has_enough_to_start()
+
+  // It's only primed already if there's nothing left, and then no frame will start the clock.
+  if @is_primed and not @is_paused { @clock.since = now }
 }
 
 fn Presenter.opening_after_drag(self) -> Opening {
@@ -266,7 +269,7 @@ pub fn Presenter.resume(edit self, now: MonotonicTime) {
 pub fn Presenter.position(self, now: MonotonicTime) -> Duration {
   claim if @drag is not none { result == @target }
 
-  if @drag is not none { return @target }
+  if @drag is not none or @opening is :keeps_picture_if(_) { return @target }
   min(@clock.read(now), if @upcoming() is some(frame) { @due(frame) } else { @media.duration() })
 }
 

@@ -108,6 +108,22 @@ test "without sound, the next picture still waits for its time" {
   }
 }
 
+test "with nothing left to play, the position runs on to the end unless playback is paused" {
+  sim.set_max_delay(0ms)
+  is_paused = each(false, true)
+  with Player = open(Media.new(packets_of(:video, 4s))) {
+    if is_paused { pause() }
+    run(record, () => {
+      _ = rest_at(3_970ms)
+      _ = release()
+      wait_for_end()
+      expect (status().phase, status().position) == (:ended, 3_970ms)
+      _ = tasks.sleep(1s)
+      expect shown_in(2) == [] and status().position == if is_paused { 3_970ms } else { 4s }
+    })
+  }
+}
+
 test "a release waits for slow sound, with the position at its time" {
   with Player = open(film(), Options { audio_decode_time: 100ms }) {
     run(record, () => {
@@ -259,7 +275,13 @@ test "a release hasn't reached the end while the last picture may be still to sh
       () => {
         _ = tasks.sleep(1s)
         tasks.each_index(2, caller => {
-          if caller == 0 { _ = release() }
+          if caller == 0 {
+            _ = release()
+          } else {
+            _ = tasks.sleep(50ms)
+            expect (status().phase, status().position) == (:priming, 3_970ms)
+          }
+
           wait_for_end()
           expect shown_in(1) + shown_in(2) == ["video 50", "video 99"]
         })
