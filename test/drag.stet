@@ -1,5 +1,5 @@
-// Drags at random on real threads, which the simulated tests only stand in for, and then across a
-// two-hour film. A broken rule is a panic.
+// Drags and lets go at random on real threads, which the simulated tests only stand in for, and
+// then across a two-hour film. A broken rule is a panic.
 
 import playback { Clip, Frame, Options, Outcome, Player }
 import tasks
@@ -36,6 +36,10 @@ fn Audit.see(edit self, frame: Frame, content: u64) {
   check(Int(content) == frame.start.micros(), "frames are decoded correctly")
   check(frame.segment != @drag or frame.track is :video, "a drag has no sound")
   check(frame != @last, "nothing is presented twice running")
+  if @last is some(last) and last.segment == @drag and frame.segment == last.segment + 1 {
+    check(frame != Frame { ..last, segment: frame.segment }, "a release repeats no picture")
+  }
+
   @last = frame
   @count += 1
 }
@@ -68,17 +72,31 @@ fn rest_at(time: Duration) {
   )
 }
 
+// Lets go wherever the drag has got to. The pause keeps later frames from hiding how that ends.
+fn let_go_at(time: Duration) {
+  playback.pause()
+  _ = drag(time)
+  _ = tasks.sleep(Random.below(500) * 1us)
+  Viewer.acknowledge(playback.release(), false)
+  playback.wait_for_arrival()
+  check(
+    Viewer.on_screen() is some(frame) and frame.track is :video and frame.start <= time < frame.end,
+    "a release leaves its picture on screen",
+  )
+}
+
 fn fidget(length: Duration) {
   var time = 0s
   for _ in 0..commands_per_round {
     step = if Random.below(4) == 0 { Random.below(length.ms()) } else { Random.below(401) - 200 }
     time = (time.ms() + step).floor_mod(length.ms()) * 1ms
-    match Random.below(12) {
+    match Random.below(13) {
       0 => playback.pause()
       1 => playback.resume()
       2 => Viewer.acknowledge(playback.release(), false)
       3 | 4 => rest_at(time)
       5 | 6 => _ = tasks.sleep(Random.below(500) * 1us)
+      7 => let_go_at(time)
       else => _ = drag(time)
     }
   }
@@ -125,8 +143,28 @@ fn nudge_far_from_a_key() {
   }
 }
 
+// Only the drag has to decode the whole film.
+fn let_go_far_from_a_key() {
+  media = Clip { length: 2h, key_interval: 1_000_000, audio_lag: 1h }.media()
+  with Player = playback.open(media), Viewer = Audit {} {
+    playback.run(present, () => {
+      rest_at(2h - 5 * picture)
+      before = Viewer.seen()
+      Viewer.acknowledge(playback.release(), false)
+      playback.wait_for_end()
+      check(
+        Viewer.seen() - before == 4 + 10,
+        "a release plays the later pictures and all the sound",
+      )
+    })
+
+    check(playback.status().buffers_out == 0, "every buffer returns to its pool")
+  }
+}
+
 fn main() {
   for round in 0..rounds { drag_once(round) }
   drag_without_rest()
   nudge_far_from_a_key()
+  let_go_far_from_a_key()
 }
