@@ -1,4 +1,5 @@
-// Plays a badly interleaved clip, scrubs through it while every queue is full, drags, and stops.
+// Plays a badly interleaved clip, scrubs through it while every queue is full, drags, lets go, and
+// stops.
 
 import playback { Clip, Frame, Options, Outcome, Player }
 import tasks
@@ -45,7 +46,7 @@ fn drag_back() {
   _ = playback.drag(20_170ms)
   playback.wait_for_arrival()
 
-  Console.print("release")
+  Console.print("release, and play on from the next picture")
   _ = playback.release()
   _ = tasks.sleep(130ms)
 }

@@ -24,7 +24,7 @@ test "the picture keeps moving during the drag, and playback goes on from its re
     "  picture 20.12s to 20.16s, segment 51",
     "nudge one picture forward",
     "  picture 20.16s to 20.2s, segment 51",
-    "release",
+    "release, and play on from the next picture",
     "  picture 20.2s to 20.24s, segment 52",
     "  picture 20.24s to 20.28s, segment 52",
   ]
