@@ -167,15 +167,20 @@ internal fn Hub.finish(edit self, take done: Done) uses tasks {
   claim never panics except [lane.one_more_flush, lane.wrong_job]
 
   // Outside a drag, a track moves on by one frame when its current one was presented, and at no
-  // other time.
+  // other time. It only goes back for a release's picture that turns out not to be on screen.
   claim every track: Track {
     was_presented = old done is :was_offered(job, :presented)
       and job.frame.track == track
       and job.frame.segment == (old @pipeline).presenter.segment
 
+    goes_back = track is :video
+      and old done is :was_offered(_, outcome)
+      and (old @pipeline).presenter.opening is :keeps_picture_if(needed)
+      and outcome != needed
+
     old @pipeline.presenter.drag is not none
       or @pipeline.presenter.next_frame[Int(track)]
-        == (old @pipeline).presenter.next_frame[Int(track)] + Int(was_presented)
+        == (old @pipeline).presenter.next_frame[Int(track)] + Int(was_presented) - Int(goes_back)
   }
 
   // A drag's picture is on screen once it was presented, and not before.
@@ -257,6 +262,7 @@ internal fn Hub.release(edit self) -> Size fails PlayerError uses Clock, tasks {
   }
 
   claim if old @pipeline.presenter.drag is not none { Hub.signal_all called }
+  claim Pipeline.release called and Pipeline.seek never called
 
   restarts = @pipeline.feed.restarts()
   segment = @pipeline.release(Clock.monotonic())

@@ -16,12 +16,13 @@ pub type Drag {
   claim @under_way is none or @wanted is not none
 
 // Whether the wanted picture contains `time`, or is the last one if they've ended by then, and any
-// that's under way exists.
+// that's under way or on screen exists.
 pub spec fn Drag.is_for(self, pictures: Timeline, time: Duration) -> Bool {
   count = pictures.frames.size
   wanted = @wanted else return count == 0
   wanted < count
     and (@under_way else wanted) < count
+    and (@on_screen else wanted) < count
     and (time < 0s or pictures.frames[wanted].start <= time)
     and (time < pictures.frames[wanted].end or wanted == count - 1)
 }
@@ -72,6 +73,7 @@ pub type Progress =
 pub fn Drag.move(edit self, pictures: Timeline, time: Duration, progress: Progress) {
   proved require if @wanted is some(wanted) { wanted < pictures.frames.size }
   proved require if @under_way is some(current) { current < pictures.frames.size }
+  proved require if @on_screen is some(shown) { shown < pictures.frames.size }
   claim @is_for(pictures, time) and @has_moved_from(old self, pictures, progress)
 
   @wanted = wanted_at(pictures, time)

@@ -120,6 +120,7 @@ pub fn Feed.restart(edit self, time: Duration) {
   claim if time >= 0s { @starts_for(time) }
   claim if time >= @media.duration() { @is_exhausted() }
   claim @blocks.is_drained() and @packets[0].is_drained() and @packets[1].is_drained()
+  claim every slot in 0..2 { @packets[slot].emptying == (old @packets)[slot].emptying }
 
   @restart_at(@media.timelines[0].key_for(time), @media.timelines[1].key_for(time))
 }
@@ -146,6 +147,8 @@ pub fn Feed.head_for(edit self, picture: Size) {
 // where it is if that's on the way to `picture`, and otherwise from the nearest self-contained one.
 pub fn Feed.go_on_to(edit self, picture: Size, time: Duration) {
   proved require picture <= @media.timelines[0].frames.size
+  claim @has_restarted_at(old self, @packets[0].front, @media.timelines[1].key_for(time))
+  claim @leads_to(picture, (old @packets)[0].front)
 
   key = @media.timelines[0].frames.get(picture)?.nearest_key else picture
   next = @packets[0].front
@@ -174,6 +177,17 @@ spec fn Feed.has_restarted_at(self, before: Feed, picture: Int, sound: Int) -> B
     and every slot in 0..2 {
       @packets[slot].is_drained() and @packets[slot].emptying == before.packets[slot].emptying
     }
+}
+
+// Whether the video decoder's packets are just those that it needs to get `picture` right, given
+// that it was to get `next` before.
+pub spec fn Feed.leads_to(self, picture: Int, next: Int) -> Bool {
+  pictures = @media.timelines[0].frames
+  first = @packets[0].front
+  if picture == pictures.size { return first == picture }
+  first <= picture < pictures.size
+    and (first == next or pictures[first].is_key)
+    and every later in first + 1..picture + 1 { later != next and not pictures[later].is_key }
 }
 
 pub fn Feed.restarts(self) -> Size { @packets[0].segment }

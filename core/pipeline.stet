@@ -53,17 +53,22 @@ pub type Pipeline {
   }
   claim @feed.is_steered() and @presenter.is_primed_in_time()
   // After a stop the queues stay empty, whatever the stages hand back.
-  claim if @is_stopped { @feed.is_exhausted() and @is_drained() }
+  claim if @is_stopped {
+    @feed.is_exhausted() and @is_drained() and @presenter.opening is :shows_picture
+  }
   claim every pub method { @is_stopped or not old @is_stopped }
   claim every pub method { @shares() == (old self).shares() }
   // Only a flush, or a decoder's taking a packet, changes which packets the decoders get next.
   claim every pub method except [seek, drag, release, stop, start_decode, finish_offer] {
     every slot in 0..2 { @feed.packets[slot].front == (old @feed).packets[slot].front }
   }
-  // A move or a presented frame only does so by a drag's flush, to a self-contained picture.
+  // A move or a frame that's handed back only does so by a flush to a self-contained picture, for a
+  // drag or for a release that turns into a seek.
   claim every pub method except [seek, release, stop, start_decode] {
     if @feed.restarts() == (old @feed).restarts() {
       every slot in 0..2 { @feed.packets[slot].front == (old @feed).packets[slot].front }
+    } else if @presenter.drag is none {
+      old @presenter.opening is :keeps_picture_if(_) and @has_restarted_at(old @presenter.target)
     } else {
       @presenter.drag is some(dragging)
         and (dragging.wanted is none
@@ -130,6 +135,7 @@ pub fn Pipeline.seek(edit self, time: Duration) -> Size fails PlayerError {
 spec fn Pipeline.has_restarted_at(self, time: Duration) -> Bool {
   @presenter.target == time
     and @presenter.drag is none
+    and @presenter.opening is :shows_picture
     and @feed.starts_for(time)
     and every slot in 0..2 {
       @media.timelines[slot].is_frame_at(@presenter.next_frame[slot], time)
@@ -203,8 +209,26 @@ pub fn Pipeline.release(edit self, now: MonotonicTime) -> Size fails PlayerError
     identical(self, old self)
   } else {
     @presenter.segment == old @presenter.segment + 1
-      and @has_restarted_at(old @presenter.target)
       and @feed.restarts() > (old @feed).restarts()
+      and if @presenter.opening is :shows_picture {
+        @has_restarted_at(old @presenter.target)
+      } else {
+        @has_gone_on_from(old @presenter.target, (old @feed).packets[0].front)
+      }
+  }
+
+  // It leaves out its picture just if the viewer will be looking at it.
+  claim if old @presenter.drag is not none {
+    every outcome: Outcome {
+      @presenter.opening.keeps_after(outcome) == (old @presenter).leaves_target_on_screen(outcome)
+    }
+  }
+
+  // From rest, the decoder never gets the picture on screen again, or any before it.
+  claim if old @presenter.drag is some(before)
+      and before.under_way is none
+      and before.on_screen is some(shown) {
+    @feed.packets[0].front == shown + 1 and @presenter.opening is not :keeps_picture_if(_)
   }
 
   if @is_stopped { fail :stopped }
@@ -218,6 +242,18 @@ pub fn Pipeline.release(edit self, now: MonotonicTime) -> Size fails PlayerError
   }
 
   @presenter.segment
+}
+
+// Whether nothing is queued, and playback is to go on from the sound that contains `time` and the
+// picture after the one that does. The video decoder was to get `next_packet` before.
+spec fn Pipeline.has_gone_on_from(self, time: Duration, next_packet: Int) -> Bool {
+  @presenter.target == time
+    and @presenter.drag is none
+    and @media.timelines[0].is_frame_at(@presenter.next_frame[0] - 1, time)
+    and @media.timelines[1].is_frame_at(@presenter.next_frame[1], time)
+    and @feed.leads_to(@presenter.next_frame[0], next_packet)
+    and @media.timelines[1].is_key_for(@feed.packets[1].front, time)
+    and @queued_buffers() == 0
 }
 
 fn Pipeline.check_destination(self, time: Duration) fails PlayerError {
@@ -373,6 +409,11 @@ pub fn Pipeline.finish_offer(edit self, take job: Offer, outcome: Outcome) {
   claim if old @presenter.drag is some(before) {
     counts = outcome is :presented and (old job).frame.segment == old @presenter.segment
     @presenter.drag?.on_screen == if counts { before.under_way } else { before.on_screen }
+  }
+
+  // A release whose picture turns out not to be on screen becomes a seek.
+  claim if old @presenter.opening is :keeps_picture_if(needed) and outcome != needed {
+    @has_restarted_at(old @presenter.target)
   }
 
   was_in_doubt = @presenter.opening is :keeps_picture_if(_)

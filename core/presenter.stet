@@ -2,7 +2,7 @@
 
 import ./drag { Drag, Progress }
 import ./lane { Buffer, Lane }
-import ./media { Media, Timeline, Track }
+import ./media { Media, Track }
 import ./options { Options }
 
 pub data Frame {
@@ -62,9 +62,20 @@ pub type Presenter {
   claim if @is_paused or not @is_primed { @clock.since is none }
   // Otherwise it only waits for the segment's first frame.
   claim if @drag is none and (not @is_primed or (not @is_paused and @clock.since is none)) {
-    @offered?.segment != @segment and every slot in 0..2 {
-      is_unplayed(@media.timelines[slot], @next_frame[slot], @target)
-    }
+    @offered?.segment != @segment and is_unplayed(@media, @next_frame, @target, @opening)
+  }
+  // Once a release has kept the picture at the target, only later ones are to come.
+  claim if @opening is not :shows_picture {
+    @drag is none
+      and @target >= 0s
+      and not (@media.timelines[0].frames.get(@next_frame[0]) is some(next)
+        and next.start <= @target)
+  }
+  // That's only in doubt while the output holds an older frame, and so before anything has played.
+  claim if @opening is :keeps_picture_if(_) {
+    @offered is some(frame)
+      and frame.segment < @segment
+      and is_unplayed(@media, @next_frame, @target, @opening)
   }
   // A drag follows its newest time, isn't primed, and has no sound to come.
   claim if @drag is some(dragging) {
@@ -80,11 +91,14 @@ pub type Presenter {
       none => @frames[0].back == @next_frame[0]
     }
   }
-  // Only a seek or a new drag changes the segment, so an old one never becomes current again.
-  claim every pub method except [restart, begin_drag] { @segment == old @segment }
-  // Only a seek, a drag or a frame's being presented changes which frames come next.
-  claim every pub method except [restart, begin_drag, move_drag, finish_offer] {
-    @next_frame == old @next_frame and @drag == old @drag and @target == old @target
+  // Only a seek or a drag's beginning or end changes the segment, so an old one never comes back.
+  claim every pub method except [restart, begin_drag, release] { @segment == old @segment }
+  // Only a seek, a drag, a release or a frame that's handed back changes which frames come next.
+  claim every pub method except [restart, begin_drag, move_drag, release, finish_offer] {
+    @next_frame == old @next_frame
+      and @drag == old @drag
+      and @target == old @target
+      and @opening == old @opening
   }
   // A frame stays on offer until the presentation stage hands it back, whatever commands come.
   claim every pub method except [start_offer, finish_offer] { @offered == old @offered }
@@ -105,9 +119,37 @@ pub spec fn Presenter.is_primed_in_time(self) -> Bool {
   @is_primed or @drag is not none or not @has_both_tracks()
 }
 
-// Whether a track is still at the frame that a seek to `target` starts it at.
-spec fn is_unplayed(timeline: Timeline, next_frame: Int, target: Duration) -> Bool {
-  target < 0s or timeline.is_frame_at(next_frame, target)
+// Whether the tracks are still at the frames that a seek or a release at `target` starts them at.
+spec fn is_unplayed(
+  media: Media,
+  next_frame: [Size; 2],
+  target: Duration,
+  opening: Opening,
+) -> Bool {
+  picture = next_frame[0] - Int(opening is not :shows_picture)
+  target < 0s
+    or (media.timelines[0].is_frame_at(picture, target)
+      and next_frame[0] <= media.timelines[0].frames.size
+      and media.timelines[1].is_frame_at(next_frame[1], target))
+}
+
+// Whether the picture is kept, once any that the output holds has had this outcome.
+pub spec fn Opening.keeps_after(self, outcome: Outcome) -> Bool {
+  self is :keeps_picture or self == :keeps_picture_if(outcome)
+}
+
+// Whether the last picture that the drag presents contains its time, if it ends now and any frame
+// that the output holds has this outcome.
+pub spec fn Presenter.leaves_target_on_screen(self, outcome: Outcome) -> Bool {
+  last: Size? = if @offered is some(frame) and frame.segment == @segment and outcome is :presented {
+    frame.number
+  } else {
+    @drag?.on_screen
+  }
+
+  last is some(number)
+    and @media.timelines[0].frames.get(number) is some(entry)
+    and entry.start <= @target < entry.end
 }
 
 // Whether the buffer that's out of a lane is that of the frame on offer, and is stale just if the
@@ -148,6 +190,7 @@ pub fn Presenter.flushes(self) -> Size { @frames[0].segment }
 // Drops all that's queued, and starts a new segment at the frames that contain `time`.
 pub fn Presenter.restart(edit self, time: Duration) {
   claim @segment == old @segment + 1 and @target == time and @drag is none
+  claim @opening is :shows_picture
   claim @frames[0].is_drained() and @frames[1].is_drained()
   claim if time >= 0s {
     every slot in 0..2 { @media.timelines[slot].is_frame_at(@next_frame[slot], time) }
@@ -190,6 +233,14 @@ pub fn Presenter.begin_drag(edit self, time: Duration) {
 
 // Moves the drag. `next_packet` is the one that the video decoder gets next.
 pub fn Presenter.move_drag(edit self, time: Duration, next_packet: Size) {
+  claim old @drag is some(was)
+    and @drag is some(moved)
+    and moved.has_moved_from(
+      was,
+      @media.timelines[0],
+      if @offered is none { :decoding(next_packet) } else { :offered },
+    )
+
   progress: Progress = if @offered is none { :decoding(next_packet) } else { :offered }
   edit dragging = @drag else panic("there's a drag to move")
   before = dragging.under_way
@@ -202,6 +253,17 @@ pub fn Presenter.move_drag(edit self, time: Duration, next_packet: Size) {
 
 // Ends the drag as a seek to its newest time does, but keeps the picture there if it's on screen.
 pub fn Presenter.release(edit self, now: MonotonicTime) {
+  proved require @drag is not none and 0s <= @target <= @media.duration()
+  claim @segment == old @segment + 1 and @target == old @target and @drag is none
+  claim @frames[0].is_drained() and @frames[1].is_drained()
+  claim is_unplayed(@media, @next_frame, @target, @opening)
+  claim @is_primed == @has_both_tracks()
+
+  // The position stays at the target, however long priming takes.
+  claim every later: MonotonicTime {
+    if later == now or @is_paused or not @is_primed { @position(later) == @target }
+  }
+
   opening = @opening_after_drag()
   @restart(@target)
   if opening is :shows_picture { return }
@@ -224,6 +286,9 @@ fn Presenter.opening_after_drag(self) -> Opening {
 
 // Turns a release into a seek, since its picture isn't on screen. It has offered nothing yet.
 fn Presenter.show_picture_after_all(edit self) {
+  proved require @opening is :keeps_picture and @offered is none
+  proved require is_unplayed(@media, @next_frame, @target, @opening)
+
   @opening = :shows_picture
   @is_primed = false
   @clock = MediaClock { position: @target }
@@ -350,7 +415,10 @@ pub fn Presenter.has_arrived(self) -> Bool {
   claim if @drag is some(dragging) {
     result == (dragging.on_screen == dragging.wanted and dragging.under_way is none)
   } else {
-    result == (@is_primed and not (picture is some(entry) and entry.start <= @target))
+    result
+      == (@is_primed
+        and @opening is not :keeps_picture_if(_)
+        and not (picture is some(entry) and entry.start <= @target))
   }
 
   if @drag is some(dragging) { return dragging.under_way is none }
@@ -361,6 +429,7 @@ pub fn Presenter.has_arrived(self) -> Bool {
 pub fn Presenter.has_ended(self) -> Bool {
   claim result
     == (@drag is none
+      and @opening is not :keeps_picture_if(_)
       and every slot in 0..2 { @next_frame[slot] >= @media.timelines[slot].frames.size })
 
   if @drag is not none or @opening is :keeps_picture_if(_) { return false }
@@ -422,6 +491,21 @@ pub fn Presenter.start_offer(edit self, now: MonotonicTime) -> Offer? {
     result is not none
   }
 
+  // A picture that a release kept isn't offered again, so nothing is while playback is paused.
+  claim if result is some(offer) and @opening is not :shows_picture {
+    not @is_paused and (offer.frame.track is :audio or offer.frame.start > @target)
+  }
+
+  // The tracks keep in step: no frame goes ahead of an earlier one, or if it's paced, of its time.
+  claim if result is some(offer) and @drag is none {
+    (not @options.is_paced or offer.frame.start <= max((old self).position(now), @target))
+      and every slot in 0..2 {
+        if @media.timelines[slot].frames.get(@next_frame[slot]) is some(entry) {
+          offer.frame.start <= max(entry.start, @target)
+        }
+      }
+  }
+
   // The frame's times are those in the index.
   claim if result is some(offer) {
     entry = @media.timelines[Int(offer.frame.track)].frames[offer.frame.number]
@@ -445,11 +529,20 @@ pub fn Presenter.start_offer(edit self, now: MonotonicTime) -> Offer? {
 
 pub fn Presenter.finish_offer(edit self, take job: Offer, outcome: Outcome) {
   spec counts = outcome is :presented and (old job).frame.segment == old @segment
+  spec goes_back = old @opening is :keeps_picture_if(needed) and outcome != needed
   claim if old @drag is none {
     every track: Track {
       @next_frame[Int(track)]
-        == (old @next_frame)[Int(track)] + Int(counts and track == old job.frame.track)
+        == (old @next_frame)[Int(track)]
+          + Int(counts and track == old job.frame.track)
+          - Int(goes_back and track is :video)
     }
+  }
+
+  claim if goes_back {
+    is_unplayed(@media, @next_frame, @target, @opening)
+      and @frames[0].is_drained()
+      and @frames[1].is_drained()
   }
 
   // What a drag has on screen is what it last presented, and it then turns to the newest move.
@@ -461,7 +554,10 @@ pub fn Presenter.finish_offer(edit self, take job: Offer, outcome: Outcome) {
     @drag == old @drag
   }
 
+  claim every slot in 0..2 { @frames[slot].filling == (old @frames)[slot].filling }
   claim @target == old @target
+  claim @opening
+    == if (old @opening).keeps_after(outcome) { :keeps_picture } else { :shows_picture }
 
   Offer { frame, buffer } = take job
   is_current = frame.segment == @segment
