@@ -2,7 +2,7 @@
 
 ## Open questions
 1. What should a release do if the drag hasn't shown its picture yet? The ticket on releasing takes it that it has, but a viewer can let go while still moving. Skipping the picture would break rule 2, and leave a paused viewer looking at the wrong one. So that release is still a seek, and presents it.
-2. May a release decode earlier pictures if the decoder has left the one on screen? That happens when the viewer moves away and back, and lets go before the drag rests. The next picture can't be decoded correctly without them (rule 2), so it decodes them and presents none. That can take as long as a seek, in spite of rule 10.
+2. May a release decode earlier pictures if the decoder has left the one on screen? That happens when the viewer moves away and back, and lets go before the drag rests. The decoder can't get the next picture right without them (rule 2), so it decodes them and presents none. That can take as long as a seek, in spite of rule 10.
 
 ## Rules that must always hold
 1. Once my seek is acknowledged, I see and hear nothing from before it.

@@ -25,7 +25,7 @@ fn main() {
 }
 ```
 
-demo/main.stet pauses, scrubs and drags through a badly interleaved clip. Build it with `stet build demo/main.stet -o tmp/demo`, and run tmp/demo.
+demo/main.stet pauses, scrubs and drags through a badly interleaved clip, and then lets go. Build it with `stet build demo/main.stet -o tmp/demo`, and run tmp/demo.
 
 | Call | What it does |
 |-|-|
@@ -33,10 +33,10 @@ demo/main.stet pauses, scrubs and drags through a badly interleaved clip. Build 
 | `open(media, options)` | Allocates every buffer. core/options.stet lists the sizes, the pacing and how long each stage's work takes. |
 | `run(present, control)` | Plays while `control` runs, then stops and returns its result. Call it from `main`'s own task. To start paused or at another time, give those commands first. |
 | `seek(time)` | Returns the new segment's number once the seek is acknowledged, without waiting for the new frames. |
-| `drag(time)`, `release()` | Keeps the picture moving while the viewer drags, and then seeks to where they let go. See below. |
+| `drag(time)`, `release()` | Keeps the picture moving while the viewer drags, and then plays on from where they let go. See below. |
 | `pause()`, `resume()` | While paused, only the picture that a seek lands on is presented, or a drag's pictures. |
 | `stop()` | Ends playback for good. |
-| `wait_for_arrival()`, `wait_for_end()` | Waits for the newest seek to land or a drag to rest, or for the last frame. |
+| `wait_for_arrival()`, `wait_for_end()` | Waits for the newest seek or release to land or a drag to rest, or for the last frame. |
 | `status()` | Gives the phase, the position, the blocked stages and the buffers that are out of their pools. |
 
 `present` may wait, as for a full sound card. A seek, pause or stop cancels its waits, and is acknowledged when it returns. So is a drag's beginning or end. If it didn't present the frame, it should return `:interrupted`. Code that blocks without waiting delays the acknowledgment for as long as it blocks.
@@ -48,7 +48,7 @@ Each seek cancels the last, so seeking for every move of the pointer freezes the
 _ = playback.drag(5_300ms)   // Begins the drag. Nothing from before it is presented once it returns.
 _ = playback.drag(20s)       // Moves it, and returns the same number at once.
 playback.wait_for_arrival()  // The picture at 20s is on screen to stay.
-_ = playback.release()       // Seeks to 20s.
+_ = playback.release()       // Plays on from 20s, without presenting that picture again.
 ```
 
 - A drag presents only pictures, each as soon as it's decoded, and they all carry its segment number. Wherever the viewer rests, it ends on the picture at that time, or on the last one if the pictures have ended.
@@ -57,13 +57,23 @@ _ = playback.release()       // Seeks to 20s.
 - A move never cancels the waits in `present`, and nor does a pause during a drag. Pause and resume only settle whether playback is paused after the release.
 - `status()` gives the phase `:dragging`, with the newest time as its position. A drag never counts as reaching the end, and an ordinary seek ends it too.
 
-NOTES.md has the exact rules.
+## Letting go
+`release` starts the next segment at the drag's newest time, and returns its number once that's acknowledged.
+
+- If the picture at that time is on screen, it stays there and isn't presented again. The sound starts at the frame that contains the time, and the next picture comes at its own time. So the new segment may begin with a sound, or have no picture at all.
+- Both tracks are primed first, while the position stands still, and the release has then arrived. While paused, it presents nothing and stays paused.
+- After a rest, the decoder just goes on to the next picture, however far back the last self-contained one is. If the viewer moved away and back without resting, it may have to decode from there again, though it presents none of those pictures.
+- If the viewer lets go before the drag has shown that picture, the release is an ordinary seek, and presents it. It's also a seek where there are no pictures, or they have ended.
+- If `present` is holding a picture, its answer settles which one is on screen.
+
+NOTES.md has the exact rules for dragging and letting go.
 
 ## How it works
 - **Flushing.** A seek empties every queue at once, starts a new numbered segment and signals each stage directly. Whatever a stage was holding comes back with an old number, and goes to its pool.
 - **Restarting.** Each track restarts from its nearest self-contained frame. Frames before the target are decoded and not shown, and playback resumes when both tracks have `prime_frames` ready.
 - **Borrowing.** When one track's full queue would starve the other, it borrows spare buffers. If those wouldn't be enough, the reader jumps ahead and comes back later, so memory stays fixed and no frame is dropped. It doesn't put that jump off to read frames that are needed later.
 - **Dragging.** One picture is under way at a time, and the decoder stops there. To reach one that isn't on the decoder's way, the queues are flushed as for a seek, but the segment stays the same and the output is left alone.
+- **Letting go.** The queues are flushed as for a seek, but the video decoder remembers its last picture, so its packets start again from the next one.
 
 core/ is the whole pipeline as a plain value, with no threads. hub.stet puts it behind one lock, which only covers bookkeeping, and stages.stet has the threads' loop.
 
@@ -77,17 +87,24 @@ These hold for any file and options, and any order of commands and stages' steps
 - Only frames of the newest segment are offered for presentation. A seek, a stop, or a drag's beginning or end doesn't count as acknowledged while an older frame is on offer, and a pause doesn't while anything but a drag's picture or the one at the target is.
 - `seek`, `pause`, `stop`, `release` and a `drag` that begins one only succeed once they've given their command and then seen an acknowledgment.
 - After a seek, each decoder gets its packets in order, starting at the last self-contained frame at or before the requested time. The reader and the splitter are told the right place in the file for each.
-- After a seek, each track's next frame is the one that contains the requested time, and outside a drag a track only moves on when a frame is presented, by one frame. It's offered with the times that the index has for it, in the buffer that the decoder was given for it.
+- After a seek, each track's next frame is the one that contains the requested time, and until the next seek, drag or stop a track only moves on when a frame is presented, by one frame. It's offered with the times that the index has for it, in the buffer that the decoder was given for it.
 - Outside a drag, nothing is offered until both tracks are primed. No sound is offered while paused.
 - A seek leaves the position standing at its time, and a pause or a stop leaves it standing where it was. Once a seek's segment has presented a frame, its clock is only stopped while playback is paused.
 
 **Dragging**
-- A drag command is refused just when a seek would be, and then changes nothing. The first starts a new segment with empty queues. Later ones keep its number, and need no acknowledgment. A release leaves the queues, the next frames and the number as a seek to the newest time does, and with no drag it changes nothing.
+- A drag command is refused just when a seek would be, and then changes nothing. The first starts a new segment with empty queues. Later ones keep its number, and need no acknowledgment.
 - A drag offers only the picture that's under way, and can do so as soon as it's decoded and the output is free. That's never the picture on screen. When it's chosen, it's the stand-in if that's called for, and otherwise the wanted picture.
 - No move replaces a stand-in, or a picture that the output holds. An exact picture always gives way to a stand-in that's called for, and otherwise only to an earlier picture that the decoder has yet to pass, with no flush of the packets.
 - A drag only counts as arrived with the wanted picture on screen and none under way. Once the moves stop, at most two pictures follow the one that's under way.
 - No sound is decoded. Each flush starts the video decoder at a self-contained picture, and it gets no packet from before the nearest one. On the way to a later picture than the one on screen, it gets neither that one nor any before it.
 - The position is the newest time, a drag never counts as the end, and only pause and resume change whether playback is paused.
+
+**Letting go**
+- A release starts the next segment at the drag's newest time, with empty queues, and its sound at the frame that contains that time. With no drag it changes nothing.
+- It goes on from the next picture just if the last one that the drag presents contains that time, counting one that the output still holds. Otherwise it leaves the queues and the next frames as a seek does. It hasn't arrived or ended while that's in doubt.
+- When it goes on, it never offers that picture or an earlier one, and offers nothing while paused or before both tracks are primed. It leaves the position standing at its time while they're priming.
+- After a rest, the video decoder's next packet is the one after the picture on screen. Any other release that goes on starts it at the nearest self-contained picture to the next one, or where it had got to if that's further along the way.
+- Outside a drag, no frame is offered ahead of one that's due earlier in the other track. With pacing, none is offered before the position reaches its start.
 
 **Starving and waiting**
 - While a decoder waits for a packet that's still to come, the reader or the splitter has a job or can start one, whatever state the other track is in. Space is only borrowed for the sake of a track that's starving.
@@ -108,6 +125,7 @@ Each job that's handed back is checked against the numbers and segments of the o
 ## What's only tested
 - That playback always gets to the end, with the two tracks merged in order of time and the right content in every frame, and that the index matches the packets that it was built from. The core runs against a plain model, with generated files, pool sizes, commands and orders of steps.
 - That a drag's pictures do come, with the right content, and how soon. The same model has the rules for dragging, tests/drag.tests has two viewers dragging at once, and test/drag.stet drags on real threads.
+- That the decoder still has the right state after a release, so that the next pictures have the right content, and how soon a release arrives. tests/release.tests has those cases, and the model and test/drag.stet let go at random.
 - What the threads do: that a wake reaches its stage and cuts its work short, that `present` is only called while its frame is on offer, that a frame which a pause interrupts is presented once, that a move returns at once and cancels no wait, and that every job is handed back however `run` ends. Simulations vary the order of threads, with two viewers scrubbing or pausing at once, and test/scrub.stet scrubs on real ones. test/busy.stet has a caller that never waits.
 - When `wait_for_arrival` and `wait_for_end` return.
 - Pacing, that no frame is late if the primed frames outlast the reads in between, how soon a seek lands, and the rest of the status.
