@@ -80,7 +80,11 @@ core/ is the whole pipeline as a plain value, with no threads. hub.stet puts it 
 bench/main.stet plays a two-hour film of 540,000 frames without pacing or simulated delays. On a noisy four-core machine that took 3 to 9 s, and a seek reached its picture in a median of 0.2 to 0.4 ms.
 
 ## What's proved
-These hold for any file and options, and any order of commands and stages' steps. They're about the bookkeeping in core/ and hub.stet. The threads' loop in stages.stet, and `run`, are only tested.
+These hold for any file and options, and any order of commands and stages' steps. They're about the bookkeeping in core/ and hub.stet. The threads' loop in stages.stet, and `run`, are only tested. So are two things that several rules rely on:
+- **Staying paused.** The rules about "while paused" are proved, but not that a seek, a drag or a release leaves playback paused or playing as it was.
+- **The clock's speed.** Frames are proved to wait for the position, but not that the position keeps to real time.
+
+Below, a frame is *offered* when it's handed out for `present`. A track is *primed* once `prime_frames` of its frames are decoded, or all that it has left. It's *starving* when its packet queue is under a quarter full, with more to come and room for them. A *flush* empties queues.
 
 **Seeking and pausing**
 - A seek inside the media is never refused until playback stops. It empties every queue and starts a new segment, and nothing from before a flush gets back into a queue.
@@ -96,14 +100,14 @@ These hold for any file and options, and any order of commands and stages' steps
 - A drag offers only the picture that's under way, and can do so as soon as it's decoded and the output is free. That's never the picture on screen. When it's chosen, it's the stand-in if that's called for, and otherwise the wanted picture.
 - No move replaces a stand-in, or a picture that the output holds. An exact picture always gives way to a stand-in that's called for, and otherwise only to an earlier picture that the decoder has yet to pass, with no flush of the packets.
 - A drag only counts as arrived with the wanted picture on screen and none under way. Once the moves stop, at most two pictures follow the one that's under way.
-- No sound is decoded. Each flush starts the video decoder at a self-contained picture, and it gets no packet from before the nearest one. On the way to a later picture than the one on screen, it gets neither that one nor any before it.
-- The position is the newest time, a drag never counts as the end, and only pause and resume change whether playback is paused.
+- No sound is decoded. Each flush starts the video decoder at a self-contained picture, and it gets no packet from before the nearest one. While a later picture is under way, it gets neither the picture on screen nor any before it.
+- The position is the newest time, and a drag never counts as the end.
 
 **Letting go**
 - A release starts the next segment at the drag's newest time, with empty queues, and its sound at the frame that contains that time. With no drag it changes nothing.
-- It goes on from the next picture just if the last one that the drag presents contains that time, counting one that the output still holds. Otherwise it leaves the queues and the next frames as a seek does. It hasn't arrived or ended while that's in doubt.
+- If the drag leaves the picture at that time on screen, the release goes on from the next one. Otherwise it leaves the queues and the next frames as a seek does. If `present` still holds a picture, its answer settles which, and until then a release that might go on hasn't arrived or ended.
 - When it goes on, it never offers that picture or an earlier one, and offers nothing while paused or before both tracks are primed. It leaves the position standing at its time while they're priming.
-- After a rest, the video decoder's next packet is the one after the picture on screen. Any other release that goes on starts it at the nearest self-contained picture to the next one, or where it had got to if that's further along the way.
+- After a rest, the video decoder's next packet is the one after the picture on screen. Without a rest, a release that goes on may send it back as far as the next picture's nearest self-contained one, even if it last decoded the picture on screen.
 - Outside a drag, no frame is offered ahead of one that's due earlier in the other track. With pacing, none is offered before the position reaches its start.
 
 **Starving and waiting**
@@ -123,9 +127,9 @@ These hold for any file and options, and any order of commands and stages' steps
 Each job that's handed back is checked against the numbers and segments of the one that its stage was given. A mismatch is a panic.
 
 ## What's only tested
-- That playback always gets to the end, with the two tracks merged in order of time and the right content in every frame, and that the index matches the packets that it was built from. The core runs against a plain model, with generated files, pool sizes, commands and orders of steps.
+- That playback always gets to the end, with the right content in every frame, and that the index matches the packets that it was built from. The core runs against a plain model, with generated files, pool sizes, commands and orders of steps.
 - That a drag's pictures do come, with the right content, and how soon. The same model has the rules for dragging, tests/drag.tests has two viewers dragging at once, and test/drag.stet drags on real threads.
 - That the decoder still has the right state after a release, so that the next pictures have the right content, and how soon a release arrives. tests/release.tests has those cases, and the model and test/drag.stet let go at random.
 - What the threads do: that a wake reaches its stage and cuts its work short, that `present` is only called while its frame is on offer, that a frame which a pause interrupts is presented once, that a move returns at once and cancels no wait, and that every job is handed back however `run` ends. Simulations vary the order of threads, with two viewers scrubbing or pausing at once, and test/scrub.stet scrubs on real ones. test/busy.stet has a caller that never waits.
 - When `wait_for_arrival` and `wait_for_end` return.
-- Pacing, that no frame is late if the primed frames outlast the reads in between, how soon a seek lands, and the rest of the status.
+- That frames come at their real times, that no frame is late if the primed frames outlast the reads in between, how soon a seek lands, and the rest of the status.
