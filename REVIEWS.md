@@ -37,3 +37,47 @@ NOTES.md or README.md names each of these gaps, and each could hurt a viewer. Th
 
 ### What's called proved
 All 279 claims still proved in copies where a release or a drag command ended a pause, and where the clock ran at double speed. tests/release.tests caught the first and the last, and I didn't run tests on the other. Bug 1 also meets the claim about where a release starts the decoder. README.md is corrected for these.
+
+## 2027-01-08, of 2e0b6d1
+The code is the same as above, so that bug and those questions still stand. That review was mostly about letting go. This one is about plain playback, `run` and what `present` may do.
+
+### Bugs
+**1. In a perfectly interleaved file, the sound keeps stalling while the reader fetches pictures that aren't due for 15 s.**
+
+Input: a slide show, played from start to end with no commands, to an output that presents at once. Every option but the read time is the default.
+
+```stet
+media = Clip { length: 120s, video_frame: 1s, audio_frame: 10ms }.media()
+with Player = open(media, Options { read_time: 100ms }) { run(present, wait_for_end) }
+```
+
+Right answer: no frame is late. The packets are stored in the order that they're played, and each 100 ms read brings over 600 ms of them. SPEC.md and rule 5 say that the tracks don't starve each other. The same sound without the slides never stalls, and nor does this file with `spare_packets: 100000`, which makes no jumps.
+
+What it did: playback stalled 17 times, for up to 100 ms each and 1.7 s in all, both in simulated time and on real threads. The first gap is at 3 s. A trace in a copy showed the reader off at picture 21 then, with ten picture packets queued and none for the sound. It jumped 85 times.
+
+Other perfectly interleaved clips do the same. These times are simulated, and real threads gave much the same for the last three:
+
+| Length | Pictures | Sounds | Reads | Stalled in all | With `packets: 4, frames: 4` |
+|-|-|-|-|-|-|
+| 120 s | 1 s | 10 ms | 200 ms | 18.3 s | 37.9 s |
+| 120 s | 1 s | 20 ms | 200 ms | 0.48 s | 0 s |
+| 120 s | 1 s | 20 ms | 300 ms | 4.7 s | 0 s |
+| 20 s | 40 ms | 1 ms | 30 ms | 8.4 s | 0 s |
+
+So three of them play cleanly with fewer buffers than the default. README.md's promise about late frames doesn't reach these cases, since their primed frames don't outlast a read. But unlike the owner's item 3 above, nothing in these files calls for a jump. It's what 1522fbb reported as a bug, and that commit's test only has 50 ms reads.
+
+### For the owner to decide
+NOTES.md or README.md allows each of these, and each could hurt a user.
+
+1. **A pause from inside `present` can stick on one picture.** The output draws picture 3, and then calls `pause()` and passes its failure on, as plain Stet does. That fails with `:canceled`, which counts as `:interrupted`. So each resume presents picture 3 again and pauses again, with no error. README.md doesn't warn of this.
+2. **The end comes as the last frame starts.** With three silent 10 s slides, a paused seek to 21 s makes `wait_for_end` return, and the phase is `:ended` at 21 s of 30 s. A program shaped like README.md's example would quit there, and in plain playback would give the last slide no time.
+3. **Playback can stutter just after a seek.** In `Clip { length: 4s }` with 100 ms reads, a seek to 800 ms plays 40 ms and then stalls for 60 ms, or 160 ms with 200 ms reads. Should priming also wait for the next read?
+4. **An output that refuses without waiting takes a whole CPU.** If `present` returns `:interrupted` at once, as for a device that isn't ready, it's offered the same frame 600,000 times a second. Stopping still works.
+
+### Tried, with nothing wrong
+- 4,000 random clips on real threads, with commands from inside `present` and from three callers at once, commands whose waits were canceled, outputs that failed, and deadlines on `run`. Nothing hung or panicked, no frame was stale, wrong or out of order, and every buffer came back.
+- 396 paused seeks in simulated time, over 11 interleavings, with slow reads, splits and decodes. None took over 1.6 s, with up to 250 pictures to decode or 100 ms reads.
+- Pictures at 25, 60 and 120 a second, stored in turn with the sound, in runs of 1 s or 4 s, or wholly apart. With sounds of about 20 ms and reads of up to 30 ms, no frame was over 1 ms late.
+- One CPU, a caller that polls `status` or `resume` without waiting, and 33 MB pictures. No frame was over 8 ms late. A paused pipeline uses next to no CPU.
+- A 24-hour film with its sound stored last, which opened at once and took 1,000 drags and releases in 0.65 s. With short clips, memory stayed under 14 MB over 900,000 frames, and over 5,000 pipelines in a row.
+- A second `run`, whose wait fails with `:stopped`, and a `run` inside another, which doesn't compile.
