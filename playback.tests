@@ -523,6 +523,25 @@ test "a slide show's sound doesn't stall while later pictures are read" {
   expect worst_lateness() == 0s
 }
 
+test "a file that's stored in playing order plays with no frame late" {
+  set_time_limit(120s)
+  sim.set_max_delay(0ms)
+  (length, video_frame, audio_frame, read_time) = each(
+    (120s, 1s, 10ms, 100ms),
+    (120s, 1s, 10ms, 200ms),
+    (120s, 1s, 20ms, 300ms),
+    (120s, 10ms, 1s, 100ms),
+    (20s, 40ms, 1ms, 30ms),
+  )
+
+  with Player = open(Clip { length, video_frame, audio_frame }.media(), Options { read_time }) {
+    run(record, wait_for_end)
+  }
+
+  expect Screen.all().size == length / video_frame + length / audio_frame
+  expect worst_lateness() == 0s
+}
+
 test "a seek doesn't wait for one track's queue to fill, however long that queue is" {
   sim.set_max_delay(0ms)
   media = Clip { length: 400s, audio_lag: each(1h, -1h) }.media()
