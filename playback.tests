@@ -588,6 +588,56 @@ test "no frame is late, whatever the tracks' frame rates and interleaving" (
   expect worst_lateness() == 0s
 }
 
+type DenseMilliseconds = Int where 1 <= it <= 40
+type Ratio = Int where 1 <= it <= 400
+
+test "once primed, a file in playing order is read straight on, whatever its frame rates" (
+  dense: Track,
+  milliseconds: DenseMilliseconds,
+  ratio: Ratio,
+  has_spare: Bool,
+) {
+  set_time_limit(120s)
+  sim.set_max_delay(0ms)
+  frame = milliseconds * 1ms
+  media = Clip {
+    length: 1000 * frame,
+    video_frame: if dense is :video { frame } else { ratio * frame },
+    audio_frame: if dense is :audio { frame } else { ratio * frame },
+  }.media()
+
+  // A block holds at least 32 of the short frames, so the reads only just have to keep up.
+  options = Options {
+    spare_packets: if has_spare { 256 } else { 0 },
+    video_frame_size: 8,
+    audio_frame_size: 8,
+    read_time: 30 * frame,
+  }
+
+  with Player = open(media, options) {
+    run(record, () => {
+      wait_for_arrival()
+      jumps = status().jumps
+      wait_for_end()
+
+      // It may still have to go back for what priming passed over.
+      expect status().jumps <= jumps + 1
+    })
+  }
+
+  expect worst_lateness() == 0s
+}
+
+test "a picture that's slow to decode isn't held up by the sound's full queue" {
+  sim.set_max_delay(0ms)
+
+  // All the sound that can be buffered lasts for 140 ms.
+  clip = Clip { length: 10s, video_frame: 1s, audio_frame: 10ms, audio_lag: each(0s, 1h, -1h) }
+  options = Options { ..small, read_time: 1ms, video_decode_time: each(100ms, 150ms, 900ms) }
+  with Player = open(clip.media(), options) { run(record, wait_for_end) }
+  expect worst_lateness() == 0s
+}
+
 test "a caller that's waiting for the end gets there, even if another moves on at once" {
   sim.set_max_delay(0ms)
   (mover, loops) = (each(0, 1), each(false, true))
