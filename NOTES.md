@@ -9,7 +9,7 @@
 2. Playback resumes at the frame that contains the time I asked for, with both sound and picture ready. If my drag has left that picture on screen, a release goes on from the next one. From there, every frame comes once, in order, and correctly decoded.
 3. When I scrub, my newest seek wins, and I don't wait for the older ones.
 4. Seek, pause and stop work even while every stage is blocked.
-5. However badly a file is interleaved, sound and picture never starve each other.
+5. However well or badly a file is interleaved, sound and picture never starve each other. Once playback is primed, a file in playing order never has one track wait while the other's later frames are fetched.
 6. Every buffer returns to its pool, whatever state the pipeline is stopped in.
 7. While I drag, pictures keep coming however fast I move, and wherever I rest, the screen ends on exactly the wanted picture, correctly decoded.
 8. Once a drag's beginning or end is acknowledged, I see and hear nothing from before it.
@@ -21,6 +21,7 @@
 - A first frame that arrives "quickly" means that a seek never waits for work from before it, and decodes nothing before the nearest self-contained frame.
 - A seek while paused shows the picture at the new position, plays no sound, and stays paused.
 - The reader goes straight through any gap that the free and spare buffers can hold. So a seek in a badly interleaved file may take several reads, and more with larger queues.
+- The reader only passes over an earlier frame to fetch a later one for priming, or if the later one takes longer to decode than all the other track's buffers, spare ones included, take to play. Waiting would make that frame late.
 - Priming takes `prime_frames` of each track, however long they last, so a seek in a slide show also waits for the next slide.
 - A seek to a negative time, or past the end, fails with `:out_of_range` and changes nothing. A seek to the very end is allowed, and presents nothing.
 - Reaching the end doesn't stop the pipeline, so the viewer can still seek back.

@@ -72,6 +72,7 @@ NOTES.md has the exact rules for dragging and letting go.
 - **Flushing.** A seek empties every queue at once, starts a new numbered segment and signals each stage directly. Whatever a stage was holding comes back with an old number, and goes to its pool.
 - **Restarting.** Each track restarts from its nearest self-contained frame. Frames before the target are decoded and not shown, and playback resumes when both tracks have `prime_frames` ready.
 - **Borrowing.** When one track's full queue would starve the other, it borrows spare buffers. If those wouldn't be enough, the reader jumps ahead and comes back later, so memory stays fixed and no frame is dropped. It doesn't put that jump off to read frames that are needed later.
+- **Keeping to the file's order.** The reader only jumps over a frame for one that plays sooner or is *urgent*: priming needs it, or it takes longer to decode than all the other track's buffers take to play. So once it's primed, a file in playing order is read straight on, whatever its frame rates.
 - **Dragging.** One picture is under way at a time, and the decoder stops there. To reach one that isn't on the decoder's way, the queues are flushed as for a seek, but the segment stays the same and the output is left alone.
 - **Letting go.** The queues are flushed as for a seek, but the video decoder remembers its last picture, so its packets start again from the next one.
 
@@ -111,7 +112,8 @@ Below, a frame is *offered* when it's handed out for `present`. A track is *prim
 - Outside a drag, no frame is offered ahead of one that's due earlier in the other track. With pacing, none is offered before the position reaches its start.
 
 **Starving and waiting**
-- While a decoder waits for a packet that's still to come, the reader or the splitter has a job or can start one, whatever state the other track is in. Space is only borrowed for the sake of a track that's starving.
+- While a decoder waits for a packet that's still to come, the reader or the splitter has a job or can start one, unless priming doesn't need that packet and the other track has filled its own and the spare buffers with frames that play first. Space is only borrowed for the sake of a track that's starving.
+- Apart from the first block after a flush, the splitter never goes to a new block for a frame while the other track's next one is stored earlier and plays no later, unless that frame is urgent. That a frame only counts as urgent for the two reasons above is only tested.
 - While a track is starving, and apart from the first block after a seek, the splitter only goes to a new block for the other track if that track's frame starts no later, or if reading on reaches the starving track with the buffers that are free. How long that takes is only tested.
 - Until playback stops, some stage has a job or is due one, unless it has reached the end, is paused and its seek has landed, or has a drag at rest. That rules out a deadlock among the queues, but not work that never gets anywhere.
 - No change leaves a stage marked as blocked when it has a job, and a wake is sent to each stage that it unblocks. One is also sent to every stage at a seek, pause or stop and at each flush of a drag's packets, to the reader at a jump, and to callers when what they can wait for changes. That a wake arrives is only tested.
@@ -132,4 +134,4 @@ Each job that's handed back is checked against the numbers and segments of the o
 - That the decoder still has the right state after a release, so that the next pictures have the right content, and how soon a release arrives. tests/release.tests has those cases, and the model and test/drag.stet let go at random.
 - What the threads do: that a wake reaches its stage and cuts its work short, that `present` is only called while its frame is on offer, that a frame which a pause interrupts is presented once, that a move returns at once and cancels no wait, and that every job is handed back however `run` ends. Simulations vary the order of threads, with two viewers scrubbing or pausing at once, and test/scrub.stet scrubs on real ones. test/busy.stet has a caller that never waits.
 - When `wait_for_arrival` and `wait_for_end` return.
-- That frames come at their real times, that no frame is late if the primed frames outlast the reads in between, how soon a seek lands, and the rest of the status.
+- That frames come at their real times, that no frame is late if the primed frames outlast the reads in between, that a file in playing order is read straight on with no frame late, how soon a seek lands, and the rest of the status.

@@ -17,7 +17,7 @@ import ./core/codec { Decoder }
 import ./core/feed { Read, Split }
 import ./core/lane
 import ./core/media as media_module
-import ./core/options as options_module
+import ./core/options as options_module { decode_time }
 import ./core/pipeline { Decode, Pipeline }
 import ./core/presenter { Offer }
 

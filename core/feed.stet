@@ -4,16 +4,17 @@
 import ./codec { packet_size }
 import ./lane { Buffer, Lane, Pool }
 import ./media { Entry, Media, Track }
-import ./options { Count, Options }
+import ./options { Options, decode_time }
 import ./routing { Demand, Route }
 
 pub type Feed {
   pub readonly media: Frozen<Media>,
-  packets_per_block: Count,
+  pub readonly options: Options,
   pub readonly blocks: Lane,
   pub readonly packets: [Lane; 2],  // by track
   pub readonly spare: Pool,
   pub readonly spare_total: Size,
+  pub readonly first_frames: [Size; 2] = [0, 0],  // by track, where priming counts from
   cursor: Size = 0,
   route: Route? = none,
   pub readonly jumps: Size = 0,  // how often the reader was sent elsewhere, apart from restarts
@@ -27,7 +28,7 @@ pub type Feed {
   claim Int(@blocks.emptying is not none)
     == Int(@packets[0].filling is not none) + Int(@packets[1].filling is not none)
   // Neither the reader nor the splitter runs on past the end.
-  claim (@blocks.back - 1) * (@packets_per_block * packet_size) <= @media.file.size
+  claim (@blocks.back - 1) * (@options.packets_per_block * packet_size) <= @media.file.size
   claim every slot in 0..2 { @packets[slot].back <= @media.timelines[slot].frames.size }
   claim every pub method {
     if (old self).is_steered() { @is_steered() }
@@ -38,9 +39,9 @@ pub type Feed {
 pub spec fn Feed.is_steered(self) -> Bool {
   is_splitting = @blocks.emptying is not none
   @has_repaid() and match @route {
-    some(route) =>
-      @can_follow(route) and (is_splitting or @blocks.front == route.position / @packets_per_block)
-    none => is_splitting or not (@starves(:video) or @starves(:audio))
+    some(route) => @can_follow(route)
+      and (is_splitting or @blocks.front == route.position / @options.packets_per_block)
+    none => is_splitting or every track: Track { not @starves(track) or @waits_its_turn(track) }
   }
 }
 
@@ -50,6 +51,23 @@ spec fn Feed.starves(self, track: Track) -> Bool {
   packets.back < @media.timelines[Int(track)].frames.size
     and packets.free() > 0
     and 4 * packets.queued() < packets.share
+}
+
+// Whether priming has all that it needs of a track, and the other has filled every buffer that it
+// can get with frames that play before this one's next.
+pub spec fn Feed.waits_its_turn(self, track: Track) -> Bool {
+  ours = @next_entry(track) else return false
+  theirs = @next_entry(track.other()) else return false
+  theirs.start <= ours.start
+    and @packets[Int(track)].back >= @first_frames[Int(track)] + @options.prime_frames
+    and @packets[Int(track.other())].free() + @spare.size() == 0
+}
+
+// Whether a track's next packet is both stored and played after the other's, and isn't urgent.
+spec fn Feed.is_out_of_turn(self, track: Track) -> Bool {
+  ours = @next_entry(track) else return false
+  theirs = @next_entry(track.other()) else return false
+  theirs.position < ours.position and theirs.start <= ours.start and not @is_urgent(track)
 }
 
 // Whether a track's next packet is needed no later than the other's, or is on the way to it with a
@@ -65,8 +83,8 @@ spec fn Feed.next_entry(self, track: Track) -> Entry? {
   @media.timelines[Int(track)].frames.get(@packets[Int(track)].back)
 }
 
-// While a decoder waits for a packet, the reader or the splitter has work, whatever state the other
-// track is in.
+// While a decoder waits for a packet, the reader or the splitter has work, unless the other track
+// has earlier frames to play first.
 pub proof fn no_track_starves(feed: Feed, track: Track) {
   spec packets = feed.packets[Int(track)]
 
@@ -74,7 +92,10 @@ pub proof fn no_track_starves(feed: Feed, track: Track) {
   require packets.queued() == 0 and packets.emptying is none
   require packets.front < feed.media.timelines[Int(track)].frames.size
 
-  claim feed.blocks.in_use() > 0 or feed.can_read() or feed.can_split()
+  claim feed.blocks.in_use() > 0
+    or feed.can_read()
+    or feed.can_split()
+    or feed.waits_its_turn(track)
 }
 
 // Whether every borrowed buffer is in use.
@@ -101,7 +122,7 @@ pub fn Feed.new(take media: Frozen<Media>, options: Options) -> Feed {
 
   var feed = Feed {
     media,
-    packets_per_block: options.packets_per_block,
+    options,
     blocks: Lane.new(options.blocks, options.packets_per_block * packet_size),
     packets: [Lane.new(options.packets, packet_size), Lane.new(options.packets, packet_size)],
     spare: Pool.new(options.spare_packets, packet_size),
@@ -118,10 +139,17 @@ pub fn Feed.restart(edit self, time: Duration) {
   claim @blocks.queued() == 0 and @packets[0].queued() == 0 and @packets[1].queued() == 0
   claim @restarts() == (old self).restarts() + 1
   claim if time >= 0s { @starts_for(time) }
+  claim if time >= 0s {
+    every slot in 0..2 {
+      @media.timelines[slot].is_frame_at(@first_frames[slot], time)
+    }
+  }
+
   claim if time >= @media.duration() { @is_exhausted() }
   claim @blocks.is_drained() and @packets[0].is_drained() and @packets[1].is_drained()
   claim every slot in 0..2 { @packets[slot].emptying == (old @packets)[slot].emptying }
 
+  @first_frames = [@media.timelines[0].frame_at(time), @media.timelines[1].frame_at(time)]
   @restart_at(@media.timelines[0].key_for(time), @media.timelines[1].key_for(time))
 }
 
@@ -152,6 +180,7 @@ pub fn Feed.go_on_to(edit self, picture: Size, time: Duration) {
 
   key = @media.timelines[0].frames.get(picture)?.nearest_key else picture
   next = @packets[0].front
+  @first_frames = [picture, @media.timelines[1].frame_at(time)]
   @restart_at(if key <= next <= picture { next } else { key }, @media.timelines[1].key_for(time))
 }
 
@@ -164,7 +193,7 @@ fn Feed.restart_at(edit self, picture: Size, sound: Size) {
   @packets[1].flush(sound)
   end = @media.file.size / packet_size
   @cursor = min(@demand(:video).position else end, @demand(:audio).position else end)
-  @blocks.flush(@cursor / @packets_per_block)
+  @blocks.flush(@cursor / @options.packets_per_block)
   @steer()
 }
 
@@ -214,7 +243,7 @@ pub fn Feed.can_read(self) -> Bool {
 
 pub fn Feed.start_read(edit self) -> Read? {
   claim if result is some(job) {
-    whole = @packets_per_block * packet_size
+    whole = @options.packets_per_block * packet_size
     job.offset == job.block.number * whole
       and job.offset + job.size == min(job.offset + whole, @media.file.size)
   }
@@ -241,7 +270,7 @@ pub fn Split.perform(edit self) {
 pub fn Feed.can_split(self) -> Bool {
   @route is some(route)
     and @blocks.emptying is none
-    and @blocks.next_number() == route.position / @packets_per_block
+    and @blocks.next_number() == route.position / @options.packets_per_block
 }
 
 pub fn Feed.start_split(edit self) -> Split? {
@@ -250,7 +279,8 @@ pub fn Feed.start_split(edit self) -> Split? {
   // It's given the very bytes that the index names for the packet.
   claim if result is some(job) {
     entry = @media.timelines[Int(job.track)].frames[job.packet.number]
-    job.block.number * @packets_per_block * packet_size + job.offset == entry.position * packet_size
+    job.block.number * @options.packets_per_block * packet_size + job.offset
+      == entry.position * packet_size
   }
 
   // It only borrows for the sake of a track that's starving.
@@ -267,7 +297,7 @@ pub fn Feed.start_split(edit self) -> Split? {
   }
 
   packet = @packets[slot].take_empty()
-  offset = position % @packets_per_block * packet_size
+  offset = position % @options.packets_per_block * packet_size
   Split { block: @blocks.take_next(), offset, track, packet }
 }
 
@@ -301,8 +331,13 @@ fn Feed.steer(edit self) {
 
   // Each new block brings a starving track nearer to its packet, unless it's for an earlier frame.
   claim if @route is some(route) and @starves(route.track.other()) {
-    route.position / @packets_per_block == old @cursor / @packets_per_block
+    route.position / @options.packets_per_block == old @cursor / @options.packets_per_block
       or @is_worth_waiting_for(route.track)
+  }
+
+  // No block is read for a later frame by passing over an earlier one.
+  claim if @route is some(route) and @is_out_of_turn(route.track) {
+    route.position / @options.packets_per_block == old @cursor / @options.packets_per_block
   }
 
   @packets[0].repay(edit @spare)
@@ -310,12 +345,12 @@ fn Feed.steer(edit self) {
   @route = routing.choose(@demand(:video), @demand(:audio), @cursor, @spare.size())
   if @route is some(route) {
     @cursor = route.position
-    @skip_to_block(@cursor / @packets_per_block)
+    @skip_to_block(@cursor / @options.packets_per_block)
   }
 }
 
 fn Feed.skip_to_block(edit self, block: Size) {
-  proved require block * (@packets_per_block * packet_size) <= @media.file.size
+  proved require block * (@options.packets_per_block * packet_size) <= @media.file.size
 
   if @blocks.earliest() <= block <= @blocks.back {
     @blocks.skip_to(block)
@@ -333,11 +368,26 @@ fn Feed.demand(self, track: Track) -> Demand {
     position: next?.position,
     start: next?.start else timeline.duration(),
     is_in_hand: next is some(entry)
-      and entry.position / @packets_per_block == @cursor / @packets_per_block,
+      and entry.position / @options.packets_per_block == @cursor / @options.packets_per_block,
+    is_urgent: @is_urgent(track),
     room: packets.free(),
     // Acting before the queue is empty leaves time for a slow read.
     is_low: packets.queued() * 4 < packets.share,
   }
 }
 
-fn Feed.block_size(self) -> Int { @packets_per_block * packet_size }
+// Returns whether a track's next packet is needed for priming, or takes longer to decode than all
+// that the other track can buffer takes to play.
+fn Feed.is_urgent(self, track: Track) -> Bool {
+  slot = Int(track)
+  if @packets[slot].back < @first_frames[slot] + @options.prime_frames { return true }
+
+  other = @packets[Int(track.other())]
+  frames = @media.timelines[Int(track.other())].frames
+  other.free() + @spare.size() == 0
+    and frames.get(other.back) is some(next)
+    and next.start - frames[max(other.front - @options.frames, 0)].start
+      < decode_time(@options, track)
+}
+
+fn Feed.block_size(self) -> Int { @options.packets_per_block * packet_size }

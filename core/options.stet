@@ -1,5 +1,7 @@
 // The sizes and timing of a pipeline.
 
+import ./media { Track }
+
 pub type Count = Size where it > 0
 
 // Every buffer is allocated when the pipeline is made, and none afterward.
@@ -24,3 +26,10 @@ pub data Options {
   where prime_frames <= frames
     and max_lateness >= 0s
     and min(min(read_time, split_time), min(video_decode_time, audio_decode_time)) >= 0s
+
+pub fn decode_time(options: Options, track: Track) -> Duration {
+  match track {
+    :video => options.video_decode_time
+    :audio => options.audio_decode_time
+  }
+}

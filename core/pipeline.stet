@@ -36,8 +36,8 @@ pub type Pipeline {
   pub readonly is_stopped: Bool = false,
 }
   claim identical(@feed.media, @media) and identical(@presenter.media, @media)
-  claim @presenter.target <= @media.duration()
-    and (@presenter.drag is none or @presenter.target >= 0s)
+  claim @feed.options == @presenter.options
+  claim @presenter.target <= @media.duration() and (@is_stopped or @presenter.target >= 0s)
   // A decoder only holds a frame together with a packet.
   claim every slot in 0..2 {
     @presenter.frames[slot].filling is none or @feed.packets[slot].emptying is not none
@@ -50,6 +50,15 @@ pub type Pipeline {
   }
   claim if @presenter.drag is some(dragging) {
     not @is_stopped and is_decoding_for(@feed, dragging)
+  }
+  // The feed hurries the very frames that priming waits for, and those at the target.
+  claim if not @is_stopped and @presenter.drag is none {
+    every slot in 0..2 {
+      first = @feed.first_frames[slot]
+      (@presenter.is_primed or first == @presenter.next_frame[slot])
+        and not (@media.timelines[slot].frames.get(first) is some(entry)
+          and entry.end <= @presenter.target)
+    }
   }
   claim @feed.is_steered() and @presenter.is_primed_in_time()
   // After a stop the queues stay empty, whatever the stages hand back.
@@ -321,7 +330,7 @@ pub proof fn never_deadlocks(pipeline: Pipeline, track: Track) {
     or pipeline.has_job_for(:audio_decoder)
     or pipeline.has_job_for(:presenter)
 
-  // A presenter that waits has room for some track's next frame.
+  // A presenter that waits has room for a frame that it's waiting for.
   presenter.waits_with_room(pipeline.presenter)
 
   // Room for a picture gives an earlier stage a job.
@@ -333,11 +342,14 @@ pub proof fn never_deadlocks(pipeline: Pipeline, track: Track) {
 
 proof fn room_makes_work(pipeline: Pipeline, track: Track) {
   require not pipeline.is_stopped and pipeline.held_buffers() == 0
-  claim if pipeline.presenter.has_room_for_next(track) {
-    pipeline.can_decode(track) or pipeline.feed.can_read() or pipeline.feed.can_split()
+  claim if pipeline.presenter.waits_for(track) {
+    pipeline.can_decode(track)
+      or pipeline.can_decode(track.other())
+      or pipeline.feed.can_read()
+      or pipeline.feed.can_split()
   }
 
-  if pipeline.presenter.has_room_for_next(track) and not pipeline.can_decode(track) {
+  if pipeline.presenter.waits_for(track) and not pipeline.can_decode(track) {
     feed.no_track_starves(pipeline.feed, track)
   }
 }

@@ -34,7 +34,7 @@ pub type Opening =
 
 pub type Presenter {
   pub readonly media: Frozen<Media>,
-  options: Options,
+  pub readonly options: Options,
   pub readonly frames: [Lane; 2],               // by track
   pub readonly segment: Size = 0,               // the number that frames carry
   pub readonly target: Duration = 0s,           // where this segment starts, or a drag's time
@@ -443,12 +443,18 @@ pub fn Presenter.ready_frame(self) -> Frame? {
   if @allows(frame) and @frames[Int(frame.track)].queued() > 0 { frame } else { none }
 }
 
-// Whether a track has another frame to decode, and a buffer for it.
-pub spec fn Presenter.has_room_for_next(self, track: Track) -> Bool {
+// Whether a track's next frame to decode is holding up a drag, priming or playback, and there's a
+// buffer for it.
+pub spec fn Presenter.waits_for(self, track: Track) -> Bool {
   frames = @frames[Int(track)]
-  frames.free() > 0
-    and frames.back < @media.timelines[Int(track)].frames.size
-    and (@drag is none or @drag?.under_way == frames.back)
+  entry = @media.timelines[Int(track)].frames.get(frames.back) else return false
+  if frames.free() == 0 { return false }
+  if @drag is some(dragging) { return dragging.under_way == frames.back }
+  if not @is_primed { return frames.queued() < @options.prime_frames }
+
+  other = Int(track.other())
+  not (@media.timelines[other].frames.get(@next_frame[other]) is some(theirs)
+    and max(theirs.start, @target) < entry.start)
 }
 
 // The presenter only ever waits for a frame that it has room for.
@@ -458,8 +464,8 @@ pub proof fn waits_with_room(presenter: Presenter) {
   require not (presenter.has_arrived()
     and (presenter.is_paused or presenter.has_ended() or presenter.drag is not none))
   claim presenter.ready_frame() is not none
-    or presenter.has_room_for_next(:video)
-    or presenter.has_room_for_next(:audio)
+    or presenter.waits_for(:video)
+    or presenter.waits_for(:audio)
 }
 
 // The presentation stage's job is to offer a frame to the output.

@@ -1,10 +1,10 @@
 // Decides which track the splitter serves next.
 //
 // It follows the file for as long as there's room. When a full queue stands between a starving
-// track and its next packet, the full queue borrows spare buffers. If those wouldn't be enough, the
-// splitter jumps to the starving track's packet, and comes back later for what it passed over. It
-// doesn't put that jump off to read frames that are needed later. So memory is bounded and nothing
-// is dropped, however the file is interleaved.
+// track and its next packet, the full queue borrows spare buffers. If those wouldn't be enough, and
+// that packet is urgent or plays first, the splitter jumps to it, and comes back later for what it
+// passed over. It doesn't put that jump off to read frames that are needed later. So memory is
+// bounded and nothing is dropped, however the file is interleaved.
 
 import ./media { Track }
 
@@ -13,6 +13,7 @@ pub data Demand {
   position: Size?,   // where its next packet is, or none if they've all been split
   start: Duration,   // when that packet's frame starts
   is_in_hand: Bool,  // whether that packet is in the block that the splitter last went to
+  is_urgent: Bool,   // whether it can't wait for the other track's earlier frames to play
   room: Size,        // how many free buffers the track has
   is_low: Bool,      // whether its decoder is about to run out of packets
 }
@@ -25,14 +26,28 @@ spec fn starves(demand: Demand) -> Bool {
   demand is Demand { position: some(_), is_low: true, .. } and demand.room != 0
 }
 
+// Whether a track's packet is to be split before the other's, however low that track is. A short
+// queue of long frames can last far longer than a full queue of short ones.
+fn Demand.goes_before(self, other: Demand) -> Bool {
+  ours = @position else return false
+  theirs = other.position else return false
+  ours < theirs and @start <= other.start and not other.is_urgent
+}
+
 // The packet to split next. If its track has no room, it borrows a buffer.
 pub data Route { track: Track, position: Size }
 
 // Returns the next packet to split, or none if the splitter should wait. `cursor` is the position
 // that it last went to, and `spare` is how many buffers can still be borrowed.
 pub fn choose(video: Demand, audio: Demand, cursor: Size, spare: Size) -> Route? {
-  // The splitter never waits while a track is starving.
-  claim if starves(video) or starves(audio) { result is not none }
+  // The splitter only leaves a track starving behind earlier frames that have used every buffer.
+  claim if result is none {
+    every track: Track {
+      (ours, theirs) = if track is :video { (video, audio) } else { (audio, video) }
+      not starves(ours)
+        or (theirs.start <= ours.start and not ours.is_urgent and theirs.room + spare == 0)
+    }
+  }
 
   claim if result is some(route) {
     (chosen, other) = if route.track is :video { (video, audio) } else { (audio, video) }
@@ -48,6 +63,14 @@ pub fn choose(video: Demand, audio: Demand, cursor: Size, spare: Size) -> Route?
   }
 
   position = try near.position
+  if near.goes_before(far) { return route_if_room(track, near, far, spare) }
+
+  // Finishing a block costs no read, and keeps two starving tracks from jumping for each packet.
+  finishes_block = near.room > 0 and near.is_in_hand
+  if far.goes_before(near) and not finishes_block {
+    return route_if_room(track.other(), far, near, spare)
+  }
+
   if not far.is_starving() {
     return if near.room > 0 { Route { track, position } } else { none }
   }
@@ -55,9 +78,7 @@ pub fn choose(video: Demand, audio: Demand, cursor: Size, spare: Size) -> Route?
   // Each packet in the gap needs one buffer at most.
   far_position = try far.position
   is_on_the_way = 0 < far_position - position <= near.room + spare
-
-  // Finishing a block costs no read, and keeps two starving tracks from jumping for each packet.
-  goes_first = near.room > 0 and (near.is_in_hand or near.start <= far.start)
+  goes_first = finishes_block or (near.room > 0 and near.start <= far.start)
   if is_on_the_way or goes_first {
     Route { track, position }
   } else {
@@ -65,8 +86,15 @@ pub fn choose(video: Demand, audio: Demand, cursor: Size, spare: Size) -> Route?
   }
 }
 
+// Returns the route to a track's packet, if it has a buffer or may borrow one.
+fn route_if_room(track: Track, ours: Demand, theirs: Demand, spare: Size) -> Route? {
+  has_room = ours.room > 0 or (spare > 0 and theirs.is_starving())
+  if has_room { Route { track, position: try ours.position } } else { none }
+}
+
 // Returns whether `a` is the first to be reached by going on from `cursor`, and then starting over.
-// A track that was passed over thus waits until it starves, which keeps the jumps few.
+// A track that was passed over thus waits until it starves or its frame is the earlier one, which
+// keeps the jumps few.
 fn comes_first(a: Size?, b: Size?, cursor: Size) -> Bool {
   first = a else return false
   second = b else return true

@@ -1,4 +1,11 @@
-const finished = Demand { position: none, start: 0s, is_in_hand: false, room: 1, is_low: true }
+const finished = Demand {
+  position: none,
+  start: 0s,
+  is_in_hand: false,
+  is_urgent: true,
+  room: 1,
+  is_low: true,
+}
 
 fn starving(position: Size) -> Demand { Demand { ..finished, position } }
 
@@ -35,4 +42,17 @@ test "a track with room gives way to a starving one whose frame is earlier and o
   expect choose(later, content(18), 4, 9) == to(:video, 5)
   expect choose(later, Demand { ..starving(18), start: 1s }, 4, 9) == to(:video, 5)
   expect choose(Demand { ..later, is_in_hand: true }, starving(18), 4, 9) == to(:video, 5)
+}
+
+fn patient(position: Size) -> Demand { Demand { ..starving(position), is_urgent: false } }
+
+test "a packet that isn't urgent waits for earlier frames, which borrow all that they can" {
+  expect choose(full(5), patient(90), 4, 1) == to(:video, 5)
+  expect choose(full(5), patient(90), 4, 0) is none
+  expect choose(Demand { ..full(5), start: 1s }, patient(90), 4, 1) == to(:audio, 90)
+}
+
+test "the splitter goes back for an earlier frame as soon as it has finished its block" {
+  expect choose(content(5), patient(90), 89, 9) == to(:video, 5)
+  expect choose(content(5), Demand { ..patient(90), is_in_hand: true }, 89, 9) == to(:audio, 90)
 }
