@@ -319,3 +319,70 @@ test "a second caller's command wins over a release that's waiting for the outpu
     expect status().buffers_out == 0
   }
 }
+
+// A drag command, and how long the viewer stays there.
+data Move { to: Duration, stay: Duration }
+
+// Rests at `time` in a film with one self-contained picture in 250, makes the moves and lets go.
+// Returns how long the release took to arrive, after playing on for a second.
+fn time_release(
+  read_time: Duration,
+  time: Duration,
+  moves: [Move],
+  present: concurrent fn(Frame, [u8]) -> Outcome,
+) -> Duration {
+  sim.set_max_delay(0ms)
+  with Player = open(film(key_interval: 250), Options { read_time, video_decode_time: 5ms }) {
+    run(present, () => {
+      _ = rest_at(time)
+      for move in moves {
+        _ = drag(move.to)
+        if move.stay > 0s { _ = tasks.sleep(move.stay) }
+      }
+
+      released = Clock.monotonic()
+      expect release() == 2
+      wait_for_arrival()
+      took = Clock.monotonic() - released
+      _ = tasks.sleep(1s)
+      took
+    })
+  }
+}
+
+test "a slip of the pointer only slows a release if it sent the decoder back" {
+  (read_time, slip, limit) =
+    each((40ms, 9_560ms, 60ms), (40ms, 9s, 60ms), (40ms, 60_500ms, 60ms), (5ms, 9_560ms, 1_190ms))
+
+  moves = [Move { to: slip, stay: 16ms }, Move { to: 9_600ms, stay: 16ms }]
+  expect time_release(read_time, 9_600ms, moves, record) <= limit
+  expect shown_in(2)[..4] == ["audio 480", "audio 481", "video 241", "audio 482"]
+}
+
+test "a release just after a nudge presents its picture, and goes on from the one before" {
+  nudge = Move { to: 9_640ms, stay: each(0ms, 2ms) }
+  expect time_release(5ms, 9_600ms, [nudge], record) <= 40ms
+  expect shown_in(2)[..4] == ["video 241", "audio 482", "audio 483", "video 242"]
+}
+
+test "a release after a nudge and back keeps the next picture that the nudge decoded" {
+  moves = [Move { to: 9_640ms, stay: 2ms }, Move { to: 9_600ms, stay: 0ms }]
+  expect time_release(5ms, 9_600ms, moves, record) <= 40ms
+  expect shown_in(2)[..4] == ["audio 480", "audio 481", "video 241", "audio 482"]
+}
+
+// Waits for the screen's refresh before each picture, and gives up if that's canceled.
+fn refresh(frame: Frame, bytes: [u8]) -> Outcome {
+  if frame.track is :video and tasks.sleep(16ms) is not :woke { return :interrupted }
+  record(frame, bytes)
+}
+
+test "a release that interrupts its picture at the output decodes no earlier one" {
+  expect time_release(5ms, 9_600ms, [Move { to: 9_640ms, stay: 10ms }], refresh) <= 60ms
+  expect shown_in(1).last() == "video 240" and shown_in(2).count(name => name == "video 241") == 1
+}
+
+test "a release on the way to its picture goes on from where the decoder has got to" {
+  expect time_release(5ms, 0s, [Move { to: 9_600ms, stay: 1s }], record) <= 300ms
+  expect shown_in(2)[..4] == ["video 240", "audio 480", "audio 481", "video 241"]
+}
