@@ -56,6 +56,9 @@ unique type Rig {
   dragging: DragModel? = none,
   released: DragModel? = none,  // a drag that was released while the output held its picture
   rested_on: Int? = none,       // the picture that a drag rested on, if this segment is its release
+  last_given: Int? = none,      // the last picture that the decoder was given
+  given_by_release: Int? = none,
+  earliest_needed: Int = 0,  // the first picture that this segment's release may decode
 } must finish
 
 // Has a stage finish its job, or else start one. Returns false if it's blocked.
@@ -68,6 +71,8 @@ fn Rig.advance(edit self, stage: Stage, outcome: Outcome = :presented) -> Bool {
     :video_decoder => if take @pipeline.start_decode(:video) is some(job) {
       if @dragging is some(dragging) { check_drag_decode(dragging, job.packet.number) }
       if @rested_on is some(picture) { expect job.packet.number > picture }
+      expect job.packet.number >= @earliest_needed
+      @last_given = job.packet.number
       put(edit @video, job)
     }
     :audio_decoder => if take @pipeline.start_decode(:audio) is some(job) {
@@ -128,12 +133,11 @@ fn Rig.finish(edit self, stage: Stage, outcome: Outcome) -> Bool {
         }
       }
 
-      if edit @released is some(dragging) {
-        if outcome is :presented { dragging.show(job.frame.number) }
-        @expected.retain(frame => not dragging.keeps(frame, @target))
+      if outcome is :presented and edit @released is some(dragging) {
+        dragging.show(job.frame.number)
       }
 
-      @released = none
+      if @released.take() is some(dragging) { @expect_after(dragging) }
       @pipeline.finish_offer(job, outcome)
     }
   }
@@ -191,6 +195,7 @@ fn Rig.expect_seek(edit self, segment: Int, time: Duration) {
   @dragging = none
   @released = none
   @rested_on = none
+  @earliest_needed = 0
 }
 
 fn Rig.drag(edit self, time: Duration) {
@@ -199,6 +204,7 @@ fn Rig.drag(edit self, time: Duration) {
     @dragging = DragModel.new(@packets)
     @released = none
     @rested_on = none
+    @earliest_needed = 0
   }
 
   is_held = @offering is some(job) and job.frame.segment == @seeks
@@ -218,10 +224,16 @@ fn Rig.release(edit self) {
   is_held = @offering is some(job) and job.frame.segment == @seeks
   @expect_seek(segment, @target)
   if dragging.may_come.is_empty() { @rested_on = dragging.on_screen }
-  if is_held {
-    @released = dragging
-  } else {
-    @expected.retain(frame => not dragging.keeps(frame, @target))
+  @given_by_release = @last_given
+  if is_held { @released = dragging } else { @expect_after(dragging) }
+}
+
+// Works out what a release presents and may decode, once it's known what the drag left on screen.
+fn Rig.expect_after(edit self, dragging: DragModel) {
+  @expected.retain(frame => not dragging.keeps(frame, @target))
+  first = (@expected.first_where(frame => frame.track is :video) else return).number
+  if @given_by_release is some(last) and dragging.key_of(first) <= last <= first {
+    @earliest_needed = min(last + 1, first)
   }
 }
 
@@ -365,6 +377,10 @@ test "wherever a drag has got to, its release plays to the end" (
   home = Move { to: first, nudge: 0, steps: 0 }
   wandering = Step.drag(if each(false, true) { moves + [home] } else { moves }, seed)
   var rig = rig_after(runs, sizes, [:drag([home], seed), :settle, wandering, :release])
+
+  // The other stages may get a long way before the output answers.
+  var rng = random.new(seed)
+  rig.shuffle(each(0, 200), edit rng, :presenter)
   _ = rig.finish(:presenter, outcome)
   rig.settle()
   expect rig.expected.is_empty()
