@@ -1,9 +1,5 @@
 # Notes
 
-## Open questions
-1. What should a release do if the drag hasn't shown its picture yet? The ticket on releasing takes it that it has, but a viewer can let go while still moving. Skipping the picture would break rule 2, and leave a paused viewer looking at the wrong one. So that release is still a seek, and presents it.
-2. May a release decode earlier pictures if the decoder has left the one on screen? That happens when the viewer moves away and back, and lets go before the drag rests. The decoder can't get the next picture right without them (rule 2), so it decodes them and presents none. That can take as long as a seek, in spite of rule 10.
-
 ## Rules that must always hold
 1. Once my seek is acknowledged, I see and hear nothing from before it.
 2. Playback resumes at the frame that contains the time I asked for, with both sound and picture ready. If my drag has left that picture on screen, a release goes on from the next one. From there, every frame comes once, in order, and correctly decoded.
@@ -14,7 +10,7 @@
 7. While I drag, pictures keep coming however fast I move, and wherever I rest, the screen ends on exactly the wanted picture, correctly decoded.
 8. Once a drag's beginning or end is acknowledged, I see and hear nothing from before it.
 9. I can drag, release and stop while every stage is blocked, and every buffer still returns to its pool.
-10. Letting go doesn't make me wait for the picture that I'm already looking at.
+10. Letting go never makes me wait for the picture that I'm already looking at, or for decoding that I've just waited for, and every picture is still correct.
 11. After I let go, sound and picture are in step.
 
 ## Other rules
@@ -57,9 +53,9 @@
 
 ### Releasing
 - A release takes the next segment number, which the frames that follow carry, and returns it once acknowledged. Its time is the drag's newest. With no drag, it changes nothing, and returns the current number once that's acknowledged.
-- If the picture that contains its time is on screen, the pictures go on from the next one, or only sound is left if that was the last. Any other release is exactly a seek to its time.
-- Going on decodes neither that picture nor any before it, unless the decoder has left it for another. Then it decodes only what the next picture still needs.
-- If the output holds one of the drag's pictures, what's on screen is settled by `present`'s answer. Until then the release hasn't arrived or reached the end.
+- If the picture that contains its time is on screen, the pictures go on from the next one, or only sound is left if that was the last. Any other release presents the frames that a seek to its time would, its picture included.
+- If the last picture that the decoder was given is the first one that the release has to present, or is on the way to it from its nearest self-contained one, neither it nor any earlier one is decoded again. That holds even if the release interrupts that picture at the output. Otherwise decoding starts at that self-contained picture.
+- If the output holds one of the drag's pictures, what's on screen is settled by `present`'s answer. Until then no picture is decoded, and the release hasn't arrived or reached the end.
 - The sound starts at the frame that contains the release's time.
 - Both tracks are primed first, counting pictures from the next one, while the position stands at the release's time. That picture then comes at its own time.
 - A release that goes on has arrived once it's primed. While paused, it presents nothing and stays paused.

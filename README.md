@@ -62,9 +62,9 @@ _ = playback.release()       // Plays on from 20s, without presenting that pictu
 
 - If the picture at that time is on screen, it stays there and isn't presented again. The sound starts at the frame that contains the time, and the next picture comes at its own time. So the new segment may begin with a sound, or have no picture at all.
 - Both tracks are primed first, while the position stands still, and the release has then arrived. While paused, it presents nothing and stays paused.
-- After a rest, the decoder just goes on to the next picture, however far back the last self-contained one is. If the viewer moved away and back without resting, it may have to decode from there again, though it presents none of those pictures.
-- If the viewer lets go before the drag has shown that picture, the release is an ordinary seek, and presents it. It's also a seek where there are no pictures, or they have ended.
-- If `present` is holding a picture, its answer settles which one is on screen.
+- If the viewer lets go before the drag has shown that picture, the release presents it, and its frames are those of a seek. So are they where there are no pictures, or they have ended.
+- A release keeps what the drag has decoded, whether or not the viewer had come to rest. It only starts again from a self-contained picture if the decoder has gone elsewhere, or past the first picture that's needed.
+- If `present` is holding a picture, its answer settles which one is on screen, and the video decoder waits for that. A picture that it didn't present isn't decoded again if it's the one that's needed.
 
 NOTES.md has the exact rules for dragging and letting go.
 
@@ -74,7 +74,7 @@ NOTES.md has the exact rules for dragging and letting go.
 - **Borrowing.** When one track's full queue would starve the other, it borrows spare buffers. If those wouldn't be enough, the reader jumps ahead and comes back later, so memory stays fixed and no frame is dropped. It doesn't put that jump off to read frames that are needed later.
 - **Keeping to the file's order.** The reader only jumps over a frame for one that plays sooner or is *urgent*: priming needs it, or it takes longer to decode than all the other track's buffers take to play. So once it's primed, a file in playing order is read straight on, whatever its frame rates.
 - **Dragging.** One picture is under way at a time, and the decoder stops there. To reach one that isn't on the decoder's way, the queues are flushed as for a seek, but the segment stays the same and the output is left alone.
-- **Letting go.** The queues are flushed as for a seek, but the video decoder remembers its last picture, so its packets start again from the next one.
+- **Letting go.** The queues are flushed as for a seek, but the video decoder remembers its last picture, so its packets start again from the next one. If that last picture is the one to present, the decoder just fills a frame with it again.
 
 core/ is the whole pipeline as a plain value, with no threads. hub.stet puts it behind one lock, which only covers bookkeeping, and stages.stet has the threads' loop.
 
@@ -106,9 +106,10 @@ Below, a frame is *offered* when it's handed out for `present`. A track is *prim
 
 **Letting go**
 - A release starts the next segment at the drag's newest time, with empty queues, and its sound at the frame that contains that time. With no drag it changes nothing.
-- If the drag leaves the picture at that time on screen, the release goes on from the next one. Otherwise it leaves the queues and the next frames as a seek does. If `present` still holds a picture, its answer settles which, and until then a release that might go on hasn't arrived or ended.
+- If the drag leaves the picture at that time on screen, the release goes on from the next one. Otherwise it leaves the next frames as a seek does. If `present` still holds a picture, its answer settles which, and until then a release that might go on hasn't arrived or ended, and gives the video decoder nothing.
 - When it goes on, it never offers that picture or an earlier one, and offers nothing while paused or before both tracks are primed. It leaves the position standing at its time while they're priming.
-- After a rest, the video decoder's next packet is the one after the picture on screen. Without a rest, a release that goes on may send it back as far as the next picture's nearest self-contained one, even if it last decoded the picture on screen.
+- The video decoder's packets start no earlier than the nearest self-contained picture to the first one that's to be presented. If the last picture that it was given is on the way from there, they start after that one, or with a repeat of it if it's the one to present. After a rest, they start just after the picture on screen.
+- Whatever the commands, each picture that the decoder is given is self-contained, follows the last one that it was given, or is marked as a repeat of that one.
 - Outside a drag, no frame is offered ahead of one that's due earlier in the other track. With pacing, none is offered before the position reaches its start.
 
 **Starving and waiting**
@@ -131,7 +132,7 @@ Each job that's handed back is checked against the numbers and segments of the o
 ## What's only tested
 - That playback always gets to the end, with the right content in every frame, and that the index matches the packets that it was built from. The core runs against a plain model, with generated files, pool sizes, commands and orders of steps.
 - That a drag's pictures do come, with the right content, and how soon. The same model has the rules for dragging, tests/drag.tests has two viewers dragging at once, and test/drag.stet drags on real threads.
-- That the decoder still has the right state after a release, so that the next pictures have the right content, and how soon a release arrives. tests/release.tests has those cases, and the model and test/drag.stet let go at random.
+- That the pictures after a release have the right content, that a repeat takes no decoding time, and how soon a release arrives. tests/release.tests has those cases, and the model and test/drag.stet let go at random.
 - What the threads do: that a wake reaches its stage and cuts its work short, that `present` is only called while its frame is on offer, that a frame which a pause interrupts is presented once, that a move returns at once and cancels no wait, and that every job is handed back however `run` ends. Simulations vary the order of threads, with two viewers scrubbing or pausing at once, and test/scrub.stet scrubs on real ones. test/busy.stet has a caller that never waits.
 - When `wait_for_arrival` and `wait_for_end` return.
 - That frames come at their real times, that no frame is late if the primed frames outlast the reads in between, that a file in playing order is read straight on with no frame late, how soon a seek lands, and the rest of the status.

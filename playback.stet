@@ -110,7 +110,8 @@ pub fn drag(time: Duration) -> Size fails PlayerError uses Player, tasks {
 // changes nothing and returns the current number.
 //
 // Playback goes on from the drag's newest time. If the picture there is on screen, it isn't
-// presented again. Otherwise this is a seek to that time.
+// presented again, and otherwise the frames are those of a seek to that time. Either way, the
+// decoder goes on from where the drag left it, if that's on the way.
 pub fn release() -> Size fails PlayerError uses Player, tasks {
   claim if succeeds {
     Player.release called and after Player.release returned _ { was_acknowledged() }

@@ -38,7 +38,7 @@ fn split_packet(setup: Setup, take job: Split) {
 }
 
 fn decode_packet(setup: Setup, stage: Stage, take job: Decode, edit decoder: Decoder) {
-  time = decode_time(setup.options, job.track)
+  time = if job.is_repeat { 0s } else { decode_time(setup.options, job.track) }
   simulate_work(setup, stage, job.packet.segment, time)
 
   // Even a packet that a flush has overtaken is decoded, since a release goes on from the next one.

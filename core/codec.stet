@@ -29,6 +29,9 @@ pub fn Decoder.decode(edit self, packet: [u8]) -> u64 {
   @previous
 }
 
+// Returns the content of the last packet again.
+pub fn Decoder.repeat(self) -> u64 { @previous }
+
 // Fills a frame's buffer with copies of its content, as a stand-in for pixels or samples.
 pub fn render(content: u64, edit frame: [u8]) {
   whole = frame.size - frame.size % 8

@@ -15,6 +15,8 @@ pub type Feed {
   pub readonly spare: Pool,
   pub readonly spare_total: Size,
   pub readonly first_frames: [Size; 2] = [0, 0],  // by track, where priming counts from
+  pub readonly last_picture: Size? = none,  // the last that the decoder was given, flushed or not
+  pub readonly repeats_picture: Bool = false,  // whether a release needs that one next
   cursor: Size = 0,
   route: Route? = none,
   pub readonly jumps: Size = 0,  // how often the reader was sent elsewhere, apart from restarts
@@ -30,9 +32,18 @@ pub type Feed {
   // Neither the reader nor the splitter runs on past the end.
   claim (@blocks.back - 1) * (@options.packets_per_block * packet_size) <= @media.file.size
   claim every slot in 0..2 { @packets[slot].back <= @media.timelines[slot].frames.size }
+  claim can_decode_from(@media, @packets[0].front, @last_picture, @repeats_picture)
+  claim every pub method except [take_packet] { @last_picture == old @last_picture }
   claim every pub method {
     if (old self).is_steered() { @is_steered() }
   }
+
+// Whether a decoder that was last given the picture `last` will get `next` right, if there is one.
+spec fn can_decode_from(media: Media, next: Int, last: Size?, is_repeat: Bool) -> Bool {
+  if is_repeat { return last == next }
+  (media.timelines[0].frames.get(next)?.is_key else true)
+    or (last is some(given) and given + 1 == next)
+}
 
 // What `steer` leaves true. It can't be one of the type's claims, since `steer` is called when it
 // doesn't hold.
@@ -176,19 +187,28 @@ pub fn Feed.head_for(edit self, picture: Size) {
 pub fn Feed.go_on_to(edit self, picture: Size, time: Duration) {
   proved require picture <= @media.timelines[0].frames.size
   claim @has_restarted_at(old self, @packets[0].front, @media.timelines[1].key_for(time))
-  claim @leads_to(picture, (old @packets)[0].front)
+  claim @leads_to(picture)
+  claim @first_frames == [picture, @media.timelines[1].frame_at(time)]
 
   key = @media.timelines[0].frames.get(picture)?.nearest_key else picture
-  next = @packets[0].front
+  next = if @last_picture is some(last) and key <= last <= picture {
+    min(last + 1, picture)
+  } else {
+    key
+  }
+
   @first_frames = [picture, @media.timelines[1].frame_at(time)]
-  @restart_at(if key <= next <= picture { next } else { key }, @media.timelines[1].key_for(time))
+  @restart_at(next, @media.timelines[1].key_for(time), @last_picture == picture)
 }
 
-fn Feed.restart_at(edit self, picture: Size, sound: Size) {
+fn Feed.restart_at(edit self, picture: Size, sound: Size, is_repeat: Bool = false) {
+  proved require can_decode_from(@media, picture, @last_picture, is_repeat)
   proved require picture <= @media.timelines[0].frames.size
   proved require sound <= @media.timelines[1].frames.size
   claim @has_restarted_at(old self, picture, sound) and @is_steered()
+  claim @repeats_picture == is_repeat
 
+  @repeats_picture = is_repeat
   @packets[0].flush(picture)
   @packets[1].flush(sound)
   end = @media.file.size / packet_size
@@ -208,15 +228,15 @@ spec fn Feed.has_restarted_at(self, before: Feed, picture: Int, sound: Int) -> B
     }
 }
 
-// Whether the video decoder's packets are just those that it needs to get `picture` right, given
-// that it was to get `next` before.
-pub spec fn Feed.leads_to(self, picture: Int, next: Int) -> Bool {
+// Whether the video decoder gets to `picture` without passing a self-contained one, or decoding the
+// one that it already has.
+pub spec fn Feed.leads_to(self, picture: Int) -> Bool {
   pictures = @media.timelines[0].frames
   first = @packets[0].front
   if picture == pictures.size { return first == picture }
   first <= picture < pictures.size
-    and (first == next or pictures[first].is_key)
-    and every later in first + 1..picture + 1 { later != next and not pictures[later].is_key }
+    and (@repeats_picture or not (@last_picture is some(last) and first <= last <= picture))
+    and every later in first + 1..picture + 1 { not pictures[later].is_key }
 }
 
 pub fn Feed.restarts(self) -> Size { @packets[0].segment }
@@ -313,8 +333,14 @@ pub fn Feed.take_packet(edit self, track: Track) -> Buffer {
   require @packets[Int(track)].queued() > 0
   proved require @packets[Int(track)].emptying is none
   claim result.number < @media.timelines[Int(track)].frames.size
+  claim @last_picture == if track is :video { result.number } else { old @last_picture }
 
   packet = @packets[Int(track)].take_next()
+  if track is :video {
+    @last_picture = packet.number
+    @repeats_picture = false
+  }
+
   @steer()
   packet
 }

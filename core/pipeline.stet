@@ -71,19 +71,20 @@ pub type Pipeline {
   claim every pub method except [seek, drag, release, stop, start_decode, finish_offer] {
     every slot in 0..2 { @feed.packets[slot].front == (old @feed).packets[slot].front }
   }
-  // A move or a frame that's handed back only does so by a flush to a self-contained picture, for a
-  // drag or for a release that turns into a seek.
+  // A move or a frame that's handed back only does so by a flush: to a self-contained picture for a
+  // drag, or for a release that has to present its picture after all.
   claim every pub method except [seek, release, stop, start_decode] {
     if @feed.restarts() == (old @feed).restarts() {
       every slot in 0..2 { @feed.packets[slot].front == (old @feed).packets[slot].front }
     } else if @presenter.drag is none {
-      old @presenter.opening is :keeps_picture_if(_) and @has_restarted_at(old @presenter.target)
+      old @presenter.opening is :keeps_picture_if(_) and @has_gone_on_from(old @presenter.target)
     } else {
       @presenter.drag is some(dragging)
         and (dragging.wanted is none
           or @media.timelines[0].frames.get(@feed.packets[0].front)?.is_key == true)
     }
   }
+  claim every pub method except [start_decode] { @feed.last_picture == (old @feed).last_picture }
   // Whatever undoes a landing or an end is a flush, so a later one can't be mistaken for it.
   claim every pub method {
     before = old @presenter
@@ -219,11 +220,7 @@ pub fn Pipeline.release(edit self, now: MonotonicTime) -> Size fails PlayerError
   } else {
     @presenter.segment == old @presenter.segment + 1
       and @feed.restarts() > (old @feed).restarts()
-      and if @presenter.opening is :shows_picture {
-        @has_restarted_at(old @presenter.target)
-      } else {
-        @has_gone_on_from(old @presenter.target, (old @feed).packets[0].front)
-      }
+      and @has_gone_on_from(old @presenter.target)
   }
 
   // It leaves out its picture just if the viewer will be looking at it.
@@ -244,23 +241,19 @@ pub fn Pipeline.release(edit self, now: MonotonicTime) -> Size fails PlayerError
   if @presenter.drag is none { return @presenter.segment }
 
   @presenter.release(now)
-  if @presenter.opening is :shows_picture {
-    @feed.restart(@presenter.target)
-  } else {
-    @feed.go_on_to(@presenter.next_frame[0], @presenter.target)
-  }
-
+  @feed.go_on_to(@presenter.next_frame[0], @presenter.target)
   @presenter.segment
 }
 
-// Whether nothing is queued, and playback is to go on from the sound that contains `time` and the
-// picture after the one that does. The video decoder was to get `next_packet` before.
-spec fn Pipeline.has_gone_on_from(self, time: Duration, next_packet: Int) -> Bool {
+// Whether nothing is queued, and playback is to go on from the frames that contain `time`, or from
+// the next picture if that one is kept, with nothing decoded again that needn't be.
+spec fn Pipeline.has_gone_on_from(self, time: Duration) -> Bool {
+  kept = Int(@presenter.opening is not :shows_picture)
   @presenter.target == time
     and @presenter.drag is none
-    and @media.timelines[0].is_frame_at(@presenter.next_frame[0] - 1, time)
+    and @media.timelines[0].is_frame_at(@presenter.next_frame[0] - kept, time)
     and @media.timelines[1].is_frame_at(@presenter.next_frame[1], time)
-    and @feed.leads_to(@presenter.next_frame[0], next_packet)
+    and @feed.leads_to(@presenter.next_frame[0])
     and @media.timelines[1].is_key_for(@feed.packets[1].front, time)
     and @queued_buffers() == 0
 }
@@ -369,10 +362,15 @@ pub fn Pipeline.start_split(edit self) -> Split? { @feed.start_split() }
 pub fn Pipeline.finish_split(edit self, take job: Split) { @feed.finish_split(job) }
 
 // A decoder's job is to decode a packet, and to fill a frame unless it comes before the target.
-pub unique data Decode { track: Track, packet: Buffer, frame: Buffer? } must finish
+pub unique data Decode {
+  track: Track,
+  packet: Buffer,
+  frame: Buffer?,
+  is_repeat: Bool,  // It's the packet that the decoder had last, so there's only the frame to fill.
+} must finish
 
 pub fn Decode.perform(edit self, edit decoder: Decoder) {
-  content = decoder.decode(@packet.bytes)
+  content = if @is_repeat { decoder.repeat() } else { decoder.decode(@packet.bytes) }
   if edit @frame is some(frame) { codec.render(content, edit frame.bytes) }
 }
 
@@ -403,13 +401,32 @@ pub fn Pipeline.start_decode(edit self, track: Track) -> Decode? {
       or @feed.packets[slot].front == (old @feed).packets[slot].front
   }
 
+  // Each picture is self-contained, or follows or repeats the last one that the decoder was given.
+  claim if result is some(job) and track is :video {
+    number = job.packet.number
+    last = (old @feed).last_picture
+    @feed.last_picture == number
+      and job.is_repeat == (old @feed).repeats_picture
+      and if job.is_repeat {
+        last == number
+      } else {
+        @media.timelines[0].frames[number].is_key or (last is some(given) and given + 1 == number)
+      }
+  } else {
+    @feed.last_picture == (old @feed).last_picture
+  }
+
+  // The decoder isn't moved until a release knows which picture comes first.
+  claim if track is :video and @presenter.opening is :keeps_picture_if(_) { result is none }
+
   if not @can_decode(track) { return none }
+  is_repeat = track is :video and @feed.repeats_picture
   packet = @feed.take_packet(track)
-  Decode { track, frame: @presenter.take_empty(track, packet.number), packet }
+  Decode { track, frame: @presenter.take_empty(track, packet.number), packet, is_repeat }
 }
 
 pub fn Pipeline.finish_decode(edit self, take job: Decode) {
-  Decode { track, packet, frame } = take job
+  Decode { track, packet, frame, .. } = take job
   if frame is none and @presenter.frames[Int(track)].filling is not none { lane.wrong_job() }
   @feed.release_packet(track, packet)
   if take frame is some(decoded) { @presenter.add(track, decoded) }
@@ -423,14 +440,17 @@ pub fn Pipeline.finish_offer(edit self, take job: Offer, outcome: Outcome) {
     @presenter.drag?.on_screen == if counts { before.under_way } else { before.on_screen }
   }
 
-  // A release whose picture turns out not to be on screen becomes a seek.
+  // A release whose picture turns out not to be on screen goes back for it.
   claim if old @presenter.opening is :keeps_picture_if(needed) and outcome != needed {
-    @has_restarted_at(old @presenter.target)
+    @presenter.opening is :shows_picture and @has_gone_on_from(old @presenter.target)
   }
 
   was_in_doubt = @presenter.opening is :keeps_picture_if(_)
   @presenter.finish_offer(job, outcome)
-  if was_in_doubt and @presenter.opening is :shows_picture { @feed.restart(@presenter.target) }
+  if was_in_doubt and @presenter.opening is :shows_picture {
+    @feed.go_on_to(@presenter.next_frame[0], @presenter.target)
+  }
+
   if @presenter.picture_to_decode() is some(picture) { @feed.head_for(picture) }
 }
 

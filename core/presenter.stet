@@ -284,7 +284,8 @@ fn Presenter.opening_after_drag(self) -> Opening {
   if held is none { :keeps_picture } else { :keeps_picture_if(:interrupted) }
 }
 
-// Turns a release into a seek, since its picture isn't on screen. It has offered nothing yet.
+// Has a release present its picture, which turns out not to be on screen. It has offered nothing
+// yet.
 fn Presenter.show_picture_after_all(edit self) {
   proved require @opening is :keeps_picture and @offered is none
   proved require is_unplayed(@media, @next_frame, @target, @opening)
@@ -308,8 +309,10 @@ pub fn Presenter.picture_to_decode(self) -> Size? {
 }
 
 // Returns whether a track's decoder may go on. In a drag it stops at the picture that's under way,
-// so that a move forward can go on from there.
+// so that a move forward can go on from there. It also stays put until a release knows which
+// picture comes first, or it might pass that one.
 pub fn Presenter.has_room_for(self, track: Track) -> Bool {
+  if track is :video and @opening is :keeps_picture_if(_) { return false }
   @frames[Int(track)].free() > 0 and (@drag is none or @picture_to_decode() is not none)
 }
 

@@ -386,3 +386,25 @@ test "a release on the way to its picture goes on from where the decoder has got
   expect time_release(5ms, 0s, [Move { to: 9_600ms, stay: 1s }], record) <= 300ms
   expect shown_in(2)[..4] == ["video 240", "audio 480", "audio 481", "video 241"]
 }
+
+test "a release doesn't wait again for a picture that the output didn't take" {
+  sim.set_max_delay(0ms)
+  (picture, outcome) = (each(100, 132), each(Outcome.all))
+  with Player = open(film(), Options { video_decode_time: 1s, prime_frames: 1 }) {
+    pause()
+    _ = drag(picture * 40ms)
+    run(
+      (frame, bytes) => hold(picture, outcome, frame, bytes),
+      () => {
+        _ = tasks.sleep(1m)
+        _ = release()
+        answered = Clock.monotonic()
+        wait_for_arrival()
+
+        // Priming only has to decode the next picture if this one isn't to come.
+        expect Clock.monotonic() - answered == if outcome is :presented { 1s } else { 0s }
+        expect (shown_in(1) + shown_in(2)).last() == "video {picture}"
+      },
+    )
+  }
+}
