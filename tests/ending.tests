@@ -1,0 +1,79 @@
+// Reaching the end, as a caller sees it.
+
+import playback { Media, Packet, Player }
+import playback { open, pause, release, resume, run, seek, status }
+import playback { wait_for_end }
+import sim
+import tasks
+import ./viewer { Recording, Screen, record, rest_at, shown_in }
+
+with Screen = Recording {}
+
+// Three silent slides of 10 s.
+fn slides() -> Media {
+  Media.new(List.filled_by(3, number => Packet {
+    track: :video,
+    duration: 10s,
+    is_key: true,
+    content: u64((number * 10s).micros()),
+  }))
+}
+
+// Waits for the end, and returns how long that took.
+fn time_until_end() -> Duration {
+  started = Clock.monotonic()
+  wait_for_end()
+  Clock.monotonic() - started
+}
+
+test "the last slide has its time before the end" {
+  sim.set_max_delay(0ms)
+  with Player = open(slides()) {
+    started = Clock.monotonic()
+    run(record, () => {
+      _ = tasks.sleep(25s)
+      expect (status().phase, status().position) == (:playing, 25s)
+      expect time_until_end() == 5s
+      expect (status().phase, status().position) == (:ended, 30s)
+    })
+
+    expect Screen.all().map(seen => seen.at - started) == [0s, 10s, 20s]
+  }
+}
+
+test "a release that leaves nothing to play ends when the last slide does" {
+  sim.set_max_delay(0ms)
+  with Player = open(slides()) {
+    run(record, () => {
+      _ = rest_at(25s)
+      _ = release()
+      expect time_until_end() == 5s and shown_in(2) == []
+    })
+  }
+}
+
+test "a paused seek into the last slide doesn't end until it has been played" {
+  sim.set_max_delay(0ms)
+  with Player = open(slides()) {
+    pause()
+    _ = seek(21s)
+    run(record, () => tasks.each_index(2, caller => if caller == 0 {
+      expect time_until_end() == 1m + 9s
+    } else {
+      _ = tasks.sleep(1m)
+      expect shown_in(1) == ["video 2"] and (status().phase, status().position) == (:paused, 21s)
+      resume()
+    }))
+  }
+}
+
+test "a seek to the very end reaches it at once, even while paused" {
+  sim.set_max_delay(0ms)
+  with Player = open(slides()) {
+    if each(true, false) { pause() }
+    run(record, () => {
+      _ = seek(30s)
+      expect time_until_end() == 0s and status().phase is :ended
+    })
+  }
+}
