@@ -356,6 +356,10 @@ pub data Status {
 
 internal fn Hub.status(self) -> Status uses Clock {
   claim never panics
+  claim if result.phase is :ended and @pipeline.presenter.options.is_paced {
+    result.position == @pipeline.media.duration()
+  }
+
   claim result.buffers_out == @pipeline.queued_buffers() + @pipeline.held_buffers()
 
   Status {

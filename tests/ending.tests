@@ -1,10 +1,11 @@
 // Reaching the end, as a caller sees it.
 
-import playback { Media, Packet, Player }
-import playback { open, pause, release, resume, run, seek, status }
-import playback { wait_for_end }
+import playback { Media, Options, Packet, Player }
+import playback { drag, open, pause, release, resume, run, seek, status }
+import playback { wait_for_arrival, wait_for_end }
 import sim
 import tasks
+import ./model { Runs }
 import ./viewer { Recording, Screen, record, rest_at, shown_in }
 
 with Screen = Recording {}
@@ -75,5 +76,35 @@ test "a seek to the very end reaches it at once, even while paused" {
       _ = seek(30s)
       expect time_until_end() == 0s and status().phase is :ended
     })
+  }
+}
+
+type Percent = Int where 0 <= it <= 100
+type Way = seek | rest_and_release | release_at_once
+
+test "from anywhere in any file, the end comes when what's left has had its time" (
+  runs: Runs,
+  percent: Percent,
+  way: Way,
+  is_paused: Bool,
+) {
+  sim.set_max_delay(0ms)
+  packets = model.packets_of(runs)
+  duration = model.duration_of(packets)
+  time = duration * percent / 100
+  with Player = open(Media.new(packets), Options { video_frame_size: 8 }) {
+    if is_paused { pause() }
+    _ = if way is :seek { seek(time) } else { drag(time) }
+    simulate(only: [], () => run(record, () => {
+      if way is :rest_and_release { wait_for_arrival() }
+      _ = release()
+      if is_paused {
+        _ = tasks.sleep(1m)
+        expect status().phase == if time == duration { :ended } else { :paused }
+        resume()
+      }
+
+      expect time_until_end() == duration - time
+    }))
   }
 }
