@@ -12,6 +12,7 @@
 9. I can drag, release and stop while every stage is blocked, and every buffer still returns to its pool.
 10. Letting go never makes me wait for the picture that I'm already looking at, or for decoding that I've just waited for, and every picture is still correct.
 11. After I let go, sound and picture are in step.
+12. With pacing, playback doesn't end before its last frame has had its time.
 
 ## Other rules
 - A first frame that arrives "quickly" means that a seek never waits for work from before it, and decodes nothing before the nearest self-contained frame.
@@ -19,7 +20,8 @@
 - The reader goes straight through any gap that the free and spare buffers can hold. So a seek in a badly interleaved file may take several reads, and more with larger queues.
 - The reader only passes over an earlier frame to fetch a later one for priming, or if the later one takes longer to decode than all the other track's buffers, spare ones included, take to play. Waiting would make that frame late.
 - Priming takes `prime_frames` of each track, however long they last, so a seek in a slide show also waits for the next slide.
-- A seek to a negative time, or past the end, fails with `:out_of_range` and changes nothing. A seek to the very end is allowed, and presents nothing.
+- A seek to a negative time, or past the end, fails with `:out_of_range` and changes nothing. A seek to the very end presents nothing, and reaches the end at once, even while paused.
+- With pacing, the end is reached once every frame has been presented and the position has reached the end of the media. Until then the phase is playing or paused. Without pacing, it's reached with the last frame.
 - Reaching the end doesn't stop the pipeline, so the viewer can still seek back.
 - If one track is shorter, the other plays on alone. Either may be empty.
 - Frames are presented in order of time, a picture before a sound that's due with it. Frames are stored in that order within a track, with no gaps.
@@ -59,4 +61,4 @@
 - The sound starts at the frame that contains the release's time.
 - Both tracks are primed first, counting pictures from the next one, while the position stands at the release's time. That picture then comes at its own time.
 - A release that goes on has arrived once it's primed. While paused, it presents nothing and stays paused.
-- If it leaves nothing to play, it has reached the end at once, and the position runs on to the end unless playback is paused.
+- If it leaves nothing to play, the position runs on to the end unless playback is paused. It starts from the release, or from the output's answer if that was awaited.

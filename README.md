@@ -36,10 +36,12 @@ demo/main.stet pauses, scrubs and drags through a badly interleaved clip, and th
 | `drag(time)`, `release()` | Keeps the picture moving while the viewer drags, and then plays on from where they let go. See below. |
 | `pause()`, `resume()` | While paused, only the picture that a seek lands on is presented, or a drag's pictures. |
 | `stop()` | Ends playback for good. |
-| `wait_for_arrival()`, `wait_for_end()` | Waits for the newest seek or release to land or a drag to rest, or for the last frame. |
+| `wait_for_arrival()`, `wait_for_end()` | Waits for the newest seek or release to land or a drag to rest, or for the end. |
 | `status()` | Gives the phase, the position, the blocked stages and the buffers that are out of their pools. |
 
 `present` may wait, as for a full sound card. A seek, pause or stop cancels its waits, and is acknowledged when it returns. So is a drag's beginning or end. If it didn't present the frame, it should return `:interrupted`. Code that blocks without waiting delays the acknowledgment for as long as it blocks.
+
+With pacing, the end comes once every frame has been presented and the position has reached the end of the media, so the last frame has its time. Until then the phase is `:playing` or `:paused`, and a pause puts the end off. A seek to the very end reaches it at once, even while paused. Without pacing, the end comes with the last frame.
 
 ## Dragging
 Each seek cancels the last, so seeking for every move of the pointer freezes the screen. Call `drag` for those instead, and `release` when the viewer lets go.
@@ -112,11 +114,14 @@ Below, a frame is *offered* when it's handed out for `present`. A track is *prim
 - Whatever the commands, each picture that the decoder is given is self-contained, follows the last one that it was given, or is marked as a repeat of that one.
 - Outside a drag, no frame is offered ahead of one that's due earlier in the other track. With pacing, none is offered before the position reaches its start.
 
+**The end**
+- The end is only reported, to the status or to a waiting caller, once every frame has been presented and, with pacing, the clock has reached the end of the media. Only a flush undoes it.
+
 **Starving and waiting**
 - While a decoder waits for a packet that's still to come, the reader or the splitter has a job or can start one, unless priming doesn't need that packet and the other track has filled its own and the spare buffers with frames that play first. Space is only borrowed for the sake of a track that's starving.
 - Apart from the first block after a flush, the splitter never goes to a new block for a frame while the other track's next one is stored earlier and plays no later, unless that frame is urgent. That a frame only counts as urgent for the two reasons above is only tested.
 - While a track is starving, and apart from the first block after a seek, the splitter only goes to a new block for the other track if that track's frame starts no later, or if reading on reaches the starving track with the buffers that are free. How long that takes is only tested.
-- Until playback stops, some stage has a job or is due one, unless it has reached the end, is paused and its seek has landed, or has a drag at rest. That rules out a deadlock among the queues, but not work that never gets anywhere.
+- Until playback stops, some stage has a job, or is waiting for a frame's time or the end's, unless it has reached the end, is paused and its seek has landed, or has a drag at rest. That rules out a deadlock among the queues, but not work that never gets anywhere.
 - No change leaves a stage marked as blocked when it has a job, and a wake is sent to each stage that it unblocks. One is also sent to every stage at a seek, pause or stop and at each flush of a drag's packets, to the reader at a jump, and to callers when what they can wait for changes. That a wake arrives is only tested.
 
 **Buffers**
@@ -134,5 +139,5 @@ Each job that's handed back is checked against the numbers and segments of the o
 - That a drag's pictures do come, with the right content, and how soon. The same model has the rules for dragging, tests/drag.tests has two viewers dragging at once, and test/drag.stet drags on real threads.
 - That the pictures after a release have the right content, that a repeat takes no decoding time, and how soon a release arrives. tests/release.tests has those cases, and the model and test/drag.stet let go at random.
 - What the threads do: that a wake reaches its stage and cuts its work short, that `present` is only called while its frame is on offer, that a frame which a pause interrupts is presented once, that a move returns at once and cancels no wait, and that every job is handed back however `run` ends. Simulations vary the order of threads, with two viewers scrubbing or pausing at once, and test/scrub.stet scrubs on real ones. test/busy.stet has a caller that never waits.
-- When `wait_for_arrival` and `wait_for_end` return.
+- When `wait_for_arrival` and `wait_for_end` return. tests/ending.tests times the end from any place in generated files.
 - That frames come at their real times, that no frame is late if the primed frames outlast the reads in between, that a file in playing order is read straight on with no frame late, how soon a seek lands, and the rest of the status.

@@ -68,6 +68,11 @@ fn Milestones.updated(self, pipeline: Pipeline) -> Milestones {
     result.last_ended == @last_ended
   }
 
+  // Nor does anything else, until playback has ended for good.
+  claim if result.last_ended != @last_ended {
+    every now: MonotonicTime { pipeline.presenter.has_ended_by(now) }
+  }
+
   // A stop's own flush reaches nothing, though a drag may have left it at the very end.
   is_running = not pipeline.is_stopped
   flushes = pipeline.presenter.flushes()
@@ -119,7 +124,7 @@ internal fn Hub.next_job(edit self, stage: Stage) -> Job uses Clock, tasks {
   claim never panics except [lane.one_more_flush]
   claim (result is :quit) == old @pipeline.is_stopped
 
-  // A stage that's sent to wait is marked as blocked, unless it's waiting for a frame's time.
+  // A stage that's sent to wait is marked as blocked, unless it's waiting for the clock.
   claim if result is :wait(_) {
     @is_blocked[Int(stage)] or (stage is :presenter and @pipeline.has_job_for(stage))
   }
@@ -132,6 +137,7 @@ internal fn Hub.next_job(edit self, stage: Stage) -> Job uses Clock, tasks {
   }
 
   if @pipeline.is_stopped { return :quit }
+  if stage is :presenter { @note_end() }
   @is_blocked[Int(stage)] = not @pipeline.has_job_for(stage)
   if @is_blocked[Int(stage)] { return :wait(forever) }
 
@@ -146,7 +152,7 @@ internal fn Hub.next_job(edit self, stage: Stage) -> Job uses Clock, tasks {
       now = Clock.monotonic()
       :offering(
         @pipeline.start_offer(now) else return :wait(
-          @pipeline.presenter.time_until_due(now) else panic("there's a frame to offer")
+          @pipeline.presenter.time_until_due(now) else panic("a frame or the end is due")
         )
       )
     }
@@ -163,7 +169,7 @@ internal unique type Done =
   | was_offered(Offer, Outcome)
   must finish
 
-internal fn Hub.finish(edit self, take done: Done) uses tasks {
+internal fn Hub.finish(edit self, take done: Done) uses Clock, tasks {
   claim never panics except [lane.one_more_flush, lane.wrong_job]
 
   // Outside a drag, a track moves on by one frame when its current one was presented, and at no
@@ -197,7 +203,7 @@ internal fn Hub.finish(edit self, take done: Done) uses tasks {
     :was_read(job) => @pipeline.finish_read(job)
     :was_split(job) => @pipeline.finish_split(job)
     :was_decoded(job) => @pipeline.finish_decode(job)
-    :was_offered(job, outcome) => @pipeline.finish_offer(job, outcome)
+    :was_offered(job, outcome) => @pipeline.finish_offer(job, outcome, Clock.monotonic())
   }
 
   @signal_change(restarts)
@@ -217,7 +223,7 @@ internal fn Hub.reached(self) -> Milestones {
 
 internal fn Hub.progress_signal(self) -> tasks.Notify { @progress }
 
-internal fn Hub.seek(edit self, time: Duration) -> Size fails PlayerError uses tasks {
+internal fn Hub.seek(edit self, time: Duration) -> Size fails PlayerError uses Clock, tasks {
   claim never panics except [lane.one_more_flush]
   claim if succeeds { Hub.signal_all called }
   claim fails == (old @pipeline.is_stopped or time < 0s or time > @pipeline.media.duration())
@@ -225,6 +231,7 @@ internal fn Hub.seek(edit self, time: Duration) -> Size fails PlayerError uses t
     @pipeline.presenter.target == time and result == @pipeline.presenter.segment
   }
 
+  @note_end()
   segment = @pipeline.seek(time)
   @signal_all()
   segment
@@ -233,7 +240,7 @@ internal fn Hub.seek(edit self, time: Duration) -> Size fails PlayerError uses t
 // What a drag command did.
 internal type Dragged = began(segment: Size) | moved(segment: Size)
 
-internal fn Hub.drag(edit self, time: Duration) -> Dragged fails PlayerError uses tasks {
+internal fn Hub.drag(edit self, time: Duration) -> Dragged fails PlayerError uses Clock, tasks {
   claim never panics except [lane.one_more_flush]
   claim fails == (old @pipeline.is_stopped or time < 0s or time > @pipeline.media.duration())
   claim if succeeds {
@@ -247,6 +254,7 @@ internal fn Hub.drag(edit self, time: Duration) -> Dragged fails PlayerError use
       }
   }
 
+  @note_end()
   begins = @pipeline.presenter.drag is none
   restarts = @pipeline.feed.restarts()
   segment = @pipeline.drag(time)
@@ -292,8 +300,17 @@ internal fn Hub.stop(edit self) uses Clock, tasks {
   claim Hub.signal_all called
   claim @pipeline.is_stopped
 
+  @note_end()
   @pipeline.stop(Clock.monotonic())
   @signal_all()
+}
+
+// Records an end that the clock has reached. A command that leaves the end behind does this first,
+// or it could take it from a waiting caller by coming before the presenter wakes.
+fn Hub.note_end(edit self) {
+  if not @pipeline.presenter.is_running_out() { return }
+  @pipeline.note_end(Clock.monotonic())
+  @wake_waiters()
 }
 
 // The flush signal. It goes straight to every stage, whether that's blocked, working or waiting for
@@ -362,9 +379,10 @@ internal fn Hub.status(self) -> Status uses Clock {
 
   claim result.buffers_out == @pipeline.queued_buffers() + @pipeline.held_buffers()
 
+  now = Clock.monotonic()
   Status {
-    phase: phase_of(@pipeline),
-    position: @pipeline.presenter.position(Clock.monotonic()),
+    phase: phase_of(@pipeline, now),
+    position: @pipeline.presenter.position(now),
     segment: @pipeline.presenter.segment,
     blocked: Stage.all.filter(stage => @is_blocked[Int(stage)]),
     buffers_out: @buffer_count - @pipeline.free_buffers(),
@@ -373,10 +391,10 @@ internal fn Hub.status(self) -> Status uses Clock {
   }
 }
 
-fn phase_of(pipeline: Pipeline) -> Phase {
+fn phase_of(pipeline: Pipeline, now: MonotonicTime) -> Phase {
   if pipeline.is_stopped { return :stopped }
   if pipeline.presenter.drag is not none { return :dragging }
-  if pipeline.presenter.has_ended() { return :ended }
+  if pipeline.presenter.has_ended_by(now) { return :ended }
   if not pipeline.presenter.has_arrived() { return :priming }
   if pipeline.presenter.is_paused { :paused } else { :playing }
 }

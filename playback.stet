@@ -151,7 +151,8 @@ pub fn wait_for_arrival() fails PlayerError uses Player, tasks {
   wait_while_running(reached => reached.last_arrived)
 }
 
-// Waits until the last frame has been presented. A drag's pictures don't count.
+// Waits until every frame has been presented and, with pacing, the position has reached the end of
+// the media. A drag's pictures don't count.
 pub fn wait_for_end() fails PlayerError uses Player, tasks {
   wait_while_running(reached => reached.last_ended)
 }

@@ -681,7 +681,7 @@ test "every waiter returns when its goal is reached, whatever commands come next
     })))
 
     shown = Screen.all().filter(seen => seen.frame.segment == 1)
-    reached = if goal is :arrival { shown[0].at } else { shown[shown.size - 1].at }
+    reached = shown[0].at + if goal is :arrival { 0s } else { 100ms }
     expect times == [reached; 3]
   }
 }

@@ -63,7 +63,10 @@ pub type Pipeline {
   claim @feed.is_steered() and @presenter.is_primed_in_time()
   // After a stop the queues stay empty, whatever the stages hand back.
   claim if @is_stopped {
-    @feed.is_exhausted() and @is_drained() and @presenter.opening is :shows_picture
+    @feed.is_exhausted()
+      and @is_drained()
+      and @presenter.opening is :shows_picture
+      and not @presenter.is_running_out()
   }
   claim every pub method { @is_stopped or not old @is_stopped }
   claim every pub method { @shares() == (old self).shares() }
@@ -303,15 +306,15 @@ pub fn Pipeline.has_job_for(self, stage: Stage) -> Bool {
     :splitter => @feed.can_split()
     :video_decoder => @can_decode(:video)
     :audio_decoder => @can_decode(:audio)
-    :presenter => @presenter.ready_frame() is not none
+    :presenter => @presenter.ready_frame() is not none or @presenter.is_running_out()
   }
 }
 
-// The stages never all wait for each other while there's a frame to play, or a seek or a drag
-// that's yet to land.
+// The stages never all wait for each other while there's a frame or time left to play, or a seek or
+// a drag that's yet to land.
 pub proof fn never_deadlocks(pipeline: Pipeline, track: Track) {
-  spec has_more =
-    pipeline.presenter.next_frame[Int(track)] < pipeline.media.timelines[Int(track)].frames.size
+  spec has_more = not pipeline.presenter.has_ended()
+    or pipeline.presenter.next_frame[Int(track)] < pipeline.media.timelines[Int(track)].frames.size
 
   require not pipeline.is_stopped and pipeline.held_buffers() == 0
   require (has_more and not pipeline.presenter.is_paused and pipeline.presenter.drag is none)
@@ -432,9 +435,11 @@ pub fn Pipeline.finish_decode(edit self, take job: Decode) {
   if take frame is some(decoded) { @presenter.add(track, decoded) }
 }
 
+pub fn Pipeline.note_end(edit self, now: MonotonicTime) { @presenter.note_end(now) }
+
 pub fn Pipeline.start_offer(edit self, now: MonotonicTime) -> Offer? { @presenter.start_offer(now) }
 
-pub fn Pipeline.finish_offer(edit self, take job: Offer, outcome: Outcome) {
+pub fn Pipeline.finish_offer(edit self, take job: Offer, outcome: Outcome, now: MonotonicTime) {
   claim if old @presenter.drag is some(before) {
     counts = outcome is :presented and (old job).frame.segment == old @presenter.segment
     @presenter.drag?.on_screen == if counts { before.under_way } else { before.on_screen }
@@ -446,7 +451,7 @@ pub fn Pipeline.finish_offer(edit self, take job: Offer, outcome: Outcome) {
   }
 
   was_in_doubt = @presenter.opening is :keeps_picture_if(_)
-  @presenter.finish_offer(job, outcome)
+  @presenter.finish_offer(job, outcome, now)
   if was_in_doubt and @presenter.opening is :shows_picture {
     @feed.go_on_to(@presenter.next_frame[0], @presenter.target)
   }

@@ -138,7 +138,7 @@ fn Rig.finish(edit self, stage: Stage, outcome: Outcome) -> Bool {
       }
 
       if @released.take() is some(dragging) { @expect_after(dragging) }
-      @pipeline.finish_offer(job, outcome)
+      @pipeline.finish_offer(job, outcome, now)
     }
   }
 

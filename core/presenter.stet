@@ -64,6 +64,10 @@ pub type Presenter {
   claim if @drag is none and (not @is_primed or (not @is_paused and @clock.since is none)) {
     @offered?.segment != @segment and is_unplayed(@media, @next_frame, @target, @opening)
   }
+  // With no frame left to start it, the clock runs until the end.
+  claim if @is_primed and not @is_paused and @clock.since is none {
+    @target < 0s or has_frames_left(@media, @next_frame) or @clock.position >= @media.duration()
+  }
   // Once a release has kept the picture at the target, only later ones are to come.
   claim if @opening is not :shows_picture {
     @drag is none
@@ -117,6 +121,10 @@ pub type Presenter {
 
 pub spec fn Presenter.is_primed_in_time(self) -> Bool {
   @is_primed or @drag is not none or not @has_both_tracks()
+}
+
+spec fn has_frames_left(media: Media, next_frame: [Size; 2]) -> Bool {
+  next_frame[0] < media.timelines[0].frames.size or next_frame[1] < media.timelines[1].frames.size
 }
 
 // Whether the tracks are still at the frames that a seek or a release at `target` starts them at.
@@ -338,6 +346,7 @@ pub fn Presenter.position(self, now: MonotonicTime) -> Duration {
   claim if @drag is not none { result == @target }
 
   if @drag is not none or @opening is :keeps_picture_if(_) { return @target }
+  if @options.is_paced and @has_ended() { return @media.duration() }
   min(@clock.read(now), if @upcoming() is some(frame) { @due(frame) } else { @media.duration() })
 }
 
@@ -356,6 +365,8 @@ pub fn Presenter.take_empty(edit self, track: Track, number: Size) -> Buffer? {
 }
 
 pub fn Presenter.add(edit self, track: Track, take frame: Buffer) {
+  proved require @is_primed_in_time()
+
   @frames[Int(track)].put(frame, :back)
   if @drag is none and @has_enough_to_start() { @is_primed = true }
 }
@@ -429,14 +440,40 @@ pub fn Presenter.has_arrived(self) -> Bool {
   @is_primed and not (@upcoming_in(:video) is some(frame) and @is_preview(frame))
 }
 
-pub fn Presenter.has_ended(self) -> Bool {
+fn Presenter.has_presented_all(self) -> Bool {
+  if @drag is not none or @opening is :keeps_picture_if(_) { return false }
+  @upcoming_in(:video) is none and @upcoming_in(:audio) is none
+}
+
+// Returns whether every frame has been presented and, with pacing, has had its time.
+pub fn Presenter.has_ended_by(self, now: MonotonicTime) -> Bool {
   claim result
     == (@drag is none
       and @opening is not :keeps_picture_if(_)
-      and every slot in 0..2 { @next_frame[slot] >= @media.timelines[slot].frames.size })
+      and not has_frames_left(@media, @next_frame)
+      and (not @options.is_paced or @position(now) == @media.duration()))
 
-  if @drag is not none or @opening is :keeps_picture_if(_) { return false }
-  @upcoming_in(:video) is none and @upcoming_in(:audio) is none
+  @has_presented_all() and (not @options.is_paced or @position(now) == @media.duration())
+}
+
+// Returns whether the end had come when the clock was last set. `note_end` brings that up to date.
+pub fn Presenter.has_ended(self) -> Bool {
+  claim if result and @options.is_paced { @clock.position >= @media.duration() }
+
+  @has_presented_all() and (not @options.is_paced or @clock.position >= @media.duration())
+}
+
+// Returns whether only the passing of time stands between playback and its end.
+pub fn Presenter.is_running_out(self) -> Bool {
+  @clock.since is not none and @has_presented_all() and not @has_ended()
+}
+
+pub fn Presenter.note_end(edit self, now: MonotonicTime) {
+  claim @has_ended() == (old @has_ended() or (old self).has_ended_by(now))
+
+  if @is_running_out() and @has_ended_by(now) {
+    @clock = MediaClock { position: @media.duration(), since: now }
+  }
 }
 
 // Returns the next frame, if it's decoded and may be presented.
@@ -460,13 +497,15 @@ pub spec fn Presenter.waits_for(self, track: Track) -> Bool {
     and max(theirs.start, @target) < entry.start)
 }
 
-// The presenter only ever waits for a frame that it has room for.
+// The presenter only ever waits for the clock, or for a frame that it has room for.
 pub proof fn waits_with_room(presenter: Presenter) {
   require presenter.is_primed_in_time()
   require presenter.frames[0].in_use() == 0 and presenter.frames[1].in_use() == 0
   require not (presenter.has_arrived()
     and (presenter.is_paused or presenter.has_ended() or presenter.drag is not none))
+  require presenter.target >= 0s
   claim presenter.ready_frame() is not none
+    or presenter.is_running_out()
     or presenter.waits_for(:video)
     or presenter.waits_for(:audio)
 }
@@ -474,8 +513,11 @@ pub proof fn waits_with_room(presenter: Presenter) {
 // The presentation stage's job is to offer a frame to the output.
 pub unique data Offer { frame: Frame, buffer: Buffer } must finish
 
-// Returns how long it is until the next frame is due, or none if it isn't ready.
+// Returns how long it is until the next frame or the end is due, or none if neither is ready.
 pub fn Presenter.time_until_due(self, now: MonotonicTime) -> Duration? {
+  claim (result is not none) == (@ready_frame() is not none or @is_running_out())
+
+  if @is_running_out() { return @media.duration() - @clock.read(now) }
   @due(try @ready_frame()) - @clock.read(now)
 }
 
@@ -515,6 +557,10 @@ pub fn Presenter.start_offer(edit self, now: MonotonicTime) -> Offer? {
       }
   }
 
+  claim if result is none {
+    @ready_frame() == old @ready_frame() and @is_running_out() == old @is_running_out()
+  }
+
   // The frame's times are those in the index.
   claim if result is some(offer) {
     entry = @media.timelines[Int(offer.frame.track)].frames[offer.frame.number]
@@ -536,7 +582,7 @@ pub fn Presenter.start_offer(edit self, now: MonotonicTime) -> Offer? {
   Offer { frame, buffer: @frames[Int(frame.track)].take_next() }
 }
 
-pub fn Presenter.finish_offer(edit self, take job: Offer, outcome: Outcome) {
+pub fn Presenter.finish_offer(edit self, take job: Offer, outcome: Outcome, now: MonotonicTime) {
   spec counts = outcome is :presented and (old job).frame.segment == old @segment
   spec goes_back = old @opening is :keeps_picture_if(needed) and outcome != needed
   claim if old @drag is none {
@@ -587,6 +633,7 @@ pub fn Presenter.finish_offer(edit self, take job: Offer, outcome: Outcome) {
 
   if @opening is :keeps_picture_if(needed) {
     @opening = :keeps_picture
+    if @clock.since is not none { @clock.since = now }  // The position has stood still until now.
     if outcome != needed { @show_picture_after_all() }
   }
 }

@@ -20,7 +20,7 @@ fn Presenter.present_all(edit self, time: Duration = 0s) -> Text {
   var names = List<Text>()
   while take @start_offer(at(time)) is some(job) {
     names.push("{job.frame.track.name} {job.frame.number}")
-    @finish_offer(job, :presented)
+    @finish_offer(job, :presented, at(time))
   }
 
   names.join(", ")
@@ -58,7 +58,7 @@ test "a seek isn't acknowledged while an old frame is on offer" {
   job = presenter.start_offer(at(0s)) else panic("both tracks are primed")
   presenter.restart(500ms)
   expect not presenter.has_acknowledged()
-  presenter.finish_offer(job, each(Outcome.all))
+  presenter.finish_offer(job, each(Outcome.all), at(0s))
   expect presenter.has_acknowledged() and presenter.next_frame == [12, 25]
   expect presenter.frames[0].queued() == 0
 }
@@ -110,7 +110,7 @@ test "a frame that a pause interrupts is offered again" {
   job = presenter.start_offer(at(20ms)) else panic("a sound is due")
   presenter.pause(at(20ms))
   expect not presenter.has_acknowledged()
-  presenter.finish_offer(job, :interrupted)
+  presenter.finish_offer(job, :interrupted, at(20ms))
   expect presenter.has_acknowledged()
   presenter.resume(at(1s))
   expect presenter.present_all(1s) == "audio 1"

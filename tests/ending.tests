@@ -1,12 +1,12 @@
 // Reaching the end, as a caller sees it.
 
 import playback { Media, Options, Packet, Player }
-import playback { drag, open, pause, release, resume, run, seek, status }
+import playback { drag, open, pause, release, resume, run, seek, status, stop }
 import playback { wait_for_arrival, wait_for_end }
 import sim
 import tasks
 import ./model { Runs }
-import ./viewer { Recording, Screen, record, rest_at, shown_in }
+import ./viewer { Recording, Screen, record, rest_at, shown_in, stubborn }
 
 with Screen = Recording {}
 
@@ -104,7 +104,60 @@ test "from anywhere in any file, the end comes when what's left has had its time
         resume()
       }
 
-      expect time_until_end() == duration - time
+      // Timers round up to whole milliseconds.
+      expect time_until_end() == (duration - time).micros().ceil_div(1000) * 1ms
     }))
+  }
+}
+
+test "without pacing, the end comes with the last frame" {
+  sim.set_max_delay(0ms)
+  with Player = open(slides(), Options { is_paced: false }) {
+    expect run(record, time_until_end) == 0s and shown_in(0).size == 3
+  }
+}
+
+type Command = seek | drag | pause | stop
+
+test "a command at the very moment of the end doesn't take it from a caller that's waiting" (
+  command: Command,
+) {
+  sim.set_max_delay(0ms)
+  with Player = open(slides()) {
+    simulate(only: [], () => run(record, () => tasks.each_index(2, caller => if caller == 0 {
+      expect time_until_end() == 30s
+    } else {
+      _ = tasks.sleep(30s)
+      expect status().phase is :ended
+      match command {
+        :seek => _ = seek(0s)
+        :drag => _ = drag(0s)
+        :pause => pause()
+        :stop => stop()
+      }
+    })))
+  }
+}
+
+test "a last slide that the output presents after a release still has its time" {
+  sim.set_max_delay(0ms)
+  with Player = open(slides()) {
+    _ = drag(25s)
+    run(stubborn, () => {
+      _ = tasks.sleep(1ms)
+      _ = release()
+      wait_for_end()
+      expect shown_in(1) == ["video 2"] and Clock.monotonic() - Screen.all()[0].at == 5s
+    })
+  }
+}
+
+test "a still picture that lasts forever plays until it's stopped" {
+  with Player =
+      open(Media.new([Packet { track: :video, duration: forever, is_key: true, content: 0 }])) {
+    run(record, () => {
+      _ = tasks.sleep(24h)
+      expect status().phase is :playing
+    })
   }
 }

@@ -116,10 +116,12 @@ test "with nothing left to play, the position runs on to the end unless playback
     run(record, () => {
       _ = rest_at(3_970ms)
       _ = release()
-      wait_for_end()
-      expect (status().phase, status().position) == (:ended, 3_970ms)
+      expect (status().phase, status().position)
+        == (if is_paused { :paused } else { :playing }, 3_970ms)
       _ = tasks.sleep(1s)
-      expect shown_in(2) == [] and status().position == if is_paused { 3_970ms } else { 4s }
+      expect shown_in(2) == []
+      expect (status().phase, status().position)
+        == if is_paused { (:paused, 3_970ms) } else { (:ended, 4s) }
     })
   }
 }
