@@ -1,9 +1,10 @@
 // An output that isn't ready, as a caller sees it.
 
-import playback { Clip, Frame, Outcome, Player }
-import playback { open, pause, run, seek, stop, wait_for_end }
+import playback { Clip, Frame, Media, Options, Outcome, Player }
+import playback { drag, open, pause, run, seek, stop, wait_for_arrival, wait_for_end }
 import sim
 import tasks
+import ./model { Runs }
 import ./viewer { Recording, Screen, record, shown_in }
 
 // Every frame that the output was offered.
@@ -65,5 +66,42 @@ test "commands return at once though the output never stops refusing" {
     )
 
     expect Clock.monotonic() == stopped
+  }
+}
+
+type Activity = playing | playing_unpaced | seeking_while_paused | dragging
+type Percent = Int where 0 <= it <= 100
+
+test "whatever the viewer is doing, a refused frame comes again after just 1 ms" (
+  runs: Runs,
+  activity: Activity,
+  percent: Percent,
+  answers: List<Bool>,
+) {
+  sim.set_max_delay(0ms)
+  packets = model.packets_of(runs)
+  time = model.duration_of(packets) * percent / 100
+  options = Options { video_frame_size: 8, is_paced: activity is not :playing_unpaced }
+  with Player = open(Media.new(packets), options) {
+    if activity is :seeking_while_paused { pause() }
+    _ = if activity is :dragging { drag(time) } else { seek(time) }
+    simulate(
+      only: [],
+      () => run(
+        (frame, bytes) => answer(answers.get(Device.all().size) != false, frame, bytes),
+        () => if activity is :playing | :playing_unpaced {
+          wait_for_end()
+        } else {
+          wait_for_arrival()
+        },
+      ),
+    )
+  }
+
+  offers = Device.all()
+  for at, offered in offers {
+    if offered.outcome is :interrupted and offers.get(at + 1) is some(next) {
+      expect next.frame == offered.frame and next.at - offered.at == 1ms
+    }
   }
 }
