@@ -33,6 +33,7 @@
 - A wait that has begun succeeds once its landing or end comes, even if another caller seeks, drags or stops before it wakes.
 - A command whose wait for acknowledgment is canceled fails with `:canceled`, but still takes effect. That's also what a seek from inside `present` does.
 - If several callers give commands at once, one may also wait for the others' acknowledgments.
+- If the output refuses a frame when no command has canceled its waits, that frame is offered again 1 ms later, and no sooner, even in a drag. No command waits for that millisecond.
 - A failure of `present` ends `run`, unless a command had just canceled its waits. Then it counts as `:interrupted`.
 
 ### Dragging

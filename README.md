@@ -41,6 +41,8 @@ demo/main.stet pauses, scrubs and drags through a badly interleaved clip, and th
 
 `present` may wait, as for a full sound card. A seek, pause or stop cancels its waits, and is acknowledged when it returns. So is a drag's beginning or end. If it didn't present the frame, it should return `:interrupted`. Code that blocks without waiting delays the acknowledgment for as long as it blocks.
 
+An output that isn't ready may also return `:interrupted` at once. If no command canceled its waits, the frame is offered again 1 ms later, and no command waits for that.
+
 With pacing, the end comes once every frame has been presented and the position has reached the end of the media, so the last frame has its time. Until then the phase is `:playing` or `:paused`, and a pause puts the end off. A seek to the very end reaches it at once, even while paused. Without pacing, the end comes with the last frame.
 
 ## Dragging
@@ -100,7 +102,7 @@ Below, a frame is *offered* when it's handed out for `present`. A track is *prim
 
 **Dragging**
 - A drag command is refused just when a seek would be, and then changes nothing. The first starts a new segment with empty queues. Later ones keep its number, and need no acknowledgment.
-- A drag offers only the picture that's under way, and can do so as soon as it's decoded and the output is free. That's never the picture on screen. When it's chosen, it's the stand-in if that's called for, and otherwise the wanted picture.
+- A drag offers only the picture that's under way, and can do so as soon as it's decoded and the output is free, unless the output has just refused it. That's never the picture on screen. When it's chosen, it's the stand-in if that's called for, and otherwise the wanted picture.
 - No move replaces a stand-in, or a picture that the output holds. An exact picture always gives way to a stand-in that's called for, and otherwise only to an earlier picture that the decoder has yet to pass, with no flush of the packets.
 - A drag only counts as arrived with the wanted picture on screen and none under way. Once the moves stop, at most two pictures follow the one that's under way.
 - No sound is decoded. Each flush starts the video decoder at a self-contained picture, and it gets no packet from before the nearest one. While a later picture is under way, it gets neither the picture on screen nor any before it.
@@ -122,6 +124,7 @@ Below, a frame is *offered* when it's handed out for `present`. A track is *prim
 - Apart from the first block after a flush, the splitter never goes to a new block for a frame while the other track's next one is stored earlier and plays no later, unless that frame is urgent. That a frame only counts as urgent for the two reasons above is only tested.
 - While a track is starving, and apart from the first block after a seek, the splitter only goes to a new block for the other track if that track's frame starts no later, or if reading on reaches the starving track with the buffers that are free. How long that takes is only tested.
 - Until playback stops, some stage has a job, or is waiting for a frame's time or the end's, unless it has reached the end, is paused and its seek has landed, or has a drag at rest. That rules out a deadlock among the queues, but not work that never gets anywhere.
+- If the output refuses a frame while no command is waiting for it, that frame isn't offered again within 1 ms, unless another has been refused since. That it does come then is only tested.
 - No change leaves a stage marked as blocked when it has a job, and a wake is sent to each stage that it unblocks. One is also sent to every stage at a seek, pause or stop and at each flush of a drag's packets, to the reader at a jump, and to callers when what they can wait for changes. That a wake arrives is only tested.
 
 **Buffers**

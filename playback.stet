@@ -45,7 +45,8 @@ pub fn open(take media: Media, options: Options = Options {}) -> Hub uses tasks 
 // `present` is called on the presenter's thread with each frame and its bytes. It may wait, as for
 // a full sound card. A seek, pause or stop cancels its waits, as a drag's beginning or end does,
 // and it should then return promptly, with `:interrupted` if it didn't present the frame. A failure
-// after such a cancel counts as that.
+// after such a cancel counts as that. If it returns `:interrupted` with no cancel, as for a device
+// that's busy, the frame is offered again 1 ms later.
 //
 // If either function fails, the pipeline stops, the other's waits are canceled, and this fails too.
 pub fn run<R: Owned, E: Copy>(

@@ -48,6 +48,7 @@ unique type Rig {
   decoders: [Decoder; 2] = [Decoder.new(), Decoder.new()],
   packets: List<Packet>,
   prime_frames: Int,
+  time: MonotonicTime = now,
   seeks: Int = 0,
   target: Duration = 0s,
   is_paused: Bool = false,
@@ -79,7 +80,7 @@ fn Rig.advance(edit self, stage: Stage, outcome: Outcome = :presented) -> Bool {
       expect @dragging is none
       put(edit @audio, job)
     }
-    :presenter => if take @pipeline.start_offer(now) is some(job) {
+    :presenter => if take @pipeline.start_offer(@time) is some(job) {
       if @dragging is none { @check_offer(job) } else { @check_drag_offer(job) }
       put(edit @offering, job)
     }
@@ -138,7 +139,8 @@ fn Rig.finish(edit self, stage: Stage, outcome: Outcome) -> Bool {
       }
 
       if @released.take() is some(dragging) { @expect_after(dragging) }
-      @pipeline.finish_offer(job, outcome, now)
+      @pipeline.finish_offer(job, outcome, @time)
+      @time += 1ms  // That lets a refused frame come again.
     }
   }
 
@@ -215,7 +217,7 @@ fn Rig.drag(edit self, time: Duration) {
 }
 
 fn Rig.release(edit self) {
-  segment = @pipeline.release(now) catch e { panic("{e}") }
+  segment = @pipeline.release(@time) catch e { panic("{e}") }
   dragging = @dragging.take() else {
     expect segment == @seeks
     return
@@ -261,13 +263,15 @@ fn Rig.settle(edit self) {
 
 fn Rig.set_paused(edit self, is_paused: Bool) {
   @is_paused = is_paused
-  (if is_paused { @pipeline.pause(now) } else { @pipeline.resume(now) }) catch e { panic("{e}") }
+  (if is_paused { @pipeline.pause(@time) } else { @pipeline.resume(@time) }) catch e {
+    panic("{e}")
+  }
 }
 
 // Stops the pipeline, has the stages hand back their jobs, and returns the number of free buffers.
 fn Rig.stop(take self) -> Int {
   var rig = self
-  rig.pipeline.stop(now)
+  rig.pipeline.stop(rig.time)
   for stage in Stage.all {
     _ = rig.finish(stage, :interrupted)
     expect not Stage.all.any(any_stage => rig.pipeline.has_job_for(any_stage))

@@ -17,6 +17,11 @@ pub data Frame {
 // or a stop has made it stale.
 pub type Outcome = presented | interrupted
 
+// How long a frame waits after the output has refused it, with no command to make it do so.
+const retry_delay = 1ms
+
+data Refusal { frame: Frame, at: MonotonicTime }
+
 // Read `position` at the time `since`. It stands still during a pause, and after a seek until
 // there's a frame to present.
 type MediaClock { position: Duration, since: MonotonicTime? = none }
@@ -43,6 +48,7 @@ pub type Presenter {
   pub readonly is_paused: Bool = false,
   clock: MediaClock = MediaClock { position: 0s },
   pub readonly offered: Frame? = none,  // the frame that the presentation stage is holding
+  refusal: Refusal? = none,             // the latest
   pub readonly drag: Drag? = none,
   pub readonly opening: Opening = :shows_picture,
 }
@@ -106,6 +112,8 @@ pub type Presenter {
   }
   // A frame stays on offer until the presentation stage hands it back, whatever commands come.
   claim every pub method except [start_offer, finish_offer] { @offered == old @offered }
+  // No command cuts a refused frame's wait short.
+  claim every pub method except [finish_offer] { @refusal == old @refusal }
   // A pause lasts until it's ended, even through a seek.
   claim every pub method except [resume] { @is_paused or not old @is_paused }
   claim every pub method except [pause] { old @is_paused or not @is_paused }
@@ -518,7 +526,15 @@ pub fn Presenter.time_until_due(self, now: MonotonicTime) -> Duration? {
   claim (result is not none) == (@ready_frame() is not none or @is_running_out())
 
   if @is_running_out() { return @media.duration() - @clock.read(now) }
-  @due(try @ready_frame()) - @clock.read(now)
+  frame = try @ready_frame()
+  @time_until_retry(frame, now) else (@due(frame) - @clock.read(now))
+}
+
+// Returns how long a frame that was refused still has to wait, if it does.
+fn Presenter.time_until_retry(self, frame: Frame, now: MonotonicTime) -> Duration? {
+  refusal = try @refusal
+  waited = now - refusal.at
+  if refusal.frame == frame and waited < retry_delay { retry_delay - waited } else { none }
 }
 
 pub fn Presenter.start_offer(edit self, now: MonotonicTime) -> Offer? {
@@ -537,9 +553,15 @@ pub fn Presenter.start_offer(edit self, now: MonotonicTime) -> Offer? {
       }
   }
 
-  // A drag's picture is offered as soon as it's decoded and the output is free.
+  // A drag's picture is offered as soon as it's decoded and the output is free, unless it has just
+  // been refused.
   claim if @drag is not none and old @offered is none and (old @frames)[0].queued() > 0 {
     result is not none
+      or (@refusal is some(refusal) and refusal.frame == @upcoming() and now - refusal.at < 1ms)
+  }
+
+  claim if result is some(offer) and @refusal is some(refusal) and refusal.frame == offer.frame {
+    now - refusal.at >= 1ms
   }
 
   // A picture that a release kept isn't offered again, so nothing is while playback is paused.
@@ -568,6 +590,7 @@ pub fn Presenter.start_offer(edit self, now: MonotonicTime) -> Offer? {
   }
 
   frame = try @ready_frame()
+  if @time_until_retry(frame, now) is not none { return none }
   if not @is_paused and @drag is none {
     if @clock.since is none { @clock.since = now }
     lateness = @clock.read(now) - @due(frame)
@@ -609,6 +632,13 @@ pub fn Presenter.finish_offer(edit self, take job: Offer, outcome: Outcome, now:
     @drag == old @drag
   }
 
+  // A frame was refused if it wasn't presented, though no command was waiting for it.
+  claim if outcome is :interrupted and old @has_acknowledged() {
+    @refusal == Refusal { frame: (old job).frame, at: now }
+  } else {
+    @refusal == old @refusal
+  }
+
   claim every slot in 0..2 { @frames[slot].filling == (old @frames)[slot].filling }
   claim @target == old @target
   claim @opening
@@ -616,10 +646,14 @@ pub fn Presenter.finish_offer(edit self, take job: Offer, outcome: Outcome, now:
 
   Offer { frame, buffer } = take job
   is_current = frame.segment == @segment
+  was_allowed = @allows(frame)
   if @offered.take() != frame { lane.wrong_job() }
   slot = Int(frame.track)
   match outcome {
-    :interrupted => @frames[slot].put(buffer, :front)
+    :interrupted => {
+      @frames[slot].put(buffer, :front)
+      if was_allowed { @refusal = Refusal { frame, at: now } }
+    }
     :presented if not is_current => @frames[slot].put(buffer, :pool)
     :presented => {
       @frames[slot].put(buffer, :pool)

@@ -122,3 +122,27 @@ test "a frame has to be more than `max_lateness` late to set the clock back" {
   expect presenter.present_all(0s) == "video 0, audio 0"
   expect presenter.present_all(20ms + late) == presented
 }
+
+// Has the output refuse picture 0 at 0s.
+fn after_refusal() -> Presenter {
+  var presenter = paced_and_primed()
+  job = presenter.start_offer(at(0s)) else panic("a picture is due")
+  presenter.finish_offer(job, :interrupted, at(0s))
+  presenter
+}
+
+test "a refused frame waits its millisecond, even through a pause" {
+  var presenter = after_refusal()
+  presenter.pause(at(100us))
+  presenter.resume(at(200us))
+  expect presenter.present_all(999us) == "" and presenter.time_until_due(at(999us)) == 1us
+  expect presenter.present_all(1ms) == "video 0, audio 0"
+}
+
+test "a seek's frames don't wait for a refused one" {
+  var presenter = after_refusal()
+  presenter.restart(0s)
+  presenter.decode(:video, [0, 1])
+  presenter.decode(:audio, [0, 1])
+  expect presenter.present_all(0s) == "video 0, audio 0"
+}
