@@ -1,5 +1,5 @@
 // Scrubs, pauses and stops at random on real threads, which the simulated tests only stand in for,
-// and then plays a two-hour film from end to end. A broken rule is a panic.
+// and then plays a two-hour film and a slide show from end to end. A broken rule is a panic.
 
 import playback { Clip, Frame, Options, Outcome, Player, Track }
 import tasks
@@ -125,7 +125,19 @@ fn play_film() {
   }
 }
 
+// Priming jumps ahead for the second slide and comes back, and that's all.
+fn play_slide_show() {
+  media = Clip { length: 2h, video_frame: 10s }.media()
+  options = Options { video_frame_size: 64, audio_frame_size: 64, is_paced: false }
+  with Player = playback.open(media, options), Viewer = Audit {} {
+    playback.run(present, playback.wait_for_end)
+    check(Viewer.has_reached(2h), "both tracks play to the end")
+    check(playback.status().jumps <= 2, "a file in playing order is read straight on")
+  }
+}
+
 fn main() {
   for round in 0..rounds { scrub_once(round) }
   play_film()
+  play_slide_show()
 }
