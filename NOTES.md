@@ -1,5 +1,8 @@
 # Notes
 
+## Open questions
+1. What should happen if a frame takes longer to decode than all the other track's buffers, spare ones included, take to play? With the default sizes, that's a 3 s picture decode beside 10 ms sounds. Keeping to the file's order would make that frame late every time, so the reader fetches it early, even in a file in playing order. If two reads outlast those buffers too, the other track then waits, in spite of rule 5.
+
 ## Rules that must always hold
 1. Once my seek is acknowledged, I see and hear nothing from before it.
 2. Playback resumes at the frame that contains the time I asked for, with both sound and picture ready. If my drag has left that picture on screen, a release goes on from the next one. From there, every frame comes once, in order, and correctly decoded.
@@ -18,7 +21,6 @@
 - A first frame that arrives "quickly" means that a seek never waits for work from before it, and decodes nothing before the nearest self-contained frame.
 - A seek while paused shows the picture at the new position, plays no sound, and stays paused.
 - The reader goes straight through any gap that the free and spare buffers can hold. So a seek in a badly interleaved file may take several reads, and more with larger queues.
-- The reader only passes over an earlier frame to fetch a later one for priming, or if the later one takes longer to decode than all the other track's buffers, spare ones included, take to play. Waiting would make that frame late.
 - Priming takes `prime_frames` of each track, however long they last, so a seek in a slide show also waits for the next slide.
 - A seek to a negative time, or past the end, fails with `:out_of_range` and changes nothing. A seek to the very end presents nothing, and reaches the end at once, even while paused.
 - With pacing, the end is reached once every frame has been presented and the position has reached the end of the media. Until then the phase is playing or paused. Without pacing, it's reached with the last frame.

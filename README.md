@@ -76,7 +76,7 @@ NOTES.md has the exact rules for dragging and letting go.
 - **Flushing.** A seek empties every queue at once, starts a new numbered segment and signals each stage directly. Whatever a stage was holding comes back with an old number, and goes to its pool.
 - **Restarting.** Each track restarts from its nearest self-contained frame. Frames before the target are decoded and not shown, and playback resumes when both tracks have `prime_frames` ready.
 - **Borrowing.** When one track's full queue would starve the other, it borrows spare buffers. If those wouldn't be enough, the reader jumps ahead and comes back later, so memory stays fixed and no frame is dropped. It doesn't put that jump off to read frames that are needed later.
-- **Keeping to the file's order.** The reader only jumps over a frame for one that plays sooner or is *urgent*: priming needs it, or it takes longer to decode than all the other track's buffers take to play. So once it's primed, a file in playing order is read straight on, whatever its frame rates.
+- **Keeping to the file's order.** The reader only jumps over a frame for one that plays sooner or is *urgent*: priming needs it, or it takes longer to decode than all the other track's buffers take to play. So unless decoding is that slow, a file in playing order is read straight on once it's primed, whatever its frame rates.
 - **Dragging.** One picture is under way at a time, and the decoder stops there. To reach one that isn't on the decoder's way, the queues are flushed as for a seek, but the segment stays the same and the output is left alone.
 - **Letting go.** The queues are flushed as for a seek, but the video decoder remembers its last picture, so its packets start again from the next one. If that last picture is the one to present, the decoder just fills a frame with it again.
 
