@@ -68,7 +68,7 @@ fn Milestones.updated(self, pipeline: Pipeline) -> Milestones {
     result.last_ended == @last_ended
   }
 
-  // Nor does anything else, until playback has ended for good.
+  // A waiting caller is only told of an end that has come, and that no clock can undo.
   claim if result.last_ended != @last_ended {
     every now: MonotonicTime { pipeline.presenter.has_ended_by(now) }
   }
@@ -373,8 +373,11 @@ pub data Status {
 
 internal fn Hub.status(self) -> Status uses Clock {
   claim never panics
-  claim if result.phase is :ended and @pipeline.presenter.options.is_paced {
-    result.position == @pipeline.media.duration()
+  claim if result.phase is :ended {
+    (not @pipeline.presenter.options.is_paced or result.position == @pipeline.media.duration())
+      and every track: Track {
+        @pipeline.presenter.next_frame[Int(track)] >= @pipeline.media.frame_count(track)
+      }
   }
 
   claim result.buffers_out == @pipeline.queued_buffers() + @pipeline.held_buffers()

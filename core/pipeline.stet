@@ -208,6 +208,14 @@ pub fn Pipeline.drag(edit self, time: Duration) -> Size fails PlayerError {
     @presenter.begin_drag(time)
   } else {
     @presenter.move_drag(time, @feed.packets[0].front)
+
+    // A move only gives up one picture for a self-contained one, or one that's on the way to it.
+    prove if old @presenter.drag?.under_way is some(current)
+        and @presenter.drag?.under_way is some(picture) {
+      pictures.frames[picture].is_key
+        or (picture <= current
+          and pictures.frames[picture].nearest_key <= pictures.frames[current].nearest_key)
+    }
   }
 
   if @presenter.picture_to_decode() is some(picture) { @feed.head_for(picture) }

@@ -464,9 +464,14 @@ pub fn Presenter.has_ended_by(self, now: MonotonicTime) -> Bool {
   @has_presented_all() and (not @options.is_paced or @position(now) == @media.duration())
 }
 
-// Returns whether the end had come when the clock was last set. `note_end` brings that up to date.
+// Returns whether the end had come when the clock was last set, which is then final. `note_end`
+// brings that up to date.
 pub fn Presenter.has_ended(self) -> Bool {
-  claim if result and @options.is_paced { @clock.position >= @media.duration() }
+  claim result
+    == (@drag is none
+      and @opening is not :keeps_picture_if(_)
+      and not has_frames_left(@media, @next_frame)
+      and (not @options.is_paced or @clock.position >= @media.duration()))
 
   @has_presented_all() and (not @options.is_paced or @clock.position >= @media.duration())
 }
