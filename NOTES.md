@@ -1,21 +1,15 @@
 # Notes
 
-## Open questions
-1. What should happen if a frame takes longer to decode than all the other track's buffers, spare ones included, take to play? With the default sizes, that's a 3 s picture decode beside 10 ms sounds. Keeping to the file's order would make that frame late every time, so the reader fetches it early, even in a file in playing order. If two reads outlast those buffers too, the other track then waits, in spite of rule 5.
-
 ## Rules that must always hold
-1. Once my seek is acknowledged, I see and hear nothing from before it.
+1. Once my seek, or my drag's beginning or end, is acknowledged, I see and hear nothing from before it.
 2. Playback resumes at the frame that contains the time I asked for, with both sound and picture ready. If my drag has left that picture on screen, a release goes on from the next one. From there, every frame comes once, in order, and correctly decoded.
 3. When I scrub, my newest seek wins, and I don't wait for the older ones.
-4. Seek, pause and stop work even while every stage is blocked.
-5. However well or badly a file is interleaved, sound and picture never starve each other. Once playback is primed, a file in playing order never has one track wait while the other's later frames are fetched.
-6. Every buffer returns to its pool, whatever state the pipeline is stopped in.
-7. While I drag, pictures keep coming however fast I move, and wherever I rest, the screen ends on exactly the wanted picture, correctly decoded.
-8. Once a drag's beginning or end is acknowledged, I see and hear nothing from before it.
-9. I can drag, release and stop while every stage is blocked, and every buffer still returns to its pool.
-10. Letting go never makes me wait for the picture that I'm already looking at, or for decoding that I've just waited for, and every picture is still correct.
-11. After I let go, sound and picture are in step.
-12. With pacing, playback doesn't end before its last frame has had its time.
+4. I can seek, drag, release, pause and stop even while every stage is blocked, and every buffer returns to its pool, whatever state the pipeline is stopped in.
+5. However well or badly a file is interleaved, sound and picture never starve each other. Once playback is primed, a file in playing order never has one track wait while the other's later frames are fetched. The exception is a frame that takes longer to decode than all the other track's buffers, spare ones included, take to play. It's fetched early, even in a file in playing order, and the other track waits if two reads outlast those buffers too.
+6. While I drag, pictures keep coming however fast I move, and wherever I rest, the screen ends on exactly the wanted picture, correctly decoded.
+7. Letting go never makes me wait for the picture that I'm already looking at, or for decoding that I've just waited for, and every picture is still correct.
+8. After I let go, sound and picture are in step.
+9. With pacing, playback doesn't end before its last frame has had its time.
 
 ## Other rules
 - A first frame that arrives "quickly" means that a seek never waits for work from before it, and decodes nothing before the nearest self-contained frame.
