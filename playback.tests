@@ -723,3 +723,80 @@ test "a stop wakes every waiter on its own thread" {
     })
   }
 }
+
+test "a pause doesn't cancel the output's wait for the picture that a seek lands on" {
+  sim.set_max_delay(0ms)
+  with Player = open(Clip { length: 120s }.media()) {
+    _ = seek(5_300ms)
+    started = Clock.monotonic()
+    run(
+      (frame, bytes) => if tasks.sleep(2s) is :woke { record(frame, bytes) } else { :interrupted },
+      () => {
+        _ = tasks.sleep(50ms)
+        pause()
+        expect Clock.monotonic() - started == 50ms
+
+        // A wait that was canceled would start again, and so end later.
+        wait_for_arrival()
+        _ = tasks.sleep(1m)
+        expect presented_in(1).map(frame => (frame.track, frame.number)) == [(:video, 132)]
+        expect Screen.all().map(seen => seen.at - started) == [2s]
+        expect (status().phase, status().position) == (:paused, 5_300ms)
+      },
+    )
+  }
+}
+
+test "a pause from inside `present` takes effect, though it fails" {
+  sim.set_max_delay(0ms)
+  with Player = open(Clip { length: 120s }.media()) {
+    run(
+      (frame, bytes) => {
+        _ = record(frame, bytes)
+        if frame.track is :video and frame.number == 3 { expect pause() fails :canceled }
+        :presented
+      },
+      () => {
+        _ = tasks.sleep(1s)
+        expect (status().phase, status().position) == (:paused, 120ms)
+
+        before = Screen.all().size
+        resume()
+        _ = tasks.sleep(1s)
+        expect presented_in(0)[before - 1..before + 3].map(frame => (frame.track, frame.number))
+          == [(:video, 3), (:audio, 6), (:audio, 7), (:video, 4)]
+      },
+    )
+  }
+}
+
+test "an output that passes its own pause's failure on gets the same picture at every resume" {
+  with Player = open(Clip { length: 120s }.media()) {
+    run(
+      (frame, bytes) => {
+        _ = record(frame, bytes)
+        if frame.track is :video and frame.number == 3 { pause() }
+        :presented
+      },
+      () => for _ in 0..3 {
+        resume()
+        _ = tasks.sleep(1s)
+      },
+    )
+  }
+
+  expect presented_in(0).last_items(4).map(frame => (frame.track, frame.number))
+    == [(:audio, 5), (:video, 3), (:video, 3), (:video, 3)]
+}
+
+test "a slide that takes longer to decode than the sound's buffers last is fetched early" {
+  sim.set_max_delay(0ms)
+  media = Clip { length: 60s, video_frame: 10s, audio_frame: 10ms }.media()
+  with Player = open(media, Options { video_decode_time: 4s }) {
+    started = Clock.monotonic()
+    run(record, wait_for_end)
+    expect Screen.all()[0].at - started == 8s and Clock.monotonic() - started == 68s
+  }
+
+  expect Screen.all().size == 6006 and worst_lateness() == 0s
+}

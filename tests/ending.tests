@@ -161,3 +161,22 @@ test "a still picture that lasts forever plays until it's stopped" {
     })
   }
 }
+
+test "a seek back from the end into the last slide plays it out, around a pause" {
+  sim.set_max_delay(0ms)
+  with Player = open(slides()) {
+    run(record, () => {
+      wait_for_end()
+      _ = seek(25s)
+      _ = tasks.sleep(2s)
+      expect (status().phase, status().position) == (:playing, 27s)
+
+      pause()
+      _ = tasks.sleep(1m)
+      expect (status().phase, status().position) == (:paused, 27s)
+
+      resume()
+      expect time_until_end() == 3s and shown_in(1) == ["video 2"]
+    })
+  }
+}

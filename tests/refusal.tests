@@ -5,7 +5,7 @@ import playback { drag, open, pause, run, seek, stop, wait_for_arrival, wait_for
 import sim
 import tasks
 import ./model { Runs }
-import ./viewer { Recording, Screen, record, shown_in }
+import ./viewer { Recording, Screen, film, record, shown_in }
 
 // Every frame that the output was offered.
 data Offered { frame: Frame, outcome: Outcome, at: MonotonicTime }
@@ -103,5 +103,22 @@ test "whatever the viewer is doing, a refused frame comes again after just 1 ms"
     if offered.outcome is :interrupted and offers.get(at + 1) is some(next) {
       expect next.frame == offered.frame and next.at - offered.at == 1ms
     }
+  }
+}
+
+test "a move doesn't replace a stand-in that the output is refusing" {
+  sim.set_max_delay(0ms)
+  with Player = open(film()) {
+    _ = drag(5_300ms)
+    started = Clock.monotonic()
+    run(
+      (frame, bytes) => answer(Clock.monotonic() - started >= 10ms, frame, bytes),
+      () => {
+        _ = tasks.sleep(5ms)
+        expect drag(20s) == 1
+        wait_for_arrival()
+        expect Clock.monotonic() - started == 10ms and shown_in(1) == ["video 100", "video 500"]
+      },
+    )
   }
 }

@@ -410,3 +410,27 @@ test "a release doesn't wait again for a picture that the output didn't take" {
     )
   }
 }
+
+test "a seek straight after a release decodes from its own self-contained picture" {
+  sim.set_max_delay(0ms)
+  with Player = open(film(key_interval: 250), Options { read_time: 5ms, video_decode_time: 5ms }) {
+    run(record, () => {
+      _ = rest_at(9_600ms)
+      _ = drag(9_640ms)
+      _ = tasks.sleep(2ms)
+      _ = drag(9_600ms)
+      _ = release()
+
+      sought = Clock.monotonic()
+      expect seek(9_640ms) == 3
+      wait_for_arrival()
+
+      // That's one read, and then pictures 0 to 242.
+      expect Clock.monotonic() - sought == 1_220ms
+      _ = tasks.sleep(1s)
+    })
+  }
+
+  expect shown_in(2) == []
+  expect shown_in(3)[..4] == ["video 241", "audio 482", "audio 483", "video 242"]
+}
