@@ -1,40 +1,11 @@
 import sim
-import /tests/model { Expected, Runs }
-
-// Keeps what was presented, and when.
-data Seen { frame: Frame, content: u64, at: MonotonicTime }
-type Recording { seen: List<Seen> = [] }
-
-fn Recording.add(edit self, take seen: Seen) { @seen.push(seen) }
-
-fn Recording.all(self) -> List<Seen> { @seen }
-
-locked port Screen = Recording { add, all }
+import /tests/model { Runs }
+import /tests/viewer {
+  Caller, Gap, Percent, Recording, Screen, presented_in, record, slides, small,
+}
+import /tests/viewer { seen_in, steady_track, stubborn, worst_lateness }
 
 with Screen = Recording {}
-
-fn record(frame: Frame, bytes: [u8]) -> Outcome {
-  Screen.add(Seen { frame, content: bytes.load_le64(0), at: Clock.monotonic() })
-  :presented
-}
-
-// Returns what was presented in a segment, in the model's terms.
-fn presented_in(segment: Int) -> List<Expected> {
-  Screen.all().filter(seen => seen.frame.segment == segment).map(seen => {
-    Frame { track, number, start, end, .. } = seen.frame
-    Expected { track, number, start, end, content: seen.content }
-  })
-}
-
-const small = Options {
-  blocks: 2,
-  packets_per_block: 4,
-  packets: 4,
-  spare_packets: 8,
-  frames: 2,
-  video_frame_size: 8,
-  audio_frame_size: 8,
-}
 
 test "any file plays to its end, whatever order the threads run in" (runs: Runs) {
   packets = model.packets_of(runs)
@@ -215,14 +186,6 @@ test "an output that fails because a seek interrupted it doesn't end playback" {
   expect presented_in(1).size == 2
 }
 
-// An output that's slow, and presents its frame even if it's interrupted.
-fn stubborn(frame: Frame, bytes: [u8]) -> Outcome {
-  _ = tasks.uncanceled(1s, () => tasks.sleep(2ms))
-  record(frame, bytes)
-}
-
-type Gap = Int where 0 <= it <= 12
-type Percent = Int where 0 <= it <= 100
 data Scrub { gap: Gap, to: Percent, pauses: Bool }
 type Scrubs = List<Scrub> where it.size <= 4
 
@@ -328,7 +291,7 @@ test "after a seek, frames keep their spacing, however long playback had run" {
     })
   }
 
-  resumed = Screen.all().filter(seen => seen.frame.segment == 1)
+  resumed = seen_in(1)
   expect resumed.size == 25 + 50
   for seen in resumed { expect seen.at - resumed[0].at == seen.frame.start - 5s }
 }
@@ -475,8 +438,10 @@ test "the status stays at the end, even if the viewer pauses there" {
 
 test "a seek hasn't landed until its sound is primed, even where there's no picture" {
   sim.set_max_delay(0ms)
-  sound = Packet { track: :audio, duration: 1s, is_key: true, content: 0 }
-  with Player = open(Media.new([sound; 3]), Options { ..small, audio_decode_time: 1m }) {
+  with Player = open(Media.new(steady_track(:audio, 3s, frame: 1s)), Options {
+    ..small,
+    audio_decode_time: 1m,
+  }) {
     started = Clock.monotonic()
     run(record, wait_for_arrival)
     expect Clock.monotonic() - started == small.prime_frames * 1m
@@ -505,12 +470,6 @@ test "a caller that waits for the end doesn't use up the wake of one that waits 
       wait_for_end()
     }))
   }
-}
-
-// Returns the most that any frame was presented after its time.
-fn worst_lateness() -> Duration {
-  all = Screen.all()
-  (all.map(seen => (seen.at - all[0].at - seen.frame.start).micros()).max() else 0) * 1us
 }
 
 test "a slide show's sound doesn't stall while later pictures are read" {
@@ -656,7 +615,6 @@ test "a caller that's waiting for the end gets there, even if another moves on a
 }
 
 type Goal = arrival | ending
-type Caller = Int where 0 <= it < 3
 
 fn wait_for_goal(goal: Goal) {
   if goal is :arrival { wait_for_arrival() } else { wait_for_end() }
@@ -680,7 +638,7 @@ test "every waiter returns when its goal is reached, whatever commands come next
       returned
     })))
 
-    shown = Screen.all().filter(seen => seen.frame.segment == 1)
+    shown = seen_in(1)
     reached = shown[0].at + if goal is :arrival { 0s } else { 100ms }
     expect times == [reached; 3]
   }
@@ -700,8 +658,7 @@ test "a wait isn't satisfied by an earlier segment's end, or by a stop" {
 
 test "the position goes on after a pause in the last frame" {
   sim.set_max_delay(0ms)
-  slide = Packet { track: :video, duration: 10s, is_key: true, content: 0 }
-  with Player = open(Media.new([slide; 2]), small) {
+  with Player = open(slides(2), small) {
     run(record, () => {
       _ = tasks.sleep(12s)
       pause()

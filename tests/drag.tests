@@ -6,7 +6,8 @@ import playback { wait_for_arrival, wait_for_end }
 import sim
 import tasks
 import ./model { Expected, Runs }
-import ./viewer { Recording, Screen, film, jam, record, rest_at, shown_in, stubborn }
+import ./viewer { Caller, Gap, Percent, Recording, Screen }
+import ./viewer { film, jam, record, rest_at, seen_in, shown_in, small, sounds, stubborn }
 
 with Screen = Recording {}
 
@@ -163,14 +164,7 @@ test "a drag doesn't wait for sound" {
 
 test "without pictures, a drag shows nothing and has arrived at once" {
   sim.set_max_delay(0ms)
-  sounds = List.filled_by(6000, number => Packet {
-    track: :audio,
-    duration: 20ms,
-    is_key: true,
-    content: u64(number * 20_000),
-  })
-
-  with Player = open(Media.new(sounds), Options { read_time: 5ms }) {
+  with Player = open(Media.new(sounds(120s)), Options { read_time: 5ms }) {
     run(record, () => {
       before = Clock.monotonic()
       expect rest_at(5_300ms) == [] and Clock.monotonic() == before
@@ -323,8 +317,6 @@ test "a caller that waits through a release returns when that seek lands" {
   }
 }
 
-type Caller = Int where 0 <= it < 3
-
 test "every caller that waits for a rest returns then, though one of them moves on" (
   mover: Caller,
 ) {
@@ -341,8 +333,6 @@ test "every caller that waits for a rest returns then, though one of them moves 
   }
 }
 
-type Gap = Int where 0 <= it <= 12
-type Percent = Int where 0 <= it <= 100
 type Gesture = drag(Percent) | release | seek(Percent) | pause | resume
 type Gestures = List<(Gap, Gesture)> where it.size <= 6
 
@@ -376,18 +366,7 @@ test "two viewers drag at once, see nothing stale, and end on the wanted picture
 ) {
   packets = model.packets_of(runs)
   duration = model.duration_of(packets)
-  options = Options {
-    blocks: 2,
-    packets_per_block: 4,
-    packets: 4,
-    spare_packets: 8,
-    frames: 2,
-    video_frame_size: 8,
-    audio_frame_size: 8,
-    read_time: 1ms,
-    video_decode_time: 1ms,
-  }
-
+  options = Options { ..small, read_time: 1ms, video_decode_time: 1ms }
   with Player = open(Media.new(packets), options) {
     (acknowledged, segment) = simulate(only: [], () => run(stubborn, () => {
       both = tasks.map([a, b], gestures => perform(gestures, duration))
@@ -402,12 +381,9 @@ test "two viewers drag at once, see nothing stale, and end on the wanted picture
     }
 
     frames = model.frames_from(packets, 0s)
-    for seen in all {
-      Frame { track, number, start, end, .. } = seen.frame
-      expect frames.has(Expected { track, number, start, end, content: seen.content })
-    }
+    for seen in all { expect frames.has(seen.as_expected()) }
 
-    dragged = all.filter(seen => seen.frame.segment == segment).map(seen => seen.frame)
+    dragged = seen_in(segment).map(seen => seen.frame)
     wanted =
       frames.last_where(frame => frame.track is :video and frame.start <= duration * last / 100)
     expect dragged.last()?.number == wanted?.number and dragged.all(frame => frame.track is :video)

@@ -6,19 +6,9 @@ import playback { wait_for_arrival, wait_for_end }
 import sim
 import tasks
 import ./model { Runs }
-import ./viewer { Recording, Screen, record, rest_at, shown_in, stubborn }
+import ./viewer { Percent, Recording, Screen, record, rest_at, shown_in, slides, stubborn }
 
 with Screen = Recording {}
-
-// Three silent slides of 10 s.
-fn slides() -> Media {
-  Media.new(List.filled_by(3, number => Packet {
-    track: :video,
-    duration: 10s,
-    is_key: true,
-    content: u64((number * 10s).micros()),
-  }))
-}
 
 // Waits for the end, and returns how long that took.
 fn time_until_end() -> Duration {
@@ -79,7 +69,6 @@ test "a seek to the very end reaches it at once, even while paused" {
   }
 }
 
-type Percent = Int where 0 <= it <= 100
 type Way = seek | rest_and_release | release_at_once
 
 test "from anywhere in any file, the end comes when what's left has had its time" (

@@ -5,7 +5,7 @@ import playback { drag, open, pause, run, seek, stop, wait_for_arrival, wait_for
 import sim
 import tasks
 import ./model { Runs }
-import ./viewer { Recording, Screen, film, record, shown_in }
+import ./viewer { Percent, Recording, Screen, film, record, shown_in }
 
 // Every frame that the output was offered.
 data Offered { frame: Frame, outcome: Outcome, at: MonotonicTime }
@@ -70,7 +70,6 @@ test "commands return at once though the output never stops refusing" {
 }
 
 type Activity = playing | playing_unpaced | seeking_while_paused | dragging
-type Percent = Int where 0 <= it <= 100
 
 test "whatever the viewer is doing, a refused frame comes again after just 1 ms" (
   runs: Runs,

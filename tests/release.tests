@@ -5,7 +5,7 @@ import playback { drag, open, pause, release, resume, run, seek, status, stop }
 import playback { wait_for_arrival, wait_for_end }
 import sim
 import tasks
-import ./viewer { Recording, Screen, film, record, rest_at, shown_in }
+import ./viewer { Recording, Screen, film, pictures, record, rest_at, seen_in, shown_in, sounds }
 
 with Screen = Recording {}
 
@@ -45,9 +45,7 @@ test "a release far from a self-contained picture arrives promptly, with the tra
     })
 
     expect shown_in(2)[..4] == ["audio 480", "audio 481", "video 241", "audio 482"]
-    for seen in Screen.all().filter(seen => seen.frame.segment == 2) {
-      expect seen.at - arrived == seen.frame.start - 9_600ms
-    }
+    for seen in seen_in(2) { expect seen.at - arrived == seen.frame.start - 9_600ms }
   }
 }
 
@@ -83,20 +81,9 @@ test "a release on the last picture only has sound left to play" {
   expect shown_in(2) == ["audio 5998", "audio 5999"]
 }
 
-// One track of a clip.
-fn packets_of(track: Track, length: Duration) -> List<Packet> {
-  (duration, key_interval) = if track is :video { (40ms, 50) } else { (20ms, 1) }
-  List.filled_by(length / duration, number => Packet {
-    track,
-    duration,
-    is_key: number % key_interval == 0,
-    content: u64((duration * number).micros()),
-  })
-}
-
 test "without sound, the next picture still waits for its time" {
   sim.set_max_delay(0ms)
-  with Player = open(Media.new(packets_of(:video, 120s))) {
+  with Player = open(Media.new(pictures(120s))) {
     run(record, () => {
       _ = rest_at(5_300ms)
       (released, before) = (Clock.monotonic(), Screen.all().size)
@@ -111,7 +98,7 @@ test "without sound, the next picture still waits for its time" {
 test "with nothing left to play, the position runs on to the end unless playback is paused" {
   sim.set_max_delay(0ms)
   is_paused = each(false, true)
-  with Player = open(Media.new(packets_of(:video, 4s))) {
+  with Player = open(Media.new(pictures(4s))) {
     if is_paused { pause() }
     run(record, () => {
       _ = rest_at(3_970ms)
@@ -206,7 +193,7 @@ test "a release after a move away and back only decodes what the next picture st
 }
 
 test "a release after the pictures have ended plays the sound from its time" {
-  with Player = open(Media.new(packets_of(:video, 4s) + packets_of(:audio, 6s))) {
+  with Player = open(Media.new(pictures(4s) + sounds(6s))) {
     run(record, () => {
       expect rest_at(5_300ms) == [50, 99]
       _ = release()
@@ -270,7 +257,7 @@ test "the output's answer for the picture that it holds settles whether a releas
 
 test "a release hasn't reached the end while the last picture may be still to show" {
   outcome = each(Outcome.all)
-  with Player = open(Media.new(packets_of(:video, 4s))) {
+  with Player = open(Media.new(pictures(4s))) {
     _ = drag(3_970ms)
     run(
       (frame, bytes) => hold(99, outcome, frame, bytes),
