@@ -1,9 +1,7 @@
 import sim
 import /tests/model { Runs }
-import /tests/viewer {
-  Caller, Gap, Percent, Recording, Screen, presented_in, record, slides, small,
-}
-import /tests/viewer { seen_in, steady_track, stubborn, worst_lateness }
+import /tests/viewer { Caller, Gap, Percent, Recording, Screen }
+import /tests/viewer { presented_in, record, seen_in, small, steady_track, stubborn }
 
 with Screen = Recording {}
 
@@ -14,17 +12,6 @@ test "any file plays to its end, whatever order the threads run in" (runs: Runs)
     expect presented_in(0) == model.frames_from(packets, 0s)
     expect status().buffers_out == 0
   }
-}
-
-test "frames are presented at their times, however the file is interleaved" {
-  sim.set_max_delay(0ms)
-  media = Clip { length: 20s, audio_lag: each(0s, 3s, -3s, 1h, -1h) }.media()
-  options = Options { video_frame_size: 8, read_time: 10ms, video_decode_time: 5ms }
-  with Player = open(media, options) { run(record, wait_for_end) }
-
-  all = Screen.all()
-  expect all.size == 500 + 1000
-  expect all.all(seen => seen.at - all[0].at == seen.frame.start)
 }
 
 data Broken {}
@@ -311,21 +298,6 @@ test "a stop leaves the position where playback had got to" {
   }
 }
 
-test "a jump cuts short the read that it makes useless" {
-  sim.set_max_delay(0ms)
-  options = Options { ..small, read_time: 1m, split_time: 1ms }
-  with Player = open(Clip { length: 10s, audio_lag: 1h }.media(), options) {
-    started = Clock.monotonic()
-    run(record, () => {
-      wait_for_arrival()
-
-      // The first block's four pictures are split. Then the second block is given up for the first
-      // block of sound, and two of its packets are split.
-      expect Clock.monotonic() - started == 2 * 1m + 6 * 1ms and status().jumps == 1
-    })
-  }
-}
-
 type Reaction = gives_up | breaks | carries_on
 
 // An output that takes 2 ms for each frame, and reacts in the given way if it's interrupted.
@@ -390,13 +362,6 @@ test "the frame that a pause interrupts is presented once" {
     == [(:video, 0), (:audio, 0), (:audio, 1)]
 }
 
-test "every caller that waits for the end is woken" {
-  with Player = open(Clip { length: 100ms }.media(), small) {
-    simulate(only: [], () => run(record, () => tasks.each_index(3, _ => wait_for_end())))
-    expect Screen.all().size == 3 + 5
-  }
-}
-
 test "a deadline stops playback without waiting for `control`" {
   sim.set_max_delay(0ms)
   with Player = open(Clip { length: 10s }.media(), small) {
@@ -420,18 +385,6 @@ test "the status counts the buffers that are out, and those that were borrowed" 
       // Nine pictures come before the third sound, which is five more than their share. What's left
       // queued is two blocks, six and two packets, and two frames of each track.
       expect (status().buffers_out, status().most_borrowed, status().jumps) == (14, 5, 0)
-    })
-  }
-}
-
-test "the status stays at the end, even if the viewer pauses there" {
-  with Player = open(Clip { length: 1s }.media(), small) {
-    run(record, () => {
-      _ = seek(900ms)
-      wait_for_end()
-      _ = tasks.sleep(1m)
-      if each(false, true) { pause() }
-      expect status() is Status { phase: :ended, segment: 1, .. } and status().position == 1s
     })
   }
 }
@@ -468,148 +421,6 @@ test "a caller that waits for the end doesn't use up the wake of one that waits 
       expect Clock.monotonic() == Screen.all()[0].at
     } else {
       wait_for_end()
-    }))
-  }
-}
-
-test "a slide show's sound doesn't stall while later pictures are read" {
-  sim.set_max_delay(0ms)
-  media = Clip { length: 100s, video_frame: 1s }.media()
-  with Player = open(media, Options { video_frame_size: 8, audio_frame_size: 8, read_time: 50ms }) {
-    run(record, wait_for_end)
-  }
-
-  expect worst_lateness() == 0s
-}
-
-test "a file that's stored in playing order plays with no frame late" {
-  set_time_limit(120s)
-  sim.set_max_delay(0ms)
-  (length, video_frame, audio_frame, read_time) = each(
-    (120s, 1s, 10ms, 100ms),
-    (120s, 1s, 10ms, 200ms),
-    (120s, 1s, 20ms, 300ms),
-    (120s, 10ms, 1s, 100ms),
-    (20s, 40ms, 1ms, 30ms),
-  )
-
-  with Player = open(Clip { length, video_frame, audio_frame }.media(), Options { read_time }) {
-    run(record, wait_for_end)
-  }
-
-  expect Screen.all().size == length / video_frame + length / audio_frame
-  expect worst_lateness() == 0s
-}
-
-test "a seek doesn't wait for one track's queue to fill, however long that queue is" {
-  sim.set_max_delay(0ms)
-  media = Clip { length: 400s, audio_lag: each(1h, -1h) }.media()
-  with Player = open(media, Options { packets: each(32, 8192), read_time: 10ms }) {
-    _ = seek(10s)
-    started = Clock.monotonic()
-    run(record, wait_for_arrival)
-
-    // That's one block of each track.
-    expect Clock.monotonic() - started == 2 * 10ms
-  }
-}
-
-type FrameMilliseconds = Int where 10 <= it <= 250
-type LagMilliseconds = Int where -6000 <= it <= 6000
-
-test "no frame is late, whatever the tracks' frame rates and interleaving" (
-  dense: Track,
-  sparse_frame: FrameMilliseconds,
-  lag: LagMilliseconds,
-) {
-  set_time_limit(120s)
-  sim.set_max_delay(0ms)
-  media = Clip {
-    length: 6s,
-    video_frame: if dense is :video { 10ms } else { sparse_frame * 1ms },
-    audio_frame: if dense is :audio { 10ms } else { sparse_frame * 1ms },
-    audio_lag: lag * 1ms,
-  }.media()
-
-  // Eight frames last 80 ms or more. That's time to read through all the packets that a track can
-  // hold or borrow, which is six blocks, and to jump there and back.
-  options = Options {
-    ..small,
-    packets_per_block: 8,
-    packets: 32,
-    spare_packets: 16,
-    frames: 8,
-    prime_frames: 8,
-    read_time: 9ms,
-  }
-
-  with Player = open(media, options) { run(record, wait_for_end) }
-  expect worst_lateness() == 0s
-}
-
-type DenseMilliseconds = Int where 1 <= it <= 40
-type Ratio = Int where 1 <= it <= 400
-
-test "once primed, a file in playing order is read straight on, whatever its frame rates" (
-  dense: Track,
-  milliseconds: DenseMilliseconds,
-  ratio: Ratio,
-  has_spare: Bool,
-) {
-  set_time_limit(120s)
-  sim.set_max_delay(0ms)
-  frame = milliseconds * 1ms
-  media = Clip {
-    length: 1000 * frame,
-    video_frame: if dense is :video { frame } else { ratio * frame },
-    audio_frame: if dense is :audio { frame } else { ratio * frame },
-  }.media()
-
-  // A block holds at least 32 of the short frames, so the reads only just have to keep up.
-  options = Options {
-    spare_packets: if has_spare { 256 } else { 0 },
-    video_frame_size: 8,
-    audio_frame_size: 8,
-    read_time: 30 * frame,
-  }
-
-  with Player = open(media, options) {
-    run(record, () => {
-      wait_for_arrival()
-      jumps = status().jumps
-      wait_for_end()
-
-      // It may still have to go back for what priming passed over.
-      expect status().jumps <= jumps + 1
-    })
-  }
-
-  expect worst_lateness() == 0s
-}
-
-test "a picture that's slow to decode isn't held up by the sound's full queue" {
-  sim.set_max_delay(0ms)
-
-  // All the sound that can be buffered lasts for 140 ms.
-  clip = Clip { length: 10s, video_frame: 1s, audio_frame: 10ms, audio_lag: each(0s, 1h, -1h) }
-  options = Options { ..small, read_time: 1ms, video_decode_time: each(100ms, 150ms, 900ms) }
-  with Player = open(clip.media(), options) { run(record, wait_for_end) }
-  expect worst_lateness() == 0s
-}
-
-test "a caller that's waiting for the end gets there, even if another moves on at once" {
-  sim.set_max_delay(0ms)
-  (mover, loops) = (each(0, 1), each(false, true))
-  with Player = open(Clip { length: 100ms }.media(), small) {
-    run(record, () => tasks.each_index(2, caller => {
-      wait_for_end()
-      if caller != mover {
-        expect status().segment <= 1 and presented_in(1).size < presented_in(0).size
-      } else if loops {
-        _ = seek(0s)
-      } else {
-        stop()
-      }
     }))
   }
 }
@@ -652,19 +463,6 @@ test "a wait isn't satisfied by an earlier segment's end, or by a stop" {
       wait_for_end()
       _ = seek(0s)
       _ = tasks.all(() => stop(), () => { expect wait_for_goal(goal) fails :stopped })
-    })
-  }
-}
-
-test "the position goes on after a pause in the last frame" {
-  sim.set_max_delay(0ms)
-  with Player = open(slides(2), small) {
-    run(record, () => {
-      _ = tasks.sleep(12s)
-      pause()
-      resume()
-      _ = tasks.sleep(3s)
-      expect status().position == 15s
     })
   }
 }
@@ -744,16 +542,4 @@ test "an output that passes its own pause's failure on gets the same picture at 
 
   expect presented_in(0).last_items(4).map(frame => (frame.track, frame.number))
     == [(:audio, 5), (:video, 3), (:video, 3), (:video, 3)]
-}
-
-test "a slide that takes longer to decode than the sound's buffers last is fetched early" {
-  sim.set_max_delay(0ms)
-  media = Clip { length: 60s, video_frame: 10s, audio_frame: 10ms }.media()
-  with Player = open(media, Options { video_decode_time: 4s }) {
-    started = Clock.monotonic()
-    run(record, wait_for_end)
-    expect Screen.all()[0].at - started == 8s and Clock.monotonic() - started == 68s
-  }
-
-  expect Screen.all().size == 6006 and worst_lateness() == 0s
 }

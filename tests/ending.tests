@@ -1,12 +1,13 @@
 // Reaching the end, as a caller sees it.
 
-import playback { Media, Options, Packet, Player }
+import playback { Clip, Media, Options, Packet, Player, Status }
 import playback { drag, open, pause, release, resume, run, seek, status, stop }
 import playback { wait_for_arrival, wait_for_end }
 import sim
 import tasks
 import ./model { Runs }
-import ./viewer { Percent, Recording, Screen, record, rest_at, shown_in, slides, stubborn }
+import ./viewer { Percent, Recording, Screen }
+import ./viewer { presented_in, record, rest_at, shown_in, slides, small, stubborn }
 
 with Screen = Recording {}
 
@@ -167,5 +168,54 @@ test "a seek back from the end into the last slide plays it out, around a pause"
       resume()
       expect time_until_end() == 3s and shown_in(1) == ["video 2"]
     })
+  }
+}
+
+test "the position goes on after a pause in the last frame" {
+  sim.set_max_delay(0ms)
+  with Player = open(slides(2), small) {
+    run(record, () => {
+      _ = tasks.sleep(12s)
+      pause()
+      resume()
+      _ = tasks.sleep(3s)
+      expect status().position == 15s
+    })
+  }
+}
+
+test "the status stays at the end, even if the viewer pauses there" {
+  with Player = open(Clip { length: 1s }.media(), small) {
+    run(record, () => {
+      _ = seek(900ms)
+      wait_for_end()
+      _ = tasks.sleep(1m)
+      if each(false, true) { pause() }
+      expect status() is Status { phase: :ended, segment: 1, .. } and status().position == 1s
+    })
+  }
+}
+
+test "every caller that waits for the end is woken" {
+  with Player = open(Clip { length: 100ms }.media(), small) {
+    simulate(only: [], () => run(record, () => tasks.each_index(3, _ => wait_for_end())))
+    expect Screen.all().size == 3 + 5
+  }
+}
+
+test "a caller that's waiting for the end gets there, even if another moves on at once" {
+  sim.set_max_delay(0ms)
+  (mover, loops) = (each(0, 1), each(false, true))
+  with Player = open(Clip { length: 100ms }.media(), small) {
+    run(record, () => tasks.each_index(2, caller => {
+      wait_for_end()
+      if caller != mover {
+        expect status().segment <= 1 and presented_in(1).size < presented_in(0).size
+      } else if loops {
+        _ = seek(0s)
+      } else {
+        stop()
+      }
+    }))
   }
 }
