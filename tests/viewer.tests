@@ -85,6 +85,8 @@ pub fn stubborn(frame: Frame, bytes: [u8]) -> Outcome {
   record(frame, bytes)
 }
 
+pub data Broken {}  // an output's own failure
+
 pub fn seen_in(segment: Int) -> List<Seen> {
   Screen.all().filter(seen => seen.frame.segment == segment)
 }
