@@ -1,8 +1,12 @@
+// Running, stopping and waiting. Each other subject has its own file in tests/.
+
 import sim
 import /tests/model { Runs }
 import /tests/viewer { Broken, Caller, Recording, Screen, presented_in, record, seen_in, small }
 
 with Screen = Recording {}
+
+// Running
 
 test "any file plays to its end, whatever order the threads run in" (runs: Runs) {
   packets = model.packets_of(runs)
@@ -12,6 +16,47 @@ test "any file plays to its end, whatever order the threads run in" (runs: Runs)
     expect status().buffers_out == 0
   }
 }
+
+test "each track's frames have its own size, and without pacing the position follows them" {
+  options = Options { ..small, video_frame_size: 24, audio_frame_size: each(0, 9), is_paced: false }
+  with Player = open(Clip { length: 200ms }.media(), options) {
+    run((frame, bytes) => {
+      expect bytes.size == if frame.track is :video { 24 } else { options.audio_frame_size }
+      expect status().position == frame.start
+      :presented
+    }, wait_for_end)
+  }
+}
+
+test "commands given before `run` choose where and how it starts" {
+  with Player = open(Clip { length: 2s }.media(), small) {
+    pause()
+    _ = seek(1s)
+    expect status().phase is :priming and status().position == 1s
+    run(record, wait_for_arrival)
+  }
+
+  expect Screen.all().map(seen => (seen.frame.track, seen.frame.start)) == [(:video, 1s)]
+}
+
+test "the status counts the buffers that are out, and those that were borrowed" {
+  sim.set_max_delay(0ms)
+  with Player = open(Clip { length: 10s, audio_lag: 280ms }.media(), Options {
+    ..small,
+    video_decode_time: 1ms,
+  }) {
+    pause()
+    run(record, () => {
+      _ = tasks.sleep(1s)
+
+      // Nine pictures come before the third sound, which is five more than their share. What's left
+      // queued is two blocks, six and two packets, and two frames of each track.
+      expect (status().buffers_out, status().most_borrowed, status().jumps) == (14, 5, 0)
+    })
+  }
+}
+
+// Stopping
 
 test "a failure in either function stops the pipeline, and is passed on" {
   with Player = open(Clip { length: 10s }.media(), small) {
@@ -34,6 +79,33 @@ test "a deadline at any time stops the pipeline" {
     expect status().phase is :stopped and status().buffers_out == 0
   }
 }
+
+test "a deadline stops playback without waiting for `control`" {
+  sim.set_max_delay(0ms)
+  with Player = open(Clip { length: 10s }.media(), small) {
+    _ = tasks.limit_waits(50ms, () => run(record, () => {
+      _ = tasks.uncanceled(2s, () => tasks.sleep(1s))
+      expect status().phase is :stopped and status().buffers_out == 0
+    }))
+  }
+}
+
+test "a stop leaves the position where playback had got to" {
+  sim.set_max_delay(0ms)
+  with Player = open(Clip { length: 6s }.media(), small) {
+    target = each(0s, 3s)
+    _ = seek(target)
+    run(record, () => {
+      _ = tasks.sleep(505ms)
+      stop()
+      _ = tasks.sleep(1s)
+    })
+
+    expect status().position == target + 505ms
+  }
+}
+
+// Commands while every stage is blocked
 
 // An output that takes `limit` frames, and then blocks until it's interrupted.
 fn jam_after(limit: Int, frame: Frame, bytes: [u8]) -> Outcome {
@@ -75,69 +147,7 @@ test "commands take no time while the output is jammed and every queue is full" 
   }
 }
 
-test "commands given before `run` choose where and how it starts" {
-  with Player = open(Clip { length: 2s }.media(), small) {
-    pause()
-    _ = seek(1s)
-    expect status().phase is :priming and status().position == 1s
-    run(record, wait_for_arrival)
-  }
-
-  expect Screen.all().map(seen => (seen.frame.track, seen.frame.start)) == [(:video, 1s)]
-}
-
-test "a stop leaves the position where playback had got to" {
-  sim.set_max_delay(0ms)
-  with Player = open(Clip { length: 6s }.media(), small) {
-    target = each(0s, 3s)
-    _ = seek(target)
-    run(record, () => {
-      _ = tasks.sleep(505ms)
-      stop()
-      _ = tasks.sleep(1s)
-    })
-
-    expect status().position == target + 505ms
-  }
-}
-
-test "a deadline stops playback without waiting for `control`" {
-  sim.set_max_delay(0ms)
-  with Player = open(Clip { length: 10s }.media(), small) {
-    _ = tasks.limit_waits(50ms, () => run(record, () => {
-      _ = tasks.uncanceled(2s, () => tasks.sleep(1s))
-      expect status().phase is :stopped and status().buffers_out == 0
-    }))
-  }
-}
-
-test "the status counts the buffers that are out, and those that were borrowed" {
-  sim.set_max_delay(0ms)
-  with Player = open(Clip { length: 10s, audio_lag: 280ms }.media(), Options {
-    ..small,
-    video_decode_time: 1ms,
-  }) {
-    pause()
-    run(record, () => {
-      _ = tasks.sleep(1s)
-
-      // Nine pictures come before the third sound, which is five more than their share. What's left
-      // queued is two blocks, six and two packets, and two frames of each track.
-      expect (status().buffers_out, status().most_borrowed, status().jumps) == (14, 5, 0)
-    })
-  }
-}
-
-test "each track's frames have its own size, and without pacing the position follows them" {
-  options = Options { ..small, video_frame_size: 24, audio_frame_size: each(0, 9), is_paced: false }
-  with Player = open(Clip { length: 200ms }.media(), options) {
-    run((frame, bytes) => {
-      expect bytes.size == if frame.track is :video { 24 } else { options.audio_frame_size }
-      expect status().position == frame.start
-      :presented
-    }, wait_for_end)
-  }
-}
+// Waiting
 
 test "a caller that waits for the end doesn't use up the wake of one that waits for a landing" {
   sim.set_max_delay(0ms)
