@@ -1,10 +1,11 @@
 // Drags and lets go at random on real threads, which the simulated tests only stand in for, and
 // then across a two-hour film. A broken rule is a panic.
 
-import playback { Clip, Frame, Options, Outcome, Player }
+import playback { Clip, Frame, Outcome, Player }
 import tasks
+import ./support/rounds { check, check_buffers, check_content, clip_for, dawdle, random_options }
 
-const rounds = 40
+const round_count = 40
 const commands_per_round = 200
 const picture = 40ms
 
@@ -18,10 +19,6 @@ type Audit {
 
 locked port Viewer = Audit { acknowledge, see, on_screen, seen }
 
-fn check(holds: Bool, rule: Str) {
-  if not holds { panic("broken: {rule}") }
-}
-
 fn Audit.acknowledge(edit self, segment: Size, is_drag: Bool) {
   @acknowledged = segment
   if is_drag { @drag = segment }
@@ -31,9 +28,8 @@ fn Audit.on_screen(self) -> Frame? { @last }
 
 fn Audit.seen(self) -> Size { @count }
 
-fn Audit.see(edit self, frame: Frame, content: u64) {
+fn Audit.see(edit self, frame: Frame) {
   check(frame.segment >= @acknowledged, "nothing from before a drag's beginning or end comes")
-  check(Int(content) == frame.start.micros(), "frames are decoded correctly")
   check(frame.segment != @drag or frame.track is :video, "a drag has no sound")
   check(frame != @last, "nothing is presented twice running")
   if @last is some(last) and last.segment == @drag and frame.segment == last.segment + 1 {
@@ -45,13 +41,13 @@ fn Audit.see(edit self, frame: Frame, content: u64) {
 }
 
 fn present(frame: Frame, bytes: [u8]) -> Outcome {
-  Viewer.see(frame, bytes.load_le64(bytes.size - 8))
+  check_content(frame, bytes)
+  Viewer.see(frame)
   :presented
 }
 
-// Sometimes dawdles, so that commands often find a frame in the presenter's hands.
 fn present_slowly(frame: Frame, bytes: [u8]) -> Outcome {
-  if Random.below(4) == 0 and tasks.sleep(200us) is not :woke { return :interrupted }
+  if dawdle() { return :interrupted }
   present(frame, bytes)
 }
 
@@ -103,20 +99,10 @@ fn fidget(length: Duration) {
 }
 
 fn drag_once(round: Int) {
-  clip = Clip { length: 20s, audio_lag: [0s, 1s, -1s, 1h, -1h][round % 5] }
-  options = Options {
-    blocks: 1 + Random.below(3),
-    packets_per_block: 1 + Random.below(16),
-    packets: 1 + Random.below(8),
-    spare_packets: Random.below(64),
-    frames: 1 + Random.below(3),
-    prime_frames: 1,
-    is_paced: false,
-  }
-
-  with Player = playback.open(clip.media(), options), Viewer = Audit {} {
+  clip = clip_for(round)
+  with Player = playback.open(clip.media(), random_options(prime_frames: 1)), Viewer = Audit {} {
     playback.run(present_slowly, () => fidget(clip.length))
-    check(playback.status().buffers_out == 0, "every buffer returns to its pool")
+    check_buffers()
   }
 }
 
@@ -139,7 +125,7 @@ fn nudge_far_from_a_key() {
   media = Clip { length: 2h, key_interval: 1_000_000 }.media()
   with Player = playback.open(media), Viewer = Audit {} {
     playback.run(present, () => for left in reverse 1..=5000 { rest_at(2h - left * picture) })
-    check(playback.status().buffers_out == 0, "every buffer returns to its pool")
+    check_buffers()
   }
 }
 
@@ -158,12 +144,12 @@ fn let_go_far_from_a_key() {
       )
     })
 
-    check(playback.status().buffers_out == 0, "every buffer returns to its pool")
+    check_buffers()
   }
 }
 
 fn main() {
-  for round in 0..rounds { drag_once(round) }
+  for round in 0..round_count { drag_once(round) }
   drag_without_rest()
   nudge_far_from_a_key()
   let_go_far_from_a_key()

@@ -3,8 +3,9 @@
 
 import playback { Clip, Frame, Options, Outcome, Player, Track }
 import tasks
+import ./support/rounds { check, check_buffers, check_content, clip_for, dawdle, random_options }
 
-const rounds = 60
+const round_count = 60
 const commands_per_round = 100
 
 // Follows what's presented, and what the viewer has been promised.
@@ -18,10 +19,6 @@ type Audit {
 
 locked port Viewer = Audit { expect_seek, acknowledge, set_paused, see, has_reached }
 
-fn check(holds: Bool, rule: Str) {
-  if not holds { panic("broken: {rule}") }
-}
-
 fn Audit.expect_seek(edit self, target: Duration) { @targets.push(target) }
 
 fn Audit.acknowledge(edit self, segment: Size) { @acknowledged = segment }
@@ -30,9 +27,8 @@ fn Audit.set_paused(edit self, is_paused: Bool) { @is_paused = is_paused }
 
 fn Audit.has_reached(self, time: Duration) -> Bool { @reached.all(end => end == time) }
 
-fn Audit.see(edit self, frame: Frame, content: u64) {
+fn Audit.see(edit self, frame: Frame) {
   check(frame.segment >= @acknowledged, "nothing from before a seek is presented")
-  check(Int(content) == frame.start.micros(), "frames are decoded correctly")
   if frame.segment != @segment {
     @segment = frame.segment
     @reached = [none, none]
@@ -49,16 +45,13 @@ fn Audit.see(edit self, frame: Frame, content: u64) {
 }
 
 fn present(frame: Frame, bytes: [u8]) -> Outcome {
-  Viewer.see(frame, bytes.load_le64(bytes.size - 8))
+  check_content(frame, bytes)
+  Viewer.see(frame)
   :presented
 }
 
-// Sometimes dawdles, so that commands often find a frame in the presenter's hands.
 fn present_slowly(frame: Frame, bytes: [u8]) -> Outcome {
-  if Random.below(4) == 0 and tasks.sleep(200us) is not :woke and Random.below(2) == 0 {
-    return :interrupted
-  }
-
+  if dawdle() and Random.below(2) == 0 { return :interrupted }
   present(frame, bytes)
 }
 
@@ -88,17 +81,8 @@ fn fidget(length: Duration) {
 }
 
 fn scrub_once(round: Int) {
-  clip = Clip { length: 20s, audio_lag: [0s, 1s, -1s, 1h, -1h][round % 5] }
-  options = Options {
-    blocks: 1 + Random.below(3),
-    packets_per_block: 1 + Random.below(16),
-    packets: 1 + Random.below(8),
-    spare_packets: Random.below(64),
-    frames: 2 + Random.below(3),
-    is_paced: false,
-  }
-
-  with Player = playback.open(clip.media(), options), Viewer = Audit {} {
+  clip = clip_for(round)
+  with Player = playback.open(clip.media(), random_options(prime_frames: 2)), Viewer = Audit {} {
     playback.run(present_slowly, () => {
       fidget(clip.length)
 
@@ -111,33 +95,26 @@ fn scrub_once(round: Int) {
       }
     })
 
-    check(playback.status().buffers_out == 0, "every buffer returns to its pool")
+    check_buffers()
   }
 }
 
-fn play_film() {
-  media = Clip { length: 2h, audio_lag: 2h }.media()
+// Plays a clip from end to end, and returns how often the reader jumped.
+fn play_through(clip: Clip) -> Size {
   options = Options { video_frame_size: 64, audio_frame_size: 64, is_paced: false }
-  with Player = playback.open(media, options), Viewer = Audit {} {
+  with Player = playback.open(clip.media(), options), Viewer = Audit {} {
     playback.run(present, playback.wait_for_end)
-    check(Viewer.has_reached(2h), "both tracks play to the end")
-    check(playback.status().buffers_out == 0, "every buffer returns to its pool")
-  }
-}
-
-// Priming jumps ahead for the second slide and comes back, and that's all.
-fn play_slide_show() {
-  media = Clip { length: 2h, video_frame: 10s }.media()
-  options = Options { video_frame_size: 64, audio_frame_size: 64, is_paced: false }
-  with Player = playback.open(media, options), Viewer = Audit {} {
-    playback.run(present, playback.wait_for_end)
-    check(Viewer.has_reached(2h), "both tracks play to the end")
-    check(playback.status().jumps <= 2, "a file in playing order is read straight on")
+    check(Viewer.has_reached(clip.length), "both tracks play to the end")
+    check_buffers()
+    playback.status().jumps
   }
 }
 
 fn main() {
-  for round in 0..rounds { scrub_once(round) }
-  play_film()
-  play_slide_show()
+  for round in 0..round_count { scrub_once(round) }
+  _ = play_through(Clip { length: 2h, audio_lag: 2h })
+
+  // Priming jumps ahead for the second slide and comes back, and that's all.
+  jumps = play_through(Clip { length: 2h, video_frame: 10s })
+  check(jumps <= 2, "a file in playing order is read straight on")
 }
