@@ -5,7 +5,7 @@ import sim
 import tasks
 import ./media { Packet }
 import ./presenter { Frame }
-import /tests/model { DragModel, Expected, Runs }
+import /tests/model { DragModel, Expected, ReleaseModel, Runs }
 
 type Few = Int where 1 <= it <= 3
 type Spare = Int where 0 <= it <= 6
@@ -35,7 +35,7 @@ fn Sizes.options(self) -> Options {
 
 fn Sizes.total(self) -> Int { @blocks + 2 * @packets + @spare + 2 * @frames }
 
-const now = MonotonicTime.distant_past()
+const start_time = MonotonicTime.distant_past()
 
 // The pipeline, the job that each stage is holding, and what the viewer expects.
 unique type Rig {
@@ -48,18 +48,15 @@ unique type Rig {
   decoders: [Decoder; 2] = [Decoder.new(), Decoder.new()],
   packets: List<Packet>,
   prime_frames: Int,
-  time: MonotonicTime = now,
-  seeks: Int = 0,
+  now: MonotonicTime = start_time,
+  segment: Int = 0,
   target: Duration = 0s,
   is_paused: Bool = false,
   has_started: Bool = false,
   expected: List<Expected>,
   dragging: DragModel? = none,
-  released: DragModel? = none,  // a drag that was released while the output held its picture
-  rested_on: Int? = none,       // the picture that a drag rested on, if this segment is its release
-  last_given: Int? = none,      // the last picture that the decoder was given
-  given_by_release: Int? = none,
-  earliest_needed: Int = 0,  // the first picture that this segment's release may decode
+  released: ReleaseModel? = none,  // if this segment is a release's
+  last_given: Int? = none,         // the last picture that the decoder was given
 } must finish
 
 // Has a stage finish its job, or else start one. Returns false if it's blocked.
@@ -71,8 +68,7 @@ fn Rig.advance(edit self, stage: Stage, outcome: Outcome = :presented) -> Bool {
     :splitter => if take @pipeline.start_split() is some(job) { put(edit @splitting, job) }
     :video_decoder => if take @pipeline.start_decode(:video) is some(job) {
       if @dragging is some(dragging) { check_drag_decode(dragging, job.packet.number) }
-      if @rested_on is some(picture) { expect job.packet.number > picture }
-      expect job.packet.number >= @earliest_needed
+      if @released is some(released) { expect job.packet.number >= released.earliest }
       @last_given = job.packet.number
       put(edit @video, job)
     }
@@ -80,7 +76,7 @@ fn Rig.advance(edit self, stage: Stage, outcome: Outcome = :presented) -> Bool {
       expect @dragging is none
       put(edit @audio, job)
     }
-    :presenter => if take @pipeline.start_offer(@time) is some(job) {
+    :presenter => if take @pipeline.start_offer(@now) is some(job) {
       if @dragging is none { @check_offer(job) } else { @check_drag_offer(job) }
       put(edit @offering, job)
     }
@@ -126,7 +122,7 @@ fn Rig.finish(edit self, stage: Stage, outcome: Outcome) -> Bool {
     }
     :presenter => {
       job = @offering.take() else return false
-      if outcome is :presented and job.frame.segment == @seeks {
+      if outcome is :presented and job.frame.segment == @segment {
         if edit @dragging is some(dragging) {
           dragging.show(job.frame.number)
         } else {
@@ -134,13 +130,13 @@ fn Rig.finish(edit self, stage: Stage, outcome: Outcome) -> Bool {
         }
       }
 
-      if outcome is :presented and edit @released is some(dragging) {
-        dragging.show(job.frame.number)
+      if edit @released is some(released) and not released.is_settled {
+        if outcome is :presented { released.drag.show(job.frame.number) }
+        released.settle(edit @expected)
       }
 
-      if @released.take() is some(dragging) { @expect_after(dragging) }
-      @pipeline.finish_offer(job, outcome, @time)
-      @time += 1ms  // That lets a refused frame come again.
+      @pipeline.finish_offer(job, outcome, @now)
+      @now += 1ms  // That lets a refused frame come again.
     }
   }
 
@@ -149,7 +145,7 @@ fn Rig.finish(edit self, stage: Stage, outcome: Outcome) -> Bool {
 
 fn Rig.check_offer(edit self, job: Offer) {
   next = @expected[0]
-  expect job.frame.segment == @seeks
+  expect job.frame.segment == @segment
   expect (job.frame.track, job.frame.number) == (next.track, next.number)
   expect (job.frame.start, job.frame.end) == (next.start, next.end)
   expect job.buffer.bytes.load_le64(0) == next.content
@@ -176,7 +172,7 @@ fn check_drag_decode(dragging: DragModel, number: Int) {
 fn Rig.check_drag_offer(edit self, job: Offer) {
   edit dragging = @dragging else panic("there's a drag")
   Frame { track, number, start, end, segment } = job.frame
-  expect segment == @seeks and dragging.may_come.has(number)
+  expect segment == @segment and dragging.may_come.has(number)
   expect Expected { track, number, start, end, content: job.buffer.bytes.load_le64(0) }
     == dragging.pictures[number]
 
@@ -187,56 +183,49 @@ fn Rig.seek(edit self, time: Duration) {
   @expect_seek(@pipeline.seek(time) catch e { panic("{e}") }, time)
 }
 
+fn Rig.begin_segment(edit self) {
+  @segment += 1
+  @dragging = none
+  @released = none
+}
+
+// Returns whether the output holds a frame of this segment.
+fn Rig.is_held(self) -> Bool { @offering is some(job) and job.frame.segment == @segment }
+
 fn Rig.expect_seek(edit self, segment: Int, time: Duration) {
-  @seeks += 1
-  expect segment == @seeks
+  @begin_segment()
+  expect segment == @segment
   expect @pipeline.presenter.has_acknowledged() == (@offering is none)
   @target = time
   @has_started = false
   @expected = model.frames_from(@packets, time)
-  @dragging = none
-  @released = none
-  @rested_on = none
-  @earliest_needed = 0
 }
 
 fn Rig.drag(edit self, time: Duration) {
   if @dragging is none {
-    @seeks += 1
+    @begin_segment()
     @dragging = DragModel.new(@packets)
-    @released = none
-    @rested_on = none
-    @earliest_needed = 0
   }
 
-  is_held = @offering is some(job) and job.frame.segment == @seeks
+  is_held = @is_held()
   if edit @dragging is some(dragging) { dragging.move(time, is_held) }
   @target = time
-  expect (@pipeline.drag(time) catch e { panic("{e}") }) == @seeks
+  expect (@pipeline.drag(time) catch e { panic("{e}") }) == @segment
   expect @pipeline.presenter.has_acknowledged() == (@offering is none or is_held)
 }
 
 fn Rig.release(edit self) {
-  segment = @pipeline.release(@time) catch e { panic("{e}") }
+  segment = @pipeline.release(@now) catch e { panic("{e}") }
   dragging = @dragging.take() else {
-    expect segment == @seeks
+    expect segment == @segment
     return
   }
 
-  is_held = @offering is some(job) and job.frame.segment == @seeks
+  is_held = @is_held()
   @expect_seek(segment, @target)
-  if dragging.may_come.is_empty() { @rested_on = dragging.on_screen }
-  @given_by_release = @last_given
-  if is_held { @released = dragging } else { @expect_after(dragging) }
-}
-
-// Works out what a release presents and may decode, once it's known what the drag left on screen.
-fn Rig.expect_after(edit self, dragging: DragModel) {
-  @expected.retain(frame => not dragging.keeps(frame, @target))
-  first = (@expected.first_where(frame => frame.track is :video) else return).number
-  if @given_by_release is some(last) and dragging.key_of(first) <= last <= first {
-    @earliest_needed = min(last + 1, first)
-  }
+  var released = ReleaseModel.new(dragging, @target, @last_given)
+  if not is_held { released.settle(edit @expected) }
+  @released = released
 }
 
 // Checks what a viewer can ask about a drag.
@@ -244,7 +233,7 @@ fn Rig.check_drag_status(self) {
   dragging = @dragging else return
   presenter = @pipeline.presenter
   expect presenter.has_arrived() == dragging.may_come.is_empty() and not presenter.has_ended()
-  expect presenter.position(now + 1h) == @target and presenter.is_paused == @is_paused
+  expect presenter.position(start_time + 1h) == @target and presenter.is_paused == @is_paused
 }
 
 // Runs the stages until they're all blocked.
@@ -263,15 +252,13 @@ fn Rig.settle(edit self) {
 
 fn Rig.set_paused(edit self, is_paused: Bool) {
   @is_paused = is_paused
-  (if is_paused { @pipeline.pause(@time) } else { @pipeline.resume(@time) }) catch e {
-    panic("{e}")
-  }
+  (if is_paused { @pipeline.pause(@now) } else { @pipeline.resume(@now) }) catch e { panic("{e}") }
 }
 
 // Stops the pipeline, has the stages hand back their jobs, and returns the number of free buffers.
 fn Rig.stop(take self) -> Int {
   var rig = self
-  rig.pipeline.stop(rig.time)
+  rig.pipeline.stop(rig.now)
   for stage in Stage.all {
     _ = rig.finish(stage, :interrupted)
     expect not Stage.all.any(any_stage => rig.pipeline.has_job_for(any_stage))
@@ -402,13 +389,13 @@ test "a command that's refused changes nothing" {
   expect pipeline.drag(each(-1us, 1s + 1us)) fails :out_of_range
   expect pipeline.seek(1s) == 1
 
-  pipeline.stop(now)
+  pipeline.stop(start_time)
   expect pipeline.seek(0s) fails :stopped
   expect pipeline.drag(0s) fails :stopped
-  expect pipeline.release(now) fails :stopped
-  expect pipeline.pause(now) fails :stopped
-  expect pipeline.resume(now) fails :stopped
-  expect pipeline.presenter.position(now) == 1s
+  expect pipeline.release(start_time) fails :stopped
+  expect pipeline.pause(start_time) fails :stopped
+  expect pipeline.resume(start_time) fails :stopped
+  expect pipeline.presenter.position(start_time) == 1s
 }
 
 fn hand_back_to_another(media: Media) {

@@ -68,11 +68,6 @@ pub fn DragModel.show(edit self, picture: Int) {
   @may_come = @called_for()
 }
 
-// Returns whether a release leaves out `frame`, which would follow a seek to `time`.
-pub fn DragModel.keeps(self, frame: Expected, time: Duration) -> Bool {
-  frame.track is :video and frame.start <= time < frame.end and @on_screen == frame.number
-}
-
 fn DragModel.called_for(self) -> List<Int> {
   if @stand_in() is some(key) { return [key] }
   if @wanted is some(wanted) and wanted != @on_screen { [wanted] } else { [] }
@@ -90,6 +85,36 @@ fn DragModel.is_sooner(self, picture: Int, than: Int) -> Bool { @key_of(than) <=
 
 pub fn DragModel.key_of(self, picture: Int) -> Int {
   @keys.last_where(key => key <= picture) else panic("the first picture is self-contained")
+}
+
+// What a release should leave out, and what it may decode.
+pub data ReleaseModel {
+  drag: DragModel,
+  time: Duration,
+  last_given: Int?,  // the last picture that the decoder had been given when the viewer let go
+  earliest: Int,     // the first picture that may be decoded
+  is_settled: Bool = false,
+}
+
+pub fn ReleaseModel.new(take drag: DragModel, time: Duration, last_given: Int?) -> ReleaseModel {
+  // From rest, the picture on screen is never decoded again.
+  earliest = if drag.may_come.is_empty() and drag.on_screen is some(shown) { shown + 1 } else { 0 }
+  ReleaseModel { drag, time, last_given, earliest }
+}
+
+// Call this once it's known what the drag left on screen. `expected` has the frames that would
+// follow a seek, and loses the picture that the release keeps.
+pub fn ReleaseModel.settle(edit self, edit expected: List<Expected>) {
+  @is_settled = true
+  expected.retain(frame => not @keeps(frame))
+  first = (expected.first_where(frame => frame.track is :video) else return).number
+  if @last_given is some(last) and @drag.key_of(first) <= last <= first {
+    @earliest = max(@earliest, min(last + 1, first))
+  }
+}
+
+fn ReleaseModel.keeps(self, frame: Expected) -> Bool {
+  frame.track is :video and frame.start <= @time < frame.end and @drag.on_screen == frame.number
 }
 
 // Packets of one track that are stored together. Long runs make for bad interleaving.
