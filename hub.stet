@@ -31,9 +31,9 @@ pub port type Hub {
   claim every method {
     if @jumps_signaled != old @jumps_signaled { wake(@signals[Int(Stage.reader)]) called }
   }
-  // Every stage is woken when the feed restarts, since its work may now be stale.
+  // Every stage is woken when the packets are flushed, since its work may now be stale.
   claim every method {
-    if @pipeline.feed.restarts() != (old @pipeline).feed.restarts() { Hub.signal_all called }
+    if @pipeline.feed.flushes() != (old @pipeline).feed.flushes() { Hub.signal_all called }
   }
   claim every method {
     if @milestones != old @milestones { wake(@progress) called }
@@ -121,7 +121,7 @@ internal unique type Job =
   must finish
 
 internal fn Hub.next_job(edit self, stage: Stage) -> Job uses Clock, tasks {
-  claim never panics except [lane.one_more_flush]
+  claim never panics except [counter.one_more]
   claim (result is :quit) == old @pipeline.is_stopped
 
   // A stage that's sent to wait is marked as blocked, unless it's waiting for the clock.
@@ -170,7 +170,7 @@ internal unique type Done =
   must finish
 
 internal fn Hub.finish(edit self, take done: Done) uses Clock, tasks {
-  claim never panics except [lane.one_more_flush, lane.wrong_job]
+  claim never panics except [counter.one_more, lane.wrong_job]
 
   // Outside a drag, a track moves on by one frame when its current one was presented, and at no
   // other time. It only goes back for a release's picture that turns out not to be on screen.
@@ -198,7 +198,7 @@ internal fn Hub.finish(edit self, take done: Done) uses Clock, tasks {
       == if was_presented { before.under_way } else { before.on_screen }
   }
 
-  restarts = @pipeline.feed.restarts()
+  flushes = @pipeline.feed.flushes()
   match take done {
     :was_read(job) => @pipeline.finish_read(job)
     :was_split(job) => @pipeline.finish_split(job)
@@ -206,11 +206,11 @@ internal fn Hub.finish(edit self, take done: Done) uses Clock, tasks {
     :was_offered(job, outcome) => @pipeline.finish_offer(job, outcome, Clock.monotonic())
   }
 
-  @signal_change(restarts)
+  @signal_change(flushes)
 }
 
-internal fn Hub.is_stale(self, stage: Stage, segment: Size) -> Bool {
-  @pipeline.is_stale(stage, segment)
+internal fn Hub.is_stale(self, stage: Stage, flushes: Size) -> Bool {
+  @pipeline.is_stale(stage, flushes)
 }
 
 internal fn Hub.reached(self) -> Milestones {
@@ -224,7 +224,7 @@ internal fn Hub.reached(self) -> Milestones {
 internal fn Hub.progress_signal(self) -> tasks.Notify { @progress }
 
 internal fn Hub.seek(edit self, time: Duration) -> Size fails PlayerError uses Clock, tasks {
-  claim never panics except [lane.one_more_flush]
+  claim never panics except [counter.one_more]
   claim if succeeds { Hub.signal_all called }
   claim fails == (old @pipeline.is_stopped or time < 0s or time > @pipeline.media.duration())
   claim if succeeds {
@@ -241,7 +241,7 @@ internal fn Hub.seek(edit self, time: Duration) -> Size fails PlayerError uses C
 internal type Dragged = began(segment: Size) | moved(segment: Size)
 
 internal fn Hub.drag(edit self, time: Duration) -> Dragged fails PlayerError uses Clock, tasks {
-  claim never panics except [lane.one_more_flush]
+  claim never panics except [counter.one_more]
   claim fails == (old @pipeline.is_stopped or time < 0s or time > @pipeline.media.duration())
   claim if succeeds {
     current = @pipeline.presenter.segment
@@ -256,14 +256,14 @@ internal fn Hub.drag(edit self, time: Duration) -> Dragged fails PlayerError use
 
   @note_end()
   begins = @pipeline.presenter.drag is none
-  restarts = @pipeline.feed.restarts()
+  flushes = @pipeline.feed.flushes()
   segment = @pipeline.drag(time)
-  @signal_change(restarts)
+  @signal_change(flushes)
   if begins { :began(segment) } else { :moved(segment) }
 }
 
 internal fn Hub.release(edit self) -> Size fails PlayerError uses Clock, tasks {
-  claim never panics except [lane.one_more_flush]
+  claim never panics except [counter.one_more]
   claim fails == old @pipeline.is_stopped
   claim if succeeds {
     result == @pipeline.presenter.segment and @pipeline.presenter.drag is none
@@ -272,9 +272,9 @@ internal fn Hub.release(edit self) -> Size fails PlayerError uses Clock, tasks {
   claim if old @pipeline.presenter.drag is not none { Hub.signal_all called }
   claim Pipeline.release called and Pipeline.seek never called
 
-  restarts = @pipeline.feed.restarts()
+  flushes = @pipeline.feed.flushes()
   segment = @pipeline.release(Clock.monotonic())
-  @signal_change(restarts)
+  @signal_change(flushes)
   segment
 }
 
@@ -296,7 +296,7 @@ internal fn Hub.resume(edit self) fails PlayerError uses Clock, tasks {
 }
 
 internal fn Hub.stop(edit self) uses Clock, tasks {
-  claim never panics except [lane.one_more_flush]
+  claim never panics except [counter.one_more]
   claim Hub.signal_all called
   claim @pipeline.is_stopped
 
@@ -324,12 +324,12 @@ fn Hub.signal_all(edit self) {
   @wake_waiters()
 }
 
-// Sends the flush signal if the feed has restarted since it had `restarts`, as a drag can make it
-// do. That alone cancels none of the output's waits, which only end for an acknowledgment.
-fn Hub.signal_change(edit self, restarts: Size) {
+// Sends the flush signal if the feed's count has moved on from `flushes`, as a drag can make it do.
+// That alone cancels none of the output's waits, which only end for an acknowledgment.
+fn Hub.signal_change(edit self, flushes: Size) {
   claim @is_up_to_date()
 
-  if @pipeline.feed.restarts() != restarts { @signal_all() } else { @wake_waiters() }
+  if @pipeline.feed.flushes() != flushes { @signal_all() } else { @wake_waiters() }
 }
 
 // Wakes just those who can now go on. Every change ends with this, so that no wake can be missed.

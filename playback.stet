@@ -14,6 +14,7 @@ import cores
 import tasks
 import ./core/clip
 import ./core/codec { Decoder }
+import ./core/counter
 import ./core/feed { Read, Split }
 import ./core/lane
 import ./core/media as media_module

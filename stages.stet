@@ -26,20 +26,20 @@ fn run_stage<E>(stage: Stage, present: fn(Frame, [u8]) -> Outcome fails E) fails
 }
 
 fn read_block(setup: Setup, take job: Read) {
-  simulate_work(setup, :reader, job.block.segment, setup.options.read_time)
+  simulate_work(setup, :reader, job.block.flushes, setup.options.read_time)
   job.perform(setup.media)
   Player.finish(:was_read(job))
 }
 
 fn split_packet(setup: Setup, take job: Split) {
-  simulate_work(setup, :splitter, job.packet.segment, setup.options.split_time)
+  simulate_work(setup, :splitter, job.packet.flushes, setup.options.split_time)
   job.perform()
   Player.finish(:was_split(job))
 }
 
 fn decode_packet(setup: Setup, stage: Stage, take job: Decode, edit decoder: Decoder) {
   time = if job.is_repeat { 0s } else { decode_time(setup.options, job.track) }
-  simulate_work(setup, stage, job.packet.segment, time)
+  simulate_work(setup, stage, job.packet.flushes, time)
 
   // Even a packet that a flush has overtaken is decoded, since a release goes on from the next one.
   job.perform(edit decoder)
@@ -47,9 +47,9 @@ fn decode_packet(setup: Setup, stage: Stage, take job: Decode, edit decoder: Dec
 }
 
 // Blocks for `time`, as a disk or a codec would, unless a flush comes first.
-fn simulate_work(setup: Setup, stage: Stage, segment: Size, time: Duration) {
+fn simulate_work(setup: Setup, stage: Stage, flushes: Size, time: Duration) {
   if time > 0s {
-    _ = setup.signal.wait_until(time, () => Player.is_stale(stage, segment))
+    _ = setup.signal.wait_until(time, () => Player.is_stale(stage, flushes))
   }
 }
 

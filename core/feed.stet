@@ -2,6 +2,7 @@
 // fill.
 
 import ./codec { packet_size }
+import ./counter
 import ./lane { Buffer, Lane, Pool }
 import ./media { Entry, Media, Track }
 import ./options { Options, decode_time }
@@ -25,7 +26,7 @@ pub type Feed {
   // Every spare buffer is in its pool, or is counted by the lane that borrowed it.
   claim @spare.size() + @packets[0].borrowed + @packets[1].borrowed == @spare_total
   claim @blocks.borrowed == 0
-  claim @packets[0].segment == @packets[1].segment
+  claim @packets[0].flushes == @packets[1].flushes
   // The splitter holds a block together with one packet, or else nothing.
   claim Int(@blocks.emptying is not none)
     == Int(@packets[0].filling is not none) + Int(@packets[1].filling is not none)
@@ -148,7 +149,7 @@ pub fn Feed.new(take media: Frozen<Media>, options: Options) -> Feed {
 // reach `time`.
 pub fn Feed.restart(edit self, time: Duration) {
   claim @blocks.queued() == 0 and @packets[0].queued() == 0 and @packets[1].queued() == 0
-  claim @restarts() == (old self).restarts() + 1
+  claim @flushes() == (old self).flushes() + 1
   claim if time >= 0s { @starts_for(time) }
   claim if time >= 0s {
     every slot in 0..2 {
@@ -219,7 +220,7 @@ fn Feed.restart_at(edit self, picture: Size, sound: Size, is_repeat: Bool = fals
 
 // Whether all that `before` had queued was dropped, and these are the decoders' next packets.
 spec fn Feed.has_restarted_at(self, before: Feed, picture: Int, sound: Int) -> Bool {
-  @restarts() == before.restarts() + 1
+  @flushes() == before.flushes() + 1
     and @packets[0].front == picture
     and @packets[1].front == sound
     and @blocks.is_drained()
@@ -239,7 +240,8 @@ pub spec fn Feed.leads_to(self, picture: Int) -> Bool {
     and every later in first + 1..picture + 1 { not pictures[later].is_key }
 }
 
-pub fn Feed.restarts(self) -> Size { @packets[0].segment }
+// Returns how often the packets have been flushed, which is once for each restart.
+pub fn Feed.flushes(self) -> Size { @packets[0].flushes }
 
 pub spec fn Feed.starts_for(self, time: Duration) -> Bool {
   every slot in 0..2 {
@@ -345,7 +347,7 @@ pub fn Feed.take_packet(edit self, track: Track) -> Buffer {
   packet
 }
 
-pub fn Feed.release_packet(edit self, track: Track, take packet: Buffer) {
+pub fn Feed.return_packet(edit self, track: Track, take packet: Buffer) {
   @packets[Int(track)].put(packet, :pool)
   @steer()
 }
@@ -382,7 +384,7 @@ fn Feed.skip_to_block(edit self, block: Size) {
     @blocks.skip_to(block)
   } else {
     @blocks.flush(block)
-    @jumps = lane.one_more_flush(@jumps)
+    @jumps = counter.one_more(@jumps)
   }
 }
 

@@ -19,7 +19,7 @@ fn Feed.consume(edit self, track: Track) -> Size {
   @fill()
   packet = @take_packet(track)
   number = packet.number
-  @release_packet(track, packet)
+  @return_packet(track, packet)
   number
 }
 

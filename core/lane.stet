@@ -4,6 +4,7 @@
 // A stage gets its empty buffer before it starts work, and so never waits for room while it holds
 // one. Buffers move between pool, stage and queue, and are never copied.
 
+import ./counter
 import ./options { Count }
 
 // A buffer that a stage is working on. The compiler refuses code that drops or copies one, so every
@@ -11,19 +12,19 @@ import ./options { Count }
 pub unique type Buffer {
   pub bytes: List<u8>,
   pub readonly number: Size,   // the block or frame that it's for
-  pub readonly segment: Size,  // the lane's segment when it was handed out
+  pub readonly flushes: Size,  // how often its lane had been flushed when it was handed out
 } must finish
 
 // What a lane remembers of a buffer that it has handed out.
-pub data Label { number: Size, segment: Size }
+pub data Label { number: Size, flushes: Size }
 
-pub fn Buffer.label(self) -> Label { Label { number: @number, segment: @segment } }
+pub fn Buffer.label(self) -> Label { Label { number: @number, flushes: @flushes } }
 
 // Jobs can't be copied, so it takes one from another pipeline, or one that was rebuilt, to get
 // here.
 pub fn wrong_job() -> never { panic("a stage handed back a job that it wasn't given") }
 
-type Filled { bytes: List<u8>, number: Size, segment: Size }
+type Filled { bytes: List<u8>, number: Size, flushes: Size }
 
 // Free buffers.
 pub type Pool { buffers: List<List<u8>> }
@@ -47,29 +48,29 @@ pub type Lane {
   pub readonly borrowed: Size = 0,
   pub readonly filling: Label? = none,   // what the stage that fills this lane is holding
   pub readonly emptying: Label? = none,  // what the stage that empties it is holding
-  pub readonly segment: Size = 0,        // how often it has been flushed
-  pub readonly front: Size = 0,          // the number of the next buffer to come out
-  pub readonly back: Size = 0,           // the number of the next buffer to be filled
+  pub readonly flushes: Size = 0,
+  pub readonly front: Size = 0,  // the number of the next buffer to come out
+  pub readonly back: Size = 0,   // the number of the next buffer to be filled
 }
   // No buffer is lost or made up.
   claim @pool.size() + @queue.size + @in_use() == @share + @borrowed
   // Nothing from before a flush is ever in the queue.
-  claim every filled in @queue { filled.segment == @segment }
+  claim every filled in @queue { filled.flushes == @flushes }
   // Each number from the front up to the back is queued, in order, or is being filled.
   claim every at, filled in @queue { filled.number == @front + at }
-  claim @front + @queue.size + Int(is_coming(@filling, @segment, @front)) == @back
+  claim @front + @queue.size + Int(is_coming(@filling, @flushes, @front)) == @back
   // A buffer that's out is either stale, or is where its stage took it from.
   claim @filling is none or @filling != @emptying
   claim if @filling is some(label) {
-    label.segment < @segment or (label.segment == @segment and label.number + 1 == @back)
+    label.flushes < @flushes or (label.flushes == @flushes and label.number + 1 == @back)
   }
   claim if @emptying is some(label) {
-    label.segment < @segment or (label.segment == @segment and label.number < @front)
+    label.flushes < @flushes or (label.flushes == @flushes and label.number < @front)
   }
-  claim every pub method except [flush] { @segment == old @segment }
+  claim every pub method except [flush] { @flushes == old @flushes }
 
-spec fn is_coming(filling: Label?, segment: Int, front: Int) -> Bool {
-  filling is some(label) and label.segment == segment and label.number >= front
+spec fn is_coming(filling: Label?, flushes: Int, front: Int) -> Bool {
+  filling is some(label) and label.flushes == flushes and label.number >= front
 }
 
 pub fn Lane.new(share: Count, buffer_size: Size) -> Lane {
@@ -85,7 +86,7 @@ pub spec fn Lane.in_use(self) -> Int { Int(@filling is not none) + Int(@emptying
 
 // Whether the queue is empty, and any buffer that's out is stale.
 pub spec fn Lane.is_drained(self) -> Bool {
-  @queue.size == 0 and @filling?.segment != @segment and @emptying?.segment != @segment
+  @queue.size == 0 and @filling?.flushes != @flushes and @emptying?.flushes != @flushes
 }
 
 // Returns the number of the buffer at the front of the queue.
@@ -106,21 +107,21 @@ pub fn Lane.take_empty(edit self) -> Buffer {
 
   number = @back
   @back += 1
-  @filling = Label { number, segment: @segment }
-  Buffer { bytes: @pool.remove(), number, segment: @segment }
+  @filling = Label { number, flushes: @flushes }
+  Buffer { bytes: @pool.remove(), number, flushes: @flushes }
 }
 
 // Hands the front of the queue to the stage that empties this lane.
 pub fn Lane.take_next(edit self) -> Buffer {
   require @queued() > 0
   proved require @emptying is none
-  claim result.segment == @segment
+  claim result.flushes == @flushes
   claim result.number == old @front and @front == old @front + 1
 
-  Filled { bytes, number, segment } = @queue.pop_front() else panic("the queue is empty")
+  Filled { bytes, number, flushes } = @queue.pop_front() else panic("the queue is empty")
   @front += 1
-  @emptying = Label { number, segment }
-  Buffer { bytes, number, segment }
+  @emptying = Label { number, flushes }
+  Buffer { bytes, number, flushes }
 }
 
 // Where a stage puts a buffer that it's done with. The stage that fills a lane uses the back, and
@@ -133,17 +134,17 @@ pub fn Lane.put(edit self, take buffer: Buffer, to: Destination) {
   spec was_skipped = (old buffer).number + Int(to is :front) < old @front
   claim @in_use() == old @in_use() - 1
   claim @queued()
-    == old @queued() + Int(to is not :pool and old buffer.segment == @segment and not was_skipped)
+    == old @queued() + Int(to is not :pool and old buffer.flushes == @flushes and not was_skipped)
 
   is_wanted = @wants(buffer.label(), to)
   handed_out = if to is :back { @filling.take() } else { @emptying.take() }
   if handed_out != buffer.label() { wrong_job() }
 
-  Buffer { bytes, number, segment } = take buffer
+  Buffer { bytes, number, flushes } = take buffer
   match if is_wanted { to } else { Destination.pool } {
-    :back => @queue.push_back(Filled { bytes, number, segment })
+    :back => @queue.push_back(Filled { bytes, number, flushes })
     :front => {
-      @queue.push_front(Filled { bytes, number, segment })
+      @queue.push_front(Filled { bytes, number, flushes })
       @front = number
     }
     :pool => @pool.add(bytes)
@@ -152,7 +153,7 @@ pub fn Lane.put(edit self, take buffer: Buffer, to: Destination) {
 
 // Returns whether a buffer that's out still belongs at that end of the queue.
 fn Lane.wants(self, label: Label, end: Destination) -> Bool {
-  label.segment == @segment and label.number >= if end is :front { @front - 1 } else { @front }
+  label.flushes == @flushes and label.number >= if end is :front { @front - 1 } else { @front }
 }
 
 // Drops the buffers that come before `number`.
@@ -168,24 +169,20 @@ pub fn Lane.skip_to(edit self, number: Size) {
   }
 }
 
-// Empties the queue and starts a new segment, whose buffers are numbered from `start`. That makes
-// the buffers in stages' hands stale.
+// Empties the queue, and numbers the next buffers from `start`. That makes the buffers in stages'
+// hands stale.
 pub fn Lane.flush(edit self, start: Size) {
-  claim @queued() == 0 and @segment == old @segment + 1
+  claim @queued() == 0 and @flushes == old @flushes + 1
   claim @front == start and @back == start
   claim @filling == old @filling and @emptying == old @emptying
   claim @borrowed == old @borrowed and @share == old @share
 
   while take @queue.pop_front() is some(filled) { @pool.add(filled.bytes) }
 
-  @segment = one_more_flush(@segment)
+  @flushes = counter.one_more(@flushes)
   @front = start
   @back = start
 }
-
-// Counts a flush. It takes 2^56 of them to overflow, which the claims about panics allow by naming
-// this.
-pub fn one_more_flush(count: Size) -> Size { count + 1 }
 
 pub fn Lane.borrow(edit self, edit spare: Pool) {
   require spare.size() > 0

@@ -2,9 +2,10 @@
 //
 // A stage starts a job, performs it without touching this value, and then finishes it. A seek can
 // come between any two of those steps. It flushes every lane at once instead of traveling down
-// them, and whatever a stage was holding is recognized by its segment number when it comes back.
+// them, and whatever a stage was holding comes back with an old count of flushes.
 
 import ./codec { Decoder }
+import ./counter
 import ./drag { Drag, Progress }
 import ./feed { Feed, Read, Split }
 import ./lane { Buffer }
@@ -77,7 +78,7 @@ pub type Pipeline {
   // A move or a frame that's handed back only does so by a flush: to a self-contained picture for a
   // drag, or for a release that has to present its picture after all.
   claim every pub method except [seek, release, stop, start_decode] {
-    if @feed.restarts() == (old @feed).restarts() {
+    if @feed.flushes() == (old @feed).flushes() {
       every slot in 0..2 { @feed.packets[slot].front == (old @feed).packets[slot].front }
     } else if @presenter.drag is none {
       old @presenter.opening is :keeps_picture_if(_) and @has_gone_on_from(old @presenter.target)
@@ -129,7 +130,7 @@ pub fn Pipeline.new(take media: Frozen<Media>, options: Options) -> Pipeline {
 pub fn Pipeline.seek(edit self, time: Duration) -> Size fails PlayerError {
   // It succeeds whatever the stages are doing, and leaves nothing of an earlier seek queued.
   claim fails == (old @is_stopped or time < 0s or time > @media.duration())
-  claim if succeeds { @feed.restarts() > (old @feed).restarts() }
+  claim if succeeds { @feed.flushes() > (old @feed).flushes() }
   claim if succeeds {
     result == (old @presenter).segment + 1
       and result == @presenter.segment
@@ -181,7 +182,7 @@ pub fn Pipeline.drag(edit self, time: Duration) -> Size fails PlayerError {
       }
   }
 
-  claim if succeeds and old @presenter.drag is none { @feed.restarts() > (old @feed).restarts() }
+  claim if succeeds and old @presenter.drag is none { @feed.flushes() > (old @feed).flushes() }
 
   // A move cancels none of the output's waits.
   claim if old @presenter.drag is not none {
@@ -190,7 +191,7 @@ pub fn Pipeline.drag(edit self, time: Duration) -> Size fails PlayerError {
 
   // The work on a picture that's under way is only thrown away for a stand-in that replaces it.
   claim if old @presenter.drag?.under_way is some(current)
-      and @feed.restarts() != (old @feed).restarts() {
+      and @feed.flushes() != (old @feed).flushes() {
     @presenter.drag is some(dragging)
       and dragging.under_way != current
       and dragging.under_way == dragging.stand_in(pictures)
@@ -230,7 +231,7 @@ pub fn Pipeline.release(edit self, now: MonotonicTime) -> Size fails PlayerError
     identical(self, old self)
   } else {
     @presenter.segment == old @presenter.segment + 1
-      and @feed.restarts() > (old @feed).restarts()
+      and @feed.flushes() > (old @feed).flushes()
       and @has_gone_on_from(old @presenter.target)
   }
 
@@ -358,10 +359,9 @@ proof fn room_makes_work(pipeline: Pipeline, track: Track) {
   }
 }
 
-// Returns whether a flush has overtaken the job that a stage started in `segment`. That's its
-// lane's segment, and not the number that frames carry. The reader's also counts jumps.
-pub fn Pipeline.is_stale(self, stage: Stage, segment: Size) -> Bool {
-  segment != if stage is :reader { @feed.blocks.segment } else { @feed.restarts() }
+// Returns whether a flush has overtaken a stage's job, given the count on its buffer.
+pub fn Pipeline.is_stale(self, stage: Stage, flushes: Size) -> Bool {
+  flushes != if stage is :reader { @feed.blocks.flushes } else { @feed.flushes() }
 }
 
 pub fn Pipeline.start_read(edit self) -> Read? { @feed.start_read() }
@@ -391,7 +391,7 @@ fn Pipeline.can_decode(self, track: Track) -> Bool {
 }
 
 pub fn Pipeline.start_decode(edit self, track: Track) -> Decode? {
-  claim never panics except [lane.one_more_flush]
+  claim never panics except [counter.one_more]
 
   // A decoder gets its track's packets in order, and the matching frame for each from the target
   // on.
@@ -439,7 +439,7 @@ pub fn Pipeline.start_decode(edit self, track: Track) -> Decode? {
 pub fn Pipeline.finish_decode(edit self, take job: Decode) {
   Decode { track, packet, frame, .. } = take job
   if frame is none and @presenter.frames[Int(track)].filling is not none { lane.wrong_job() }
-  @feed.release_packet(track, packet)
+  @feed.return_packet(track, packet)
   if take frame is some(decoded) { @presenter.add(track, decoded) }
 }
 

@@ -1,5 +1,6 @@
 // The end of the pipeline: the lanes of decoded frames, and which frame is presented when.
 
+import ./counter
 import ./drag { Drag, Progress }
 import ./lane { Buffer, Lane }
 import ./media { Media, Track }
@@ -59,7 +60,7 @@ pub type Presenter {
   claim every slot in 0..2 {
     @frames[slot].front
       == @next_frame[slot]
-        + Int(@frames[slot].emptying is some(label) and label.segment == @frames[slot].segment)
+        + Int(@frames[slot].emptying is some(label) and label.flushes == @frames[slot].flushes)
   }
   claim if @offered is some(frame) and frame.segment == @segment {
     (@is_primed or @drag is not none) and frame.number == @next_frame[Int(frame.track)]
@@ -175,7 +176,7 @@ spec fn is_out_on_offer(frames: Lane, slot: Int, offered: Frame?, segment: Int) 
     frames.emptying is some(label)
       and label.number == frame.number
       and frame.segment <= segment
-      and (label.segment == frames.segment) == (frame.segment == segment)
+      and (label.flushes == frames.flushes) == (frame.segment == segment)
   } else {
     frames.emptying is none
   }
@@ -200,8 +201,8 @@ pub fn Presenter.new(take media: Frozen<Media>, options: Options) -> Presenter {
   Presenter { is_primed: media.duration() == 0s, media, options, frames }
 }
 
-// Returns how often the pictures have been sent to a new place. Each landing follows such a flush.
-pub fn Presenter.flushes(self) -> Size { @frames[0].segment }
+// Returns how often the decoded pictures have been flushed. Each landing follows such a flush.
+pub fn Presenter.flushes(self) -> Size { @frames[0].flushes }
 
 // Drops all that's queued, and starts a new segment at the frames that contain `time`.
 pub fn Presenter.restart(edit self, time: Duration) {
@@ -219,7 +220,7 @@ pub fn Presenter.restart(edit self, time: Duration) {
     every now: MonotonicTime { @position(now) == time }
   }
 
-  @segment = lane.one_more_flush(@segment)
+  @segment = counter.one_more(@segment)
   @drag = none
   @opening = :shows_picture
   @target = time
@@ -548,7 +549,7 @@ pub fn Presenter.start_offer(edit self, now: MonotonicTime) -> Offer? {
     frame = offer.frame
     @offered == frame
       and frame.segment == @segment
-      and offer.buffer.segment == @frames[Int(frame.track)].segment
+      and offer.buffer.flushes == @frames[Int(frame.track)].flushes
       and offer.buffer.number == frame.number
       and frame.number == @next_frame[Int(frame.track)]
       and if @drag is some(dragging) {
