@@ -1,7 +1,8 @@
 import ./clip { Clip }
+import ./media { video }
 
 // Pictures last 40 ms, and one in 50 is self-contained.
-fn pictures_of(length: Duration) -> Timeline { Clip { length }.media().timelines[0] }
+fn pictures_of(length: Duration) -> Timeline { Clip { length }.media().timelines[video] }
 
 // Presents pictures until the drag is at rest, and returns their numbers.
 fn Drag.rest(edit self, pictures: Timeline) -> List<Size> {

@@ -4,7 +4,7 @@
 import ./codec { packet_size }
 import ./counter
 import ./lane { Buffer, Lane, Pool }
-import ./media { Entry, Media, Track }
+import ./media { Entry, Media, Track, audio, video }
 import ./options { Options, decode_time }
 import ./routing { Demand, Route }
 
@@ -24,16 +24,16 @@ pub type Feed {
   pub readonly most_borrowed: Size = 0,
 }
   // Every spare buffer is in its pool, or is counted by the lane that borrowed it.
-  claim @spare.size() + @packets[0].borrowed + @packets[1].borrowed == @spare_total
+  claim @spare.size() + @packets[video].borrowed + @packets[audio].borrowed == @spare_total
   claim @blocks.borrowed == 0
-  claim @packets[0].flushes == @packets[1].flushes
+  claim @packets[video].flushes == @packets[audio].flushes
   // The splitter holds a block together with one packet, or else nothing.
   claim Int(@blocks.emptying is not none)
-    == Int(@packets[0].filling is not none) + Int(@packets[1].filling is not none)
+    == Int(@packets[video].filling is not none) + Int(@packets[audio].filling is not none)
   // Neither the reader nor the splitter runs on past the end.
   claim (@blocks.back - 1) * (@options.packets_per_block * packet_size) <= @media.file.size
   claim every slot in 0..2 { @packets[slot].back <= @media.timelines[slot].frames.size }
-  claim can_decode_from(@media, @packets[0].front, @last_picture, @repeats_picture)
+  claim can_decode_from(@media, @packets[video].front, @last_picture, @repeats_picture)
   claim every pub method except [take_packet] { @last_picture == old @last_picture }
   claim every pub method {
     if (old self).is_steered() { @is_steered() }
@@ -42,7 +42,7 @@ pub type Feed {
 // Whether a decoder that was last given the picture `last` will get `next` right, if there is one.
 spec fn can_decode_from(media: Media, next: Int, last: Size?, is_repeat: Bool) -> Bool {
   if is_repeat { return last == next }
-  (media.timelines[0].frames.get(next)?.is_key else true)
+  (media.timelines[video].frames.get(next)?.is_key else true)
     or (last is some(given) and given + 1 == next)
 }
 
@@ -148,7 +148,7 @@ pub fn Feed.new(take media: Frozen<Media>, options: Options) -> Feed {
 // Drops all that's queued, and starts each track again at the self-contained frame that it needs to
 // reach `time`.
 pub fn Feed.restart(edit self, time: Duration) {
-  claim @blocks.queued() == 0 and @packets[0].queued() == 0 and @packets[1].queued() == 0
+  claim @blocks.queued() == 0 and @packets[video].queued() == 0 and @packets[audio].queued() == 0
   claim @flushes() == (old self).flushes() + 1
   claim if time >= 0s { @starts_for(time) }
   claim if time >= 0s {
@@ -158,60 +158,60 @@ pub fn Feed.restart(edit self, time: Duration) {
   }
 
   claim if time >= @media.duration() { @is_exhausted() }
-  claim @blocks.is_drained() and @packets[0].is_drained() and @packets[1].is_drained()
+  claim @blocks.is_drained() and @packets[video].is_drained() and @packets[audio].is_drained()
   claim every slot in 0..2 { @packets[slot].emptying == (old @packets)[slot].emptying }
 
-  @first_frames = [@media.timelines[0].frame_at(time), @media.timelines[1].frame_at(time)]
-  @restart_at(@media.timelines[0].key_for(time), @media.timelines[1].key_for(time))
+  @first_frames = [@media.timelines[video].frame_at(time), @media.timelines[audio].frame_at(time)]
+  @restart_at(@media.timelines[video].key_for(time), @media.timelines[audio].key_for(time))
 }
 
 // Sees to it that the video decoder gets to `picture`. Unless it's on its way there already, this
 // drops all that's queued, and starts again at the nearest self-contained picture, with no sound.
 pub fn Feed.head_for(edit self, picture: Size) {
-  spec before = (old @packets)[0]
-  spec nearest_key = (old @media).timelines[0].frames[picture].nearest_key
+  spec before = (old @packets)[video]
+  spec nearest_key = (old @media).timelines[video].frames[picture].nearest_key
 
-  proved require picture < @media.timelines[0].frames.size
+  proved require picture < @media.timelines[video].frames.size
   claim if nearest_key <= before.earliest() and before.front <= picture {
     identical(self, old self)
   } else {
-    @has_restarted_at(old self, nearest_key, @media.timelines[1].frames.size)
+    @has_restarted_at(old self, nearest_key, @media.timelines[audio].frames.size)
   }
 
-  key = @media.timelines[0].key_before(picture)
-  if key <= @packets[0].earliest() and @packets[0].front <= picture { return }
+  key = @media.timelines[video].key_before(picture)
+  if key <= @packets[video].earliest() and @packets[video].front <= picture { return }
   @restart_at(key, @media.frame_count(:audio))
 }
 
 // Drops all that's queued, and starts the sound again for `time`. The video decoder goes on from
 // where it is if that's on the way to `picture`, and otherwise from the nearest self-contained one.
 pub fn Feed.go_on_to(edit self, picture: Size, time: Duration) {
-  proved require picture <= @media.timelines[0].frames.size
-  claim @has_restarted_at(old self, @packets[0].front, @media.timelines[1].key_for(time))
+  proved require picture <= @media.timelines[video].frames.size
+  claim @has_restarted_at(old self, @packets[video].front, @media.timelines[audio].key_for(time))
   claim @leads_to(picture)
-  claim @first_frames == [picture, @media.timelines[1].frame_at(time)]
+  claim @first_frames == [picture, @media.timelines[audio].frame_at(time)]
 
-  key = @media.timelines[0].frames.get(picture)?.nearest_key else picture
+  key = @media.timelines[video].frames.get(picture)?.nearest_key else picture
   next = if @last_picture is some(last) and key <= last <= picture {
     min(last + 1, picture)
   } else {
     key
   }
 
-  @first_frames = [picture, @media.timelines[1].frame_at(time)]
-  @restart_at(next, @media.timelines[1].key_for(time), @last_picture == picture)
+  @first_frames = [picture, @media.timelines[audio].frame_at(time)]
+  @restart_at(next, @media.timelines[audio].key_for(time), @last_picture == picture)
 }
 
 fn Feed.restart_at(edit self, picture: Size, sound: Size, is_repeat: Bool = false) {
   proved require can_decode_from(@media, picture, @last_picture, is_repeat)
-  proved require picture <= @media.timelines[0].frames.size
-  proved require sound <= @media.timelines[1].frames.size
+  proved require picture <= @media.timelines[video].frames.size
+  proved require sound <= @media.timelines[audio].frames.size
   claim @has_restarted_at(old self, picture, sound) and @is_steered()
   claim @repeats_picture == is_repeat
 
   @repeats_picture = is_repeat
-  @packets[0].flush(picture)
-  @packets[1].flush(sound)
+  @packets[video].flush(picture)
+  @packets[audio].flush(sound)
   end = @media.file.size / packet_size
   @cursor = min(@demand(:video).position else end, @demand(:audio).position else end)
   @blocks.flush(@cursor / @options.packets_per_block)
@@ -221,8 +221,8 @@ fn Feed.restart_at(edit self, picture: Size, sound: Size, is_repeat: Bool = fals
 // Whether all that `before` had queued was dropped, and these are the decoders' next packets.
 spec fn Feed.has_restarted_at(self, before: Feed, picture: Int, sound: Int) -> Bool {
   @flushes() == before.flushes() + 1
-    and @packets[0].front == picture
-    and @packets[1].front == sound
+    and @packets[video].front == picture
+    and @packets[audio].front == sound
     and @blocks.is_drained()
     and every slot in 0..2 {
       @packets[slot].is_drained() and @packets[slot].emptying == before.packets[slot].emptying
@@ -232,8 +232,8 @@ spec fn Feed.has_restarted_at(self, before: Feed, picture: Int, sound: Int) -> B
 // Whether the video decoder gets to `picture` without passing a self-contained one, or decoding the
 // one that it already has.
 pub spec fn Feed.leads_to(self, picture: Int) -> Bool {
-  pictures = @media.timelines[0].frames
-  first = @packets[0].front
+  pictures = @media.timelines[video].frames
+  first = @packets[video].front
   if picture == pictures.size { return first == picture }
   first <= picture < pictures.size
     and (@repeats_picture or not (@last_picture is some(last) and first <= last <= picture))
@@ -241,7 +241,7 @@ pub spec fn Feed.leads_to(self, picture: Int) -> Bool {
 }
 
 // Returns how often the packets have been flushed, which is once for each restart.
-pub fn Feed.flushes(self) -> Size { @packets[0].flushes }
+pub fn Feed.flushes(self) -> Size { @packets[video].flushes }
 
 pub spec fn Feed.starts_for(self, time: Duration) -> Bool {
   every slot in 0..2 {
@@ -368,8 +368,8 @@ fn Feed.steer(edit self) {
     route.position / @options.packets_per_block == old @cursor / @options.packets_per_block
   }
 
-  @packets[0].repay(edit @spare)
-  @packets[1].repay(edit @spare)
+  @packets[video].repay(edit @spare)
+  @packets[audio].repay(edit @spare)
   @route = routing.choose(@demand(:video), @demand(:audio), @cursor, @spare.size())
   if @route is some(route) {
     @cursor = route.position

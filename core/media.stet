@@ -4,6 +4,10 @@ import ./codec
 
 pub type Track = video | audio
 
+// Each track's slot in an array that's kept by track. In general that's `Int(track)`.
+pub const video = Int(Track.video)
+pub const audio = Int(Track.audio)
+
 pub fn Track.other(self) -> Track {
   match self {
     :video => :audio
@@ -136,6 +140,8 @@ pub fn Media.new(packets: [Packet]) -> Media fails MediaError {
 }
 
 // Returns the length of the longer track.
-pub fn Media.duration(self) -> Duration { max(@timelines[0].duration(), @timelines[1].duration()) }
+pub fn Media.duration(self) -> Duration {
+  max(@timelines[video].duration(), @timelines[audio].duration())
+}
 
 pub fn Media.frame_count(self, track: Track) -> Size { @timelines[Int(track)].frames.size }

@@ -10,7 +10,7 @@ test "the index agrees with a search from the start" (frames: List<(Length, Bool
     packets.push(packet(length * 1us, is_key or packets.is_empty()))
   }
 
-  timeline = Media.new(packets).timelines[Int(Track.video)]
+  timeline = Media.new(packets).timelines[video]
 
   var time = 0us, key = 0
   for number, each_packet in packets {

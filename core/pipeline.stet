@@ -9,7 +9,7 @@ import ./counter
 import ./drag { Drag, Progress }
 import ./feed { Feed, Read, Split }
 import ./lane { Buffer }
-import ./media { Media, Track }
+import ./media { Media, Track, audio, video }
 import ./options { Options }
 import ./presenter { Offer, Outcome, Presenter }
 
@@ -85,7 +85,7 @@ pub type Pipeline {
     } else {
       @presenter.drag is some(dragging)
         and (dragging.wanted is none
-          or @media.timelines[0].frames.get(@feed.packets[0].front)?.is_key == true)
+          or @media.timelines[video].frames.get(@feed.packets[video].front)?.is_key == true)
     }
   }
   claim every pub method except [start_decode] { @feed.last_picture == (old @feed).last_picture }
@@ -103,13 +103,14 @@ pub type Pipeline {
 // before its picture's nearest self-contained one. Unless it's going back, that's nothing up to the
 // picture on screen either.
 spec fn is_decoding_for(feed: Feed, dragging: Drag) -> Bool {
-  packets = feed.packets[0]
-  feed.packets[1].front == feed.media.timelines[1].frames.size and match dragging.under_way {
-    some(picture) => feed.media.timelines[0].frames.get(picture) is some(entry)
-      and entry.nearest_key <= packets.earliest()
-      and not (dragging.on_screen is some(shown) and packets.front <= shown < picture)
-    none => packets.front == (dragging.on_screen else -1) + 1
-  }
+  packets = feed.packets[video]
+  feed.packets[audio].front == feed.media.timelines[audio].frames.size
+    and match dragging.under_way {
+      some(picture) => feed.media.timelines[video].frames.get(picture) is some(entry)
+        and entry.nearest_key <= packets.earliest()
+        and not (dragging.on_screen is some(shown) and packets.front <= shown < picture)
+      none => packets.front == (dragging.on_screen else -1) + 1
+    }
 }
 
 pub fn Pipeline.new(take media: Frozen<Media>, options: Options) -> Pipeline {
@@ -159,9 +160,9 @@ spec fn Pipeline.has_restarted_at(self, time: Duration) -> Bool {
 
 // Begins a drag at `time`, in a new segment, or else moves the drag there. Returns its number.
 pub fn Pipeline.drag(edit self, time: Duration) -> Size fails PlayerError {
-  spec pictures = (old @media).timelines[0]
+  spec pictures = (old @media).timelines[video]
   spec progress = if old @presenter.offered is none {
-    Progress.decoding((old @feed).packets[0].front)
+    Progress.decoding((old @feed).packets[video].front)
   } else {
     :offered
   }
@@ -200,7 +201,7 @@ pub fn Pipeline.drag(edit self, time: Duration) -> Size fails PlayerError {
   // That stand-in is the next packet, and the decoder isn't left working on an earlier one.
   claim if @presenter.drag?.under_way is some(picture)
       and picture != old @presenter.drag?.under_way {
-    if pictures.frames[picture].is_key { @feed.packets[0].earliest() == picture }
+    if pictures.frames[picture].is_key { @feed.packets[video].earliest() == picture }
   }
 
   @check_destination(time)
@@ -208,7 +209,7 @@ pub fn Pipeline.drag(edit self, time: Duration) -> Size fails PlayerError {
     @feed.restart(@media.duration())  // That leaves nothing to read until a picture is asked for.
     @presenter.begin_drag(time)
   } else {
-    @presenter.move_drag(time, @feed.packets[0].front)
+    @presenter.move_drag(time, @feed.packets[video].front)
 
     // A move only gives up one picture for a self-contained one, or one that's on the way to it.
     prove if old @presenter.drag?.under_way is some(current)
@@ -246,14 +247,14 @@ pub fn Pipeline.release(edit self, now: MonotonicTime) -> Size fails PlayerError
   claim if old @presenter.drag is some(before)
       and before.under_way is none
       and before.on_screen is some(shown) {
-    @feed.packets[0].front == shown + 1 and @presenter.opening is not :keeps_picture_if(_)
+    @feed.packets[video].front == shown + 1 and @presenter.opening is not :keeps_picture_if(_)
   }
 
   if @is_stopped { fail :stopped }
   if @presenter.drag is none { return @presenter.segment }
 
   @presenter.release(now)
-  @feed.go_on_to(@presenter.next_frame[0], @presenter.target)
+  @feed.go_on_to(@presenter.next_frame[video], @presenter.target)
   @presenter.segment
 }
 
@@ -263,10 +264,10 @@ spec fn Pipeline.has_gone_on_from(self, time: Duration) -> Bool {
   kept = Int(@presenter.opening is not :shows_picture)
   @presenter.target == time
     and @presenter.drag is none
-    and @media.timelines[0].is_frame_at(@presenter.next_frame[0] - kept, time)
-    and @media.timelines[1].is_frame_at(@presenter.next_frame[1], time)
-    and @feed.leads_to(@presenter.next_frame[0])
-    and @media.timelines[1].is_key_for(@feed.packets[1].front, time)
+    and @media.timelines[video].is_frame_at(@presenter.next_frame[video] - kept, time)
+    and @media.timelines[audio].is_frame_at(@presenter.next_frame[audio], time)
+    and @feed.leads_to(@presenter.next_frame[video])
+    and @media.timelines[audio].is_key_for(@feed.packets[audio].front, time)
     and @queued_buffers() == 0
 }
 
@@ -421,7 +422,8 @@ pub fn Pipeline.start_decode(edit self, track: Track) -> Decode? {
       and if job.is_repeat {
         last == number
       } else {
-        @media.timelines[0].frames[number].is_key or (last is some(given) and given + 1 == number)
+        @media.timelines[video].frames[number].is_key
+          or (last is some(given) and given + 1 == number)
       }
   } else {
     @feed.last_picture == (old @feed).last_picture
@@ -461,7 +463,7 @@ pub fn Pipeline.finish_offer(edit self, take job: Offer, outcome: Outcome, now: 
   was_in_doubt = @presenter.opening is :keeps_picture_if(_)
   @presenter.finish_offer(job, outcome, now)
   if was_in_doubt and @presenter.opening is :shows_picture {
-    @feed.go_on_to(@presenter.next_frame[0], @presenter.target)
+    @feed.go_on_to(@presenter.next_frame[video], @presenter.target)
   }
 
   if @presenter.picture_to_decode() is some(picture) { @feed.head_for(picture) }
@@ -474,11 +476,11 @@ pub fn Pipeline.free_buffers(self) -> Int {
   claim if @is_stopped and @held_buffers() == 0 { result == @all_buffers() }
 
   @feed.blocks.free()
-    + @feed.packets[0].free()
-    + @feed.packets[1].free()
+    + @feed.packets[video].free()
+    + @feed.packets[audio].free()
     + @feed.spare.size()
-    + @presenter.frames[0].free()
-    + @presenter.frames[1].free()
+    + @presenter.frames[video].free()
+    + @presenter.frames[audio].free()
 }
 
 // Once playback has stopped and the jobs are handed back, each pool has the number of buffers that
@@ -501,11 +503,11 @@ spec fn Pipeline.is_drained(self) -> Bool {
 spec fn Pipeline.pool_sizes(self) -> [Size; 6] {
   [
     @feed.blocks.free(),
-    @feed.packets[0].free(),
-    @feed.packets[1].free(),
+    @feed.packets[video].free(),
+    @feed.packets[audio].free(),
     @feed.spare.size(),
-    @presenter.frames[0].free(),
-    @presenter.frames[1].free(),
+    @presenter.frames[video].free(),
+    @presenter.frames[audio].free(),
   ]
 }
 
@@ -513,35 +515,35 @@ spec fn Pipeline.pool_sizes(self) -> [Size; 6] {
 spec fn Pipeline.shares(self) -> [Size; 6] {
   [
     @feed.blocks.share,
-    @feed.packets[0].share,
-    @feed.packets[1].share,
+    @feed.packets[video].share,
+    @feed.packets[audio].share,
     @feed.spare_total,
-    @presenter.frames[0].share,
-    @presenter.frames[1].share,
+    @presenter.frames[video].share,
+    @presenter.frames[audio].share,
   ]
 }
 
 pub spec fn Pipeline.queued_buffers(self) -> Int {
   @feed.blocks.queued()
-    + @feed.packets[0].queued()
-    + @feed.packets[1].queued()
-    + @presenter.frames[0].queued()
-    + @presenter.frames[1].queued()
+    + @feed.packets[video].queued()
+    + @feed.packets[audio].queued()
+    + @presenter.frames[video].queued()
+    + @presenter.frames[audio].queued()
 }
 
 pub spec fn Pipeline.held_buffers(self) -> Int {
   @feed.blocks.in_use()
-    + @feed.packets[0].in_use()
-    + @feed.packets[1].in_use()
-    + @presenter.frames[0].in_use()
-    + @presenter.frames[1].in_use()
+    + @feed.packets[video].in_use()
+    + @feed.packets[audio].in_use()
+    + @presenter.frames[video].in_use()
+    + @presenter.frames[audio].in_use()
 }
 
 pub spec fn Pipeline.all_buffers(self) -> Int {
   @feed.blocks.share
-    + @feed.packets[0].share
-    + @feed.packets[1].share
+    + @feed.packets[video].share
+    + @feed.packets[audio].share
     + @feed.spare_total
-    + @presenter.frames[0].share
-    + @presenter.frames[1].share
+    + @presenter.frames[video].share
+    + @presenter.frames[audio].share
 }

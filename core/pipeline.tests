@@ -42,8 +42,8 @@ unique type Rig {
   pipeline: Pipeline,
   reading: Read? = none,
   splitting: Split? = none,
-  video: Decode? = none,
-  audio: Decode? = none,
+  picture: Decode? = none,
+  sound: Decode? = none,
   offering: Offer? = none,
   decoders: [Decoder; 2] = [Decoder.new(), Decoder.new()],
   packets: List<Packet>,
@@ -70,11 +70,11 @@ fn Rig.advance(edit self, stage: Stage, outcome: Outcome = :presented) -> Bool {
       if @dragging is some(dragging) { check_drag_decode(dragging, job.packet.number) }
       if @released is some(released) { expect job.packet.number >= released.earliest }
       @last_given = job.packet.number
-      put(edit @video, job)
+      put(edit @picture, job)
     }
     :audio_decoder => if take @pipeline.start_decode(:audio) is some(job) {
       expect @dragging is none
-      put(edit @audio, job)
+      put(edit @sound, job)
     }
     :presenter => if take @pipeline.start_offer(@now) is some(job) {
       if @dragging is none { @check_offer(job) } else { @check_drag_offer(job) }
@@ -96,8 +96,8 @@ fn Rig.is_holding(self, stage: Stage) -> Bool {
   match stage {
     :reader => @reading is not none
     :splitter => @splitting is not none
-    :video_decoder => @video is not none
-    :audio_decoder => @audio is not none
+    :video_decoder => @picture is not none
+    :audio_decoder => @sound is not none
     :presenter => @offering is not none
   }
 }
@@ -116,7 +116,7 @@ fn Rig.finish(edit self, stage: Stage, outcome: Outcome) -> Bool {
     }
     :video_decoder | :audio_decoder => {
       var job =
-        (if stage is :video_decoder { @video.take() } else { @audio.take() }) else return false
+        (if stage is :video_decoder { @picture.take() } else { @sound.take() }) else return false
       job.perform(edit @decoders[Int(job.track)])
       @pipeline.finish_decode(job)
     }
@@ -264,8 +264,8 @@ fn Rig.stop(take self) -> Int {
     expect not Stage.all.any(any_stage => rig.pipeline.has_job_for(any_stage))
   }
 
-  Rig { pipeline, reading, splitting, video, audio, offering, .. } = take rig
-  match take (reading, splitting, video, audio, offering) {
+  Rig { pipeline, reading, splitting, picture, sound, offering, .. } = take rig
+  match take (reading, splitting, picture, sound, offering) {
     (none, none, none, none, none) => pipeline.free_buffers()
     else => panic("a stage kept its job")
   }

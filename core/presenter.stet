@@ -3,7 +3,7 @@
 import ./counter
 import ./drag { Drag, Progress }
 import ./lane { Buffer, Lane }
-import ./media { Media, Track }
+import ./media { Media, Track, audio, video }
 import ./options { Options }
 
 pub data Frame {
@@ -53,7 +53,7 @@ pub type Presenter {
   pub readonly drag: Drag? = none,
   pub readonly opening: Opening = :shows_picture,
 }
-  claim @frames[0].borrowed == 0 and @frames[1].borrowed == 0
+  claim @frames[video].borrowed == 0 and @frames[audio].borrowed == 0
   // The frame on offer is the only one that's out of its lane.
   claim every slot in 0..2 { is_out_on_offer(@frames[slot], slot, @offered, @segment) }
   // Each lane goes on from the frame to present next, or from the one after if that's on offer.
@@ -79,7 +79,7 @@ pub type Presenter {
   claim if @opening is not :shows_picture {
     @drag is none
       and @target >= 0s
-      and not (@media.timelines[0].frames.get(@next_frame[0]) is some(next)
+      and not (@media.timelines[video].frames.get(@next_frame[video]) is some(next)
         and next.start <= @target)
   }
   // That's only in doubt while the output holds an older frame, and so before anything has played.
@@ -90,16 +90,16 @@ pub type Presenter {
   }
   // A drag follows its newest time, isn't primed, and has no sound to come.
   claim if @drag is some(dragging) {
-    dragging.is_for(@media.timelines[0], @target)
+    dragging.is_for(@media.timelines[video], @target)
       and not @is_primed
-      and @next_frame[1] == @media.timelines[1].frames.size
-      and @frames[1].is_drained()
+      and @next_frame[audio] == @media.timelines[audio].frames.size
+      and @frames[audio].is_drained()
   }
   // Its lane only holds the picture that's under way.
   claim if @drag is some(dragging) {
     match dragging.under_way {
-      some(picture) => @next_frame[0] == picture and @frames[0].back <= picture + 1
-      none => @frames[0].back == @next_frame[0]
+      some(picture) => @next_frame[video] == picture and @frames[video].back <= picture + 1
+      none => @frames[video].back == @next_frame[video]
     }
   }
   // Only a seek or a drag's beginning or end changes the segment, so an old one never comes back.
@@ -133,7 +133,8 @@ pub spec fn Presenter.is_primed_in_time(self) -> Bool {
 }
 
 spec fn has_frames_left(media: Media, next_frame: [Size; 2]) -> Bool {
-  next_frame[0] < media.timelines[0].frames.size or next_frame[1] < media.timelines[1].frames.size
+  next_frame[video] < media.timelines[video].frames.size
+    or next_frame[audio] < media.timelines[audio].frames.size
 }
 
 // Whether the tracks are still at the frames that a seek or a release at `target` starts them at.
@@ -143,11 +144,11 @@ spec fn is_unplayed(
   target: Duration,
   opening: Opening,
 ) -> Bool {
-  picture = next_frame[0] - Int(opening is not :shows_picture)
+  picture = next_frame[video] - Int(opening is not :shows_picture)
   target < 0s
-    or (media.timelines[0].is_frame_at(picture, target)
-      and next_frame[0] <= media.timelines[0].frames.size
-      and media.timelines[1].is_frame_at(next_frame[1], target))
+    or (media.timelines[video].is_frame_at(picture, target)
+      and next_frame[video] <= media.timelines[video].frames.size
+      and media.timelines[audio].is_frame_at(next_frame[audio], target))
 }
 
 // Whether the picture is kept, once any that the output holds has had this outcome.
@@ -165,7 +166,7 @@ pub spec fn Presenter.leaves_target_on_screen(self, outcome: Outcome) -> Bool {
   }
 
   last is some(number)
-    and @media.timelines[0].frames.get(number) is some(entry)
+    and @media.timelines[video].frames.get(number) is some(entry)
     and entry.start <= @target < entry.end
 }
 
@@ -202,13 +203,13 @@ pub fn Presenter.new(take media: Frozen<Media>, options: Options) -> Presenter {
 }
 
 // Returns how often the decoded pictures have been flushed. Each landing follows such a flush.
-pub fn Presenter.flushes(self) -> Size { @frames[0].flushes }
+pub fn Presenter.flushes(self) -> Size { @frames[video].flushes }
 
 // Drops all that's queued, and starts a new segment at the frames that contain `time`.
 pub fn Presenter.restart(edit self, time: Duration) {
   claim @segment == old @segment + 1 and @target == time and @drag is none
   claim @opening is :shows_picture
-  claim @frames[0].is_drained() and @frames[1].is_drained()
+  claim @frames[video].is_drained() and @frames[audio].is_drained()
   claim if time >= 0s {
     every slot in 0..2 { @media.timelines[slot].is_frame_at(@next_frame[slot], time) }
   }
@@ -225,9 +226,9 @@ pub fn Presenter.restart(edit self, time: Duration) {
   @opening = :shows_picture
   @target = time
   @clock = MediaClock { position: time }
-  @next_frame = [@media.timelines[0].frame_at(time), @media.timelines[1].frame_at(time)]
-  @frames[0].flush(@next_frame[0])
-  @frames[1].flush(@next_frame[1])
+  @next_frame = [@media.timelines[video].frame_at(time), @media.timelines[audio].frame_at(time)]
+  @frames[video].flush(@next_frame[video])
+  @frames[audio].flush(@next_frame[audio])
   @is_primed = @has_enough_to_start()
 }
 
@@ -236,16 +237,16 @@ pub fn Presenter.begin_drag(edit self, time: Duration) {
   claim @segment == old @segment + 1 and @target == time
   claim @drag is some(dragging)
     and dragging.on_screen is none
-    and dragging.is_up_to_date(@media.timelines[0])
-  claim @frames[0].is_drained() and @frames[0].back == @next_frame[0]
-  claim if @drag?.under_way is none { @next_frame[0] == 0 }
+    and dragging.is_up_to_date(@media.timelines[video])
+  claim @frames[video].is_drained() and @frames[video].back == @next_frame[video]
+  claim if @drag?.under_way is none { @next_frame[video] == 0 }
 
   @restart(time)
-  dragging = Drag.new(@media.timelines[0], time)
+  dragging = Drag.new(@media.timelines[video], time)
   @drag = dragging
   @is_primed = false
-  turn_to(dragging.under_way, edit @frames[0], edit @next_frame[0])
-  turn_to(@media.frame_count(:audio), edit @frames[1], edit @next_frame[1])
+  turn_to(dragging.under_way, edit @frames[video], edit @next_frame[video])
+  turn_to(@media.frame_count(:audio), edit @frames[audio], edit @next_frame[audio])
 }
 
 // Moves the drag. `next_packet` is the one that the video decoder gets next.
@@ -254,17 +255,17 @@ pub fn Presenter.move_drag(edit self, time: Duration, next_packet: Size) {
     and @drag is some(moved)
     and moved.has_moved_from(
       was,
-      @media.timelines[0],
+      @media.timelines[video],
       if @offered is none { :decoding(next_packet) } else { :offered },
     )
 
   progress: Progress = if @offered is none { :decoding(next_packet) } else { :offered }
   edit dragging = @drag else panic("there's a drag to move")
   before = dragging.under_way
-  dragging.move(@media.timelines[0], time, progress)
+  dragging.move(@media.timelines[video], time, progress)
   @target = time
   if dragging.under_way != before {
-    turn_to(dragging.under_way, edit @frames[0], edit @next_frame[0])
+    turn_to(dragging.under_way, edit @frames[video], edit @next_frame[video])
   }
 }
 
@@ -272,7 +273,7 @@ pub fn Presenter.move_drag(edit self, time: Duration, next_packet: Size) {
 pub fn Presenter.release(edit self, now: MonotonicTime) {
   proved require @drag is not none and 0s <= @target <= @media.duration()
   claim @segment == old @segment + 1 and @target == old @target and @drag is none
-  claim @frames[0].is_drained() and @frames[1].is_drained()
+  claim @frames[video].is_drained() and @frames[audio].is_drained()
   claim is_unplayed(@media, @next_frame, @target, @opening)
   claim @is_primed == @has_both_tracks()
 
@@ -286,7 +287,7 @@ pub fn Presenter.release(edit self, now: MonotonicTime) {
   if opening is :shows_picture { return }
 
   @opening = opening
-  turn_to(@next_frame[0] + 1, edit @frames[0], edit @next_frame[0])
+  turn_to(@next_frame[video] + 1, edit @frames[video], edit @next_frame[video])
   @is_primed = @has_enough_to_start()
 
   // It's only primed already if there's nothing left, and then no frame will start the clock.
@@ -294,7 +295,7 @@ pub fn Presenter.release(edit self, now: MonotonicTime) {
 }
 
 fn Presenter.opening_after_drag(self) -> Opening {
-  picture = @media.timelines[0].frame_at(@target)
+  picture = @media.timelines[video].frame_at(@target)
   held = if @offered?.segment == @segment { @offered?.number } else { none }
   if held == picture { return :keeps_picture_if(:presented) }
   if @drag?.on_screen != picture { return :shows_picture }
@@ -310,8 +311,8 @@ fn Presenter.show_picture_after_all(edit self) {
   @opening = :shows_picture
   @is_primed = false
   @clock = MediaClock { position: @target }
-  turn_to(@next_frame[0] - 1, edit @frames[0], edit @next_frame[0])
-  @frames[1].flush(@next_frame[1])
+  turn_to(@next_frame[video] - 1, edit @frames[video], edit @next_frame[video])
+  @frames[audio].flush(@next_frame[audio])
 }
 
 // Starts a track again at `frame`, if there is one. Any that it was decoding becomes stale.
@@ -322,7 +323,7 @@ fn turn_to(frame: Size?, edit frames: Lane, edit next_frame: Size) {
 
 // Returns the picture that a drag has under way, until the decoder has started on it.
 pub fn Presenter.picture_to_decode(self) -> Size? {
-  if @drag?.under_way == @frames[0].back { @frames[0].back } else { none }
+  if @drag?.under_way == @frames[video].back { @frames[video].back } else { none }
 }
 
 // Returns whether a track's decoder may go on. In a drag it stops at the picture that's under way,
@@ -390,9 +391,9 @@ fn Presenter.has_enough_of(self, track: Track) -> Bool {
 // Returns the frame that comes next, whether or not it's decoded yet, or none at the end. A picture
 // goes before a sound that's due at the same time.
 pub fn Presenter.upcoming(self) -> Frame? {
-  video = @upcoming_in(:video) else return @upcoming_in(:audio)
-  audio = @upcoming_in(:audio) else return video
-  if @due(video) <= @due(audio) { video } else { audio }
+  picture = @upcoming_in(:video) else return @upcoming_in(:audio)
+  sound = @upcoming_in(:audio) else return picture
+  if @due(picture) <= @due(sound) { picture } else { sound }
 }
 
 fn Presenter.upcoming_in(self, track: Track) -> Frame? {
@@ -434,7 +435,7 @@ pub fn Presenter.has_acknowledged(self) -> Bool {
 // Returns whether this segment is primed, and its picture, if it has one, is on screen. A drag has
 // arrived while it's at rest.
 pub fn Presenter.has_arrived(self) -> Bool {
-  spec picture = @media.timelines[0].frames.get(@next_frame[0])
+  spec picture = @media.timelines[video].frames.get(@next_frame[video])
   claim if @drag is some(dragging) {
     result == (dragging.on_screen == dragging.wanted and dragging.under_way is none)
   } else {
@@ -514,7 +515,7 @@ pub spec fn Presenter.waits_for(self, track: Track) -> Bool {
 // The presenter only ever waits for the clock, or for a frame that it has room for.
 pub proof fn waits_with_room(presenter: Presenter) {
   require presenter.is_primed_in_time()
-  require presenter.frames[0].in_use() == 0 and presenter.frames[1].in_use() == 0
+  require presenter.frames[video].in_use() == 0 and presenter.frames[audio].in_use() == 0
   require not (presenter.has_arrived()
     and (presenter.is_paused or presenter.has_ended() or presenter.drag is not none))
   require presenter.target >= 0s
@@ -561,7 +562,7 @@ pub fn Presenter.start_offer(edit self, now: MonotonicTime) -> Offer? {
 
   // A drag's picture is offered as soon as it's decoded and the output is free, unless it has just
   // been refused.
-  claim if @drag is not none and old @offered is none and (old @frames)[0].queued() > 0 {
+  claim if @drag is not none and old @offered is none and (old @frames)[video].queued() > 0 {
     result is not none
       or (@refusal is some(refusal) and refusal.frame == @upcoming() and now - refusal.at < 1ms)
   }
@@ -625,15 +626,15 @@ pub fn Presenter.finish_offer(edit self, take job: Offer, outcome: Outcome, now:
 
   claim if goes_back {
     is_unplayed(@media, @next_frame, @target, @opening)
-      and @frames[0].is_drained()
-      and @frames[1].is_drained()
+      and @frames[video].is_drained()
+      and @frames[audio].is_drained()
   }
 
   // What a drag has on screen is what it last presented, and it then turns to the newest move.
   claim if old @drag is not none and counts {
     @drag is some(dragging)
       and dragging.on_screen == (old job).frame.number
-      and dragging.is_up_to_date(@media.timelines[0])
+      and dragging.is_up_to_date(@media.timelines[video])
   } else {
     @drag == old @drag
   }
@@ -665,8 +666,8 @@ pub fn Presenter.finish_offer(edit self, take job: Offer, outcome: Outcome, now:
       @frames[slot].put(buffer, :pool)
       @next_frame[slot] += 1
       if edit @drag is some(dragging) {
-        dragging.advance(@media.timelines[0])
-        turn_to(dragging.under_way, edit @frames[0], edit @next_frame[0])
+        dragging.advance(@media.timelines[video])
+        turn_to(dragging.under_way, edit @frames[video], edit @next_frame[video])
       }
     }
   }

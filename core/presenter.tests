@@ -60,7 +60,7 @@ test "a seek isn't acknowledged while an old frame is on offer" {
   expect not presenter.has_acknowledged()
   presenter.finish_offer(job, each(Outcome.all), at(0s))
   expect presenter.has_acknowledged() and presenter.next_frame == [12, 25]
-  expect presenter.frames[0].queued() == 0
+  expect presenter.frames[video].queued() == 0
 }
 
 fn paced_and_primed() -> Presenter {
