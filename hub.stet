@@ -8,7 +8,6 @@ pub locked port Player = Hub
 
 pub port type Hub {
   pipeline: Pipeline,
-  options: Options,
   signals: List<tasks.Notify>,  // by stage
   progress: tasks.Notify,       // for callers that are waiting for a milestone
   milestones: Milestones,
@@ -94,7 +93,6 @@ fn Hub.new(take media: Media, options: Options) -> Hub {
 
   state = Pipeline.new(Frozen.of(media), options)
   Hub {
-    options,
     signals: Stage.all.map(_ => tasks.Notify.new()),
     progress: tasks.Notify.new(),
     milestones: Milestones {}.updated(state),
@@ -108,7 +106,7 @@ fn Hub.new(take media: Media, options: Options) -> Hub {
 internal data Setup { media: Frozen<Media>, options: Options, signal: tasks.Notify }
 
 internal fn Hub.setup(self, stage: Stage) -> Setup {
-  Setup { media: @pipeline.media, options: @options, signal: @signals[Int(stage)] }
+  Setup { media: @pipeline.media, options: @pipeline.feed.options, signal: @signals[Int(stage)] }
 }
 
 internal unique type Job =

@@ -14,7 +14,6 @@ pub type Feed {
   pub readonly blocks: Lane,
   pub readonly packets: [Lane; 2],  // by track
   pub readonly spare: Pool,
-  pub readonly spare_total: Size,
   pub readonly first_frames: [Size; 2] = [0, 0],  // by track, where priming counts from
   pub readonly last_picture: Size? = none,  // the last that the decoder was given, flushed or not
   pub readonly repeats_picture: Bool = false,  // whether a release needs that one next
@@ -24,7 +23,8 @@ pub type Feed {
   pub readonly most_borrowed: Size = 0,
 }
   // Every spare buffer is in its pool, or is counted by the lane that borrowed it.
-  claim @spare.size() + @packets[video].borrowed + @packets[audio].borrowed == @spare_total
+  claim @spare.size() + @packets[video].borrowed + @packets[audio].borrowed
+    == @options.spare_packets
   claim @blocks.borrowed == 0
   claim @packets[video].flushes == @packets[audio].flushes
   // The splitter holds a block together with one packet, or else nothing.
@@ -138,7 +138,6 @@ pub fn Feed.new(take media: Frozen<Media>, options: Options) -> Feed {
     blocks: Lane.new(options.blocks, options.packets_per_block * packet_size),
     packets: [Lane.new(options.packets, packet_size), Lane.new(options.packets, packet_size)],
     spare: Pool.new(options.spare_packets, packet_size),
-    spare_total: options.spare_packets,
   }
 
   feed.steer()
@@ -315,7 +314,7 @@ pub fn Feed.start_split(edit self) -> Split? {
   slot = Int(track)
   if @packets[slot].free() == 0 {
     @packets[slot].borrow(edit @spare)
-    @most_borrowed = max(@most_borrowed, @spare_total - @spare.size())
+    @most_borrowed = max(@most_borrowed, @options.spare_packets - @spare.size())
   }
 
   packet = @packets[slot].take_empty()

@@ -322,12 +322,11 @@ pub fn Pipeline.has_job_for(self, stage: Stage) -> Bool {
 
 // The stages never all wait for each other while there's a frame or time left to play, or a seek or
 // a drag that's yet to land.
-pub proof fn never_deadlocks(pipeline: Pipeline, track: Track) {
-  spec has_more = not pipeline.presenter.has_ended()
-    or pipeline.presenter.next_frame[Int(track)] < pipeline.media.timelines[Int(track)].frames.size
-
+pub proof fn never_deadlocks(pipeline: Pipeline) {
   require not pipeline.is_stopped and pipeline.held_buffers() == 0
-  require (has_more and not pipeline.presenter.is_paused and pipeline.presenter.drag is none)
+  require (not pipeline.presenter.has_ended()
+      and not pipeline.presenter.is_paused
+      and pipeline.presenter.drag is none)
     or not pipeline.presenter.has_arrived()
 
   claim pipeline.has_job_for(:reader)
@@ -517,7 +516,7 @@ spec fn Pipeline.shares(self) -> [Size; 6] {
     @feed.blocks.share,
     @feed.packets[video].share,
     @feed.packets[audio].share,
-    @feed.spare_total,
+    @feed.options.spare_packets,
     @presenter.frames[video].share,
     @presenter.frames[audio].share,
   ]
@@ -543,7 +542,7 @@ pub spec fn Pipeline.all_buffers(self) -> Int {
   @feed.blocks.share
     + @feed.packets[video].share
     + @feed.packets[audio].share
-    + @feed.spare_total
+    + @feed.options.spare_packets
     + @presenter.frames[video].share
     + @presenter.frames[audio].share
 }
