@@ -4,7 +4,7 @@
 // track and its next packet, the full queue borrows spare buffers. If those wouldn't be enough, and
 // that packet is urgent or plays first, the splitter jumps to it, and comes back later for what it
 // passed over. It doesn't put that jump off to read frames that are needed later. So memory is
-// bounded and nothing is dropped, however the file is interleaved.
+// bounded and nothing is dropped, however the file is interleaved. `reads_on` has the exact rules.
 
 import ./media { Track }
 
@@ -32,6 +32,14 @@ fn Demand.goes_before(self, other: Demand) -> Bool {
   ours = @position else return false
   theirs = other.position else return false
   ours < theirs and @start <= other.start and not other.is_urgent
+}
+
+// Whether reading on gets to the other track's packet before this one runs out of buffers. Each
+// packet in the gap needs one at most.
+fn Demand.can_reach(self, other: Demand, spare: Size) -> Bool {
+  ours = @position else return false
+  theirs = other.position else return false
+  0 < theirs - ours <= @room + spare
 }
 
 // The packet to split next. If its track has no room, it borrows a buffer.
@@ -62,31 +70,36 @@ pub fn choose(video: Demand, audio: Demand, cursor: Size, spare: Size) -> Route?
     (Track.audio, audio, video)
   }
 
-  position = try near.position
-  if near.goes_before(far) { return route_if_room(track, near, far, spare) }
-
-  // Finishing a block costs no read, and keeps two starving tracks from jumping for each packet.
-  finishes_block = near.room > 0 and near.is_in_hand
-  if far.goes_before(near) and not finishes_block {
-    return route_if_room(track.other(), far, near, spare)
-  }
-
-  if not far.is_starving() {
-    return if near.room > 0 { Route { track, position } } else { none }
-  }
-
-  // Each packet in the gap needs one buffer at most.
-  far_position = try far.position
-  is_on_the_way = 0 < far_position - position <= near.room + spare
-  goes_first = finishes_block or (near.room > 0 and near.start <= far.start)
-  if is_on_the_way or goes_first {
-    Route { track, position }
+  if reads_on(near, far, spare) {
+    route_if_room(track, near, far, spare)
   } else {
-    Route { track: track.other(), position: far_position }
+    route_if_room(track.other(), far, near, spare)
   }
 }
 
-// Returns the route to a track's packet, if it has a buffer or may borrow one.
+// Returns whether to serve `near`, whose packet comes first by reading on, and not to jump to
+// `far`. The rules are in order of priority.
+fn reads_on(near: Demand, far: Demand, spare: Size) -> Bool {
+  // 1. Finish the block. That costs no read, and keeps two starving tracks from jumping for each
+  // packet.
+  if near.is_in_hand and near.room > 0 { return true }
+
+  // 2. Don't pass over a frame for a later one, unless that's urgent.
+  if near.goes_before(far) { return true }
+  if far.goes_before(near) { return false }
+
+  // 3. Only jump for a track that's starving.
+  if not far.is_starving() { return true }
+
+  // 4. Even then, read through the gap if there are buffers for it.
+  if near.can_reach(far, spare) { return true }
+
+  // 5. Otherwise jump, unless `near` has room and is needed no later.
+  near.room > 0 and near.start <= far.start
+}
+
+// Returns the route to a track's packet, if it has a buffer or may borrow one. Otherwise the
+// splitter waits.
 fn route_if_room(track: Track, ours: Demand, theirs: Demand, spare: Size) -> Route? {
   has_room = ours.room > 0 or (spare > 0 and theirs.is_starving())
   if has_room { Route { track, position: try ours.position } } else { none }
