@@ -51,8 +51,8 @@ spec fn can_decode_from(media: Media, next: Int, last: Size?, is_repeat: Bool) -
 pub spec fn Feed.is_steered(self) -> Bool {
   is_splitting = @blocks.emptying is not none
   @has_repaid() and match @route {
-    some(route) => @can_follow(route)
-      and (is_splitting or @blocks.front == route.position / @options.packets_per_block)
+    some(route) =>
+      @can_follow(route) and (is_splitting or @blocks.front == @block_of(route.position))
     none => is_splitting or every track: Track { not @starves(track) or @waits_its_turn(track) }
   }
 }
@@ -166,6 +166,8 @@ pub fn Feed.restart(edit self, time: Duration) {
 
 // Sees to it that the video decoder gets to `picture`. Unless it's on its way there already, this
 // drops all that's queued, and starts again at the nearest self-contained picture, with no sound.
+//
+// A drag judges "on its way" by the queue, since what it asks is whether the queue can be kept.
 pub fn Feed.head_for(edit self, picture: Size) {
   spec before = (old @packets)[video]
   spec nearest_key = (old @media).timelines[video].frames[picture].nearest_key
@@ -184,6 +186,9 @@ pub fn Feed.head_for(edit self, picture: Size) {
 
 // Drops all that's queued, and starts the sound again for `time`. The video decoder goes on from
 // where it is if that's on the way to `picture`, and otherwise from the nearest self-contained one.
+//
+// A release never keeps the queue, so unlike `head_for` it judges by `last_picture`. A move may
+// have pointed the queue elsewhere, though the decoder has yet to get a packet from there.
 pub fn Feed.go_on_to(edit self, picture: Size, time: Duration) {
   proved require picture <= @media.timelines[video].frames.size
   claim @has_restarted_at(old self, @packets[video].front, @media.timelines[audio].key_for(time))
@@ -213,7 +218,7 @@ fn Feed.restart_at(edit self, picture: Size, sound: Size, is_repeat: Bool = fals
   @packets[audio].flush(sound)
   end = @media.file.size / packet_size
   @cursor = min(@demand(:video).position else end, @demand(:audio).position else end)
-  @blocks.flush(@cursor / @options.packets_per_block)
+  @blocks.flush(@block_of(@cursor))
   @steer()
 }
 
@@ -291,7 +296,7 @@ pub fn Split.perform(edit self) {
 pub fn Feed.can_split(self) -> Bool {
   @route is some(route)
     and @blocks.emptying is none
-    and @blocks.next_number() == route.position / @options.packets_per_block
+    and @blocks.next_number() == @block_of(route.position)
 }
 
 pub fn Feed.start_split(edit self) -> Split? {
@@ -358,13 +363,12 @@ fn Feed.steer(edit self) {
 
   // Each new block brings a starving track nearer to its packet, unless it's for an earlier frame.
   claim if @route is some(route) and @starves(route.track.other()) {
-    route.position / @options.packets_per_block == old @cursor / @options.packets_per_block
-      or @is_worth_waiting_for(route.track)
+    @block_of(route.position) == @block_of(old @cursor) or @is_worth_waiting_for(route.track)
   }
 
   // No block is read for a later frame by passing over an earlier one.
   claim if @route is some(route) and @is_out_of_turn(route.track) {
-    route.position / @options.packets_per_block == old @cursor / @options.packets_per_block
+    @block_of(route.position) == @block_of(old @cursor)
   }
 
   @packets[video].repay(edit @spare)
@@ -372,7 +376,7 @@ fn Feed.steer(edit self) {
   @route = routing.choose(@demand(:video), @demand(:audio), @cursor, @spare.size())
   if @route is some(route) {
     @cursor = route.position
-    @skip_to_block(@cursor / @options.packets_per_block)
+    @skip_to_block(@block_of(@cursor))
   }
 }
 
@@ -394,8 +398,7 @@ fn Feed.demand(self, track: Track) -> Demand {
   Demand {
     position: next?.position,
     start: next?.start else timeline.duration(),
-    is_in_hand: next is some(entry)
-      and entry.position / @options.packets_per_block == @cursor / @options.packets_per_block,
+    is_in_hand: next is some(entry) and @block_of(entry.position) == @block_of(@cursor),
     is_urgent: @is_urgent(track),
     room: packets.free(),
     // Acting before the queue is empty leaves time for a slow read.
@@ -403,18 +406,34 @@ fn Feed.demand(self, track: Track) -> Demand {
   }
 }
 
-// Returns whether a track's next packet is needed for priming, or takes longer to decode than all
-// that the other track can buffer takes to play.
+// Returns whether a track's next packet can't wait for the other's earlier frames to play.
 fn Feed.is_urgent(self, track: Track) -> Bool {
-  slot = Int(track)
-  if @packets[slot].back < @first_frames[slot] + @options.prime_frames { return true }
+  @is_needed_for_priming(track) or @is_too_slow_to_wait(track)
+}
 
+fn Feed.is_needed_for_priming(self, track: Track) -> Bool {
+  @packets[Int(track)].back < @first_frames[Int(track)] + @options.prime_frames
+}
+
+// Returns whether the other track has filled every buffer that it can get, and they take less time
+// to play than this track's next frame takes to decode. That frame would be late if it waited.
+fn Feed.is_too_slow_to_wait(self, track: Track) -> Bool {
   other = @packets[Int(track.other())]
+  if other.free() + @spare.size() > 0 { return false }
   frames = @media.timelines[Int(track.other())].frames
-  other.free() + @spare.size() == 0
-    and frames.get(other.back) is some(next)
-    and next.start - frames[max(other.front - @options.frames, 0)].start
-      < decode_time(@options, track)
+  next = frames.get(other.back) else return false
+
+  // The packets before `front` have gone to the decoder, and as many as it has frame buffers may
+  // still be waiting to play. The feed can't see those buffers, so it counts them as full.
+  oldest = frames[max(other.front - @options.frames, 0)]
+  next.start - oldest.start < decode_time(@options, track)
+}
+
+// Returns the number of the block that holds the packet at `position`.
+fn Feed.block_of(self, position: Size) -> Size {
+  claim result * @options.packets_per_block <= position < (result + 1) * @options.packets_per_block
+
+  position / @options.packets_per_block
 }
 
 fn Feed.block_size(self) -> Int { @options.packets_per_block * packet_size }
