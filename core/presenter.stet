@@ -4,6 +4,7 @@ import ./counter
 import ./drag { Drag, Progress }
 import ./lane { Buffer, Lane }
 import ./media { Media, Track, audio, video }
+import ./media_clock { MediaClock }
 import ./options { Options }
 
 pub data Frame {
@@ -23,14 +24,6 @@ const retry_delay = 1ms
 
 data Refusal { frame: Frame, at: MonotonicTime }
 
-// Read `position` at the time `since`. It stands still during a pause, and after a seek until
-// there's a frame to present.
-type MediaClock { position: Duration, since: MonotonicTime? = none }
-
-fn MediaClock.read(self, now: MonotonicTime) -> Duration {
-  if @since is some(since) { @position + (now - since) } else { @position }
-}
-
 // Whether a segment has to present the picture at its target.
 pub type Opening =
   | shows_picture
@@ -47,7 +40,7 @@ pub type Presenter {
   pub readonly next_frame: [Size; 2] = [0, 0],  // for each track, the frame to present next
   pub readonly is_primed: Bool,
   pub readonly is_paused: Bool = false,
-  clock: MediaClock = MediaClock { position: 0s },
+  clock: MediaClock = MediaClock.new(),
   pub readonly offered: Frame? = none,  // the frame that the presentation stage is holding
   refusal: Refusal? = none,             // the latest
   pub readonly drag: Drag? = none,
@@ -225,7 +218,7 @@ pub fn Presenter.restart(edit self, time: Duration) {
   @drag = none
   @opening = :shows_picture
   @target = time
-  @clock = MediaClock { position: time }
+  @clock.stop_at(time)
   @next_frame = [@media.timelines[video].frame_at(time), @media.timelines[audio].frame_at(time)]
   @frames[video].flush(@next_frame[video])
   @frames[audio].flush(@next_frame[audio])
@@ -291,7 +284,7 @@ pub fn Presenter.release(edit self, now: MonotonicTime) {
   @is_primed = @has_enough_to_start()
 
   // It's only primed already if there's nothing left, and then no frame will start the clock.
-  if @is_primed and not @is_paused { @clock.since = now }
+  if @is_primed and not @is_paused { @clock.start(now) }
 }
 
 fn Presenter.opening_after_drag(self) -> Opening {
@@ -310,7 +303,7 @@ fn Presenter.show_picture_after_all(edit self) {
 
   @opening = :shows_picture
   @is_primed = false
-  @clock = MediaClock { position: @target }
+  @clock.stop_at(@target)
   turn_to(@next_frame[video] - 1, edit @frames[video], edit @next_frame[video])
   @frames[audio].flush(@next_frame[audio])
 }
@@ -338,7 +331,7 @@ pub fn Presenter.pause(edit self, now: MonotonicTime) {
   claim @is_paused
   claim every later: MonotonicTime { @position(later) == (old self).position(now) }
 
-  @clock = MediaClock { position: @position(now) }
+  @clock.stop_at(@position(now))
   @is_paused = true
 }
 
@@ -346,7 +339,7 @@ pub fn Presenter.resume(edit self, now: MonotonicTime) {
   claim not @is_paused
   claim @position(now) == (old self).position(now)
 
-  if @is_paused and @is_primed { @clock.since = now }
+  if @is_paused and @is_primed { @clock.start(now) }
   @is_paused = false
 }
 
@@ -480,15 +473,13 @@ pub fn Presenter.has_ended(self) -> Bool {
 
 // Returns whether only the passing of time stands between playback and its end.
 pub fn Presenter.is_running_out(self) -> Bool {
-  @clock.since is not none and @has_presented_all() and not @has_ended()
+  @clock.is_running() and @has_presented_all() and not @has_ended()
 }
 
 pub fn Presenter.note_end(edit self, now: MonotonicTime) {
   claim @has_ended() == (old @has_ended() or (old self).has_ended_by(now))
 
-  if @is_running_out() and @has_ended_by(now) {
-    @clock = MediaClock { position: @media.duration(), since: now }
-  }
+  if @is_running_out() and @has_ended_by(now) { @clock.run_from(@media.duration(), now) }
 }
 
 // Returns the next frame, if it's decoded and may be presented.
@@ -598,14 +589,8 @@ pub fn Presenter.start_offer(edit self, now: MonotonicTime) -> Offer? {
 
   frame = try @ready_frame()
   if @time_until_retry(frame, now) is not none { return none }
-  if not @is_paused and @drag is none {
-    if @clock.since is none { @clock.since = now }
-    lateness = @clock.read(now) - @due(frame)
-    if @options.is_paced and lateness < 0s { return none }
-    if not @options.is_paced or lateness > @options.max_lateness {
-      @clock = MediaClock { position: @due(frame), since: now }
-    }
-  }
+  is_playing = not @is_paused and @drag is none
+  if is_playing and not @clock.pace(@due(frame), @options, now) { return none }
 
   if @frames[Int(frame.track)].next_number() != frame.number { panic("frames are out of order") }
   @offered = frame
@@ -674,7 +659,7 @@ pub fn Presenter.finish_offer(edit self, take job: Offer, outcome: Outcome, now:
 
   if @opening is :keeps_picture_if(needed) {
     @opening = :keeps_picture
-    if @clock.since is not none { @clock.since = now }  // The position has stood still until now.
+    if @clock.is_running() { @clock.start(now) }  // The position has stood still until now.
     if outcome != needed { @show_picture_after_all() }
   }
 }
