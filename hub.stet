@@ -179,8 +179,7 @@ internal fn Hub.finish(edit self, take done: Done) uses Clock, tasks {
 
     goes_back = track is :video
       and old done is :was_offered(_, outcome)
-      and (old @pipeline).presenter.opening is :keeps_picture_if(needed)
-      and outcome != needed
+      and (old @pipeline).presenter.opening.is_overturned_by(outcome)
 
     old @pipeline.presenter.drag is not none
       or @pipeline.presenter.next_frame[Int(track)]

@@ -81,7 +81,7 @@ pub type Pipeline {
     if @feed.flushes() == (old @feed).flushes() {
       every slot in 0..2 { @feed.packets[slot].front == (old @feed).packets[slot].front }
     } else if @presenter.drag is none {
-      old @presenter.opening is :keeps_picture_if(_) and @has_gone_on_from(old @presenter.target)
+      (old @presenter).opening.awaits_answer() and @has_gone_on_from(old @presenter.target)
     } else {
       @presenter.drag is some(dragging)
         and (dragging.wanted is none
@@ -247,7 +247,7 @@ pub fn Pipeline.release(edit self, now: MonotonicTime) -> Size fails PlayerError
   claim if old @presenter.drag is some(before)
       and before.under_way is none
       and before.on_screen is some(shown) {
-    @feed.packets[video].front == shown + 1 and @presenter.opening is not :keeps_picture_if(_)
+    @feed.packets[video].front == shown + 1 and not @presenter.opening.awaits_answer()
   }
 
   if @is_stopped { fail :stopped }
@@ -429,7 +429,7 @@ pub fn Pipeline.start_decode(edit self, track: Track) -> Decode? {
   }
 
   // The decoder isn't moved until a release knows which picture comes first.
-  claim if track is :video and @presenter.opening is :keeps_picture_if(_) { result is none }
+  claim if track is :video and @presenter.opening.awaits_answer() { result is none }
 
   if not @can_decode(track) { return none }
   is_repeat = track is :video and @feed.repeats_picture
@@ -455,13 +455,13 @@ pub fn Pipeline.finish_offer(edit self, take job: Offer, outcome: Outcome, now: 
   }
 
   // A release whose picture turns out not to be on screen goes back for it.
-  claim if old @presenter.opening is :keeps_picture_if(needed) and outcome != needed {
+  claim if (old @presenter).opening.is_overturned_by(outcome) {
     @presenter.opening is :shows_picture and @has_gone_on_from(old @presenter.target)
   }
 
-  was_in_doubt = @presenter.opening is :keeps_picture_if(_)
+  was_awaited = @presenter.opening.awaits_answer()
   @presenter.finish_offer(job, outcome, now)
-  if was_in_doubt and @presenter.opening is :shows_picture {
+  if was_awaited and @presenter.opening is :shows_picture {
     @feed.go_on_to(@presenter.next_frame[video], @presenter.target)
   }
 

@@ -31,6 +31,24 @@ pub type Opening =
   // The same, provided that this is what becomes of the drag's picture that the output still holds.
   | keeps_picture_if(Outcome)
 
+// Returns whether a release awaits the output's answer. Until that comes, it doesn't know which
+// picture is first, so it decodes none, its position stands, and it hasn't arrived or ended.
+pub fn Opening.awaits_answer(self) -> Bool {
+  claim result == (self is not :shows_picture and self is not :keeps_picture)
+
+  self is :keeps_picture_if(_)
+}
+
+// Whether the picture is kept, once any that the output holds has had this outcome.
+pub spec fn Opening.keeps_after(self, outcome: Outcome) -> Bool {
+  self is :keeps_picture or self == :keeps_picture_if(outcome)
+}
+
+// Whether this outcome shows that the picture isn't on screen after all.
+pub spec fn Opening.is_overturned_by(self, outcome: Outcome) -> Bool {
+  self is :keeps_picture_if(needed) and outcome != needed
+}
+
 pub type Presenter {
   pub readonly media: Frozen<Media>,
   pub readonly options: Options,
@@ -76,7 +94,7 @@ pub type Presenter {
         and next.start <= @target)
   }
   // That's only in doubt while the output holds an older frame, and so before anything has played.
-  claim if @opening is :keeps_picture_if(_) {
+  claim if @opening.awaits_answer() {
     @offered is some(frame)
       and frame.segment < @segment
       and is_unplayed(@media, @next_frame, @target, @opening)
@@ -142,11 +160,6 @@ spec fn is_unplayed(
     or (media.timelines[video].is_frame_at(picture, target)
       and next_frame[video] <= media.timelines[video].frames.size
       and media.timelines[audio].is_frame_at(next_frame[audio], target))
-}
-
-// Whether the picture is kept, once any that the output holds has had this outcome.
-pub spec fn Opening.keeps_after(self, outcome: Outcome) -> Bool {
-  self is :keeps_picture or self == :keeps_picture_if(outcome)
 }
 
 // Whether the last picture that the drag presents contains its time, if it ends now and any frame
@@ -295,17 +308,20 @@ fn Presenter.opening_after_drag(self) -> Opening {
   if held is none { :keeps_picture } else { :keeps_picture_if(:interrupted) }
 }
 
-// Has a release present its picture, which turns out not to be on screen. It has offered nothing
-// yet.
-fn Presenter.show_picture_after_all(edit self) {
-  proved require @opening is :keeps_picture and @offered is none
-  proved require is_unplayed(@media, @next_frame, @target, @opening)
-
-  @opening = :shows_picture
-  @is_primed = false
-  @clock.stop_at(@target)
-  turn_to(@next_frame[video] - 1, edit @frames[video], edit @next_frame[video])
-  @frames[audio].flush(@next_frame[audio])
+// Gives a release the output's answer, if it awaits one. If its picture turns out not to be on
+// screen, it primes again from that one. It has offered nothing yet.
+fn Presenter.settle_release(edit self, outcome: Outcome, now: MonotonicTime) {
+  :keeps_picture_if(needed) = @opening else return
+  if outcome == needed {
+    @opening = :keeps_picture
+    if @clock.is_running() { @clock.start(now) }  // The position has stood still until now.
+  } else {
+    @opening = :shows_picture
+    @is_primed = false
+    @clock.stop_at(@target)
+    turn_to(@next_frame[video] - 1, edit @frames[video], edit @next_frame[video])
+    @frames[audio].flush(@next_frame[audio])
+  }
 }
 
 // Starts a track again at `frame`, if there is one. Any that it was decoding becomes stale.
@@ -323,7 +339,7 @@ pub fn Presenter.picture_to_decode(self) -> Size? {
 // so that a move forward can go on from there. It also stays put until a release knows which
 // picture comes first, or it might pass that one.
 pub fn Presenter.has_room_for(self, track: Track) -> Bool {
-  if track is :video and @opening is :keeps_picture_if(_) { return false }
+  if track is :video and @opening.awaits_answer() { return false }
   @frames[Int(track)].free() > 0 and (@drag is none or @picture_to_decode() is not none)
 }
 
@@ -348,7 +364,7 @@ pub fn Presenter.resume(edit self, now: MonotonicTime) {
 pub fn Presenter.position(self, now: MonotonicTime) -> Duration {
   claim if @drag is not none { result == @target }
 
-  if @drag is not none or @opening is :keeps_picture_if(_) { return @target }
+  if @drag is not none or @opening.awaits_answer() { return @target }
   if @options.is_paced and @has_ended() { return @media.duration() }
   min(@clock.read(now), if @upcoming() is some(frame) { @due(frame) } else { @media.duration() })
 }
@@ -434,17 +450,17 @@ pub fn Presenter.has_arrived(self) -> Bool {
   } else {
     result
       == (@is_primed
-        and @opening is not :keeps_picture_if(_)
+        and not @opening.awaits_answer()
         and not (picture is some(entry) and entry.start <= @target))
   }
 
   if @drag is some(dragging) { return dragging.under_way is none }
-  if @opening is :keeps_picture_if(_) { return false }
+  if @opening.awaits_answer() { return false }
   @is_primed and not (@upcoming_in(:video) is some(frame) and @is_preview(frame))
 }
 
 fn Presenter.has_presented_all(self) -> Bool {
-  if @drag is not none or @opening is :keeps_picture_if(_) { return false }
+  if @drag is not none or @opening.awaits_answer() { return false }
   @upcoming_in(:video) is none and @upcoming_in(:audio) is none
 }
 
@@ -452,7 +468,7 @@ fn Presenter.has_presented_all(self) -> Bool {
 pub fn Presenter.has_ended_by(self, now: MonotonicTime) -> Bool {
   claim result
     == (@drag is none
-      and @opening is not :keeps_picture_if(_)
+      and not @opening.awaits_answer()
       and not has_frames_left(@media, @next_frame)
       and (not @options.is_paced or @position(now) == @media.duration()))
 
@@ -464,7 +480,7 @@ pub fn Presenter.has_ended_by(self, now: MonotonicTime) -> Bool {
 pub fn Presenter.has_ended(self) -> Bool {
   claim result
     == (@drag is none
-      and @opening is not :keeps_picture_if(_)
+      and not @opening.awaits_answer()
       and not has_frames_left(@media, @next_frame)
       and (not @options.is_paced or @clock.position >= @media.duration()))
 
@@ -599,7 +615,7 @@ pub fn Presenter.start_offer(edit self, now: MonotonicTime) -> Offer? {
 
 pub fn Presenter.finish_offer(edit self, take job: Offer, outcome: Outcome, now: MonotonicTime) {
   spec counts = outcome is :presented and (old job).frame.segment == old @segment
-  spec goes_back = old @opening is :keeps_picture_if(needed) and outcome != needed
+  spec goes_back = (old @opening).is_overturned_by(outcome)
   claim if old @drag is none {
     every track: Track {
       @next_frame[Int(track)]
@@ -636,30 +652,28 @@ pub fn Presenter.finish_offer(edit self, take job: Offer, outcome: Outcome, now:
   claim @opening
     == if (old @opening).keeps_after(outcome) { :keeps_picture } else { :shows_picture }
 
+  @settle_release(outcome, now)
+  @note_refusal(job.frame, outcome, now)
+  @take_back(job, outcome)
+}
+
+fn Presenter.note_refusal(edit self, frame: Frame, outcome: Outcome, now: MonotonicTime) {
+  if outcome is :interrupted and @allows(frame) { @refusal = Refusal { frame, at: now } }
+}
+
+// Takes the frame off offer. If it was presented, and is of this segment, its track moves on.
+fn Presenter.take_back(edit self, take job: Offer, outcome: Outcome) {
+  proved require not @opening.awaits_answer()
+
   Offer { frame, buffer } = take job
-  is_current = frame.segment == @segment
-  was_allowed = @allows(frame)
   if @offered.take() != frame { lane.wrong_job() }
   slot = Int(frame.track)
-  match outcome {
-    :interrupted => {
-      @frames[slot].put(buffer, :front)
-      if was_allowed { @refusal = Refusal { frame, at: now } }
-    }
-    :presented if not is_current => @frames[slot].put(buffer, :pool)
-    :presented => {
-      @frames[slot].put(buffer, :pool)
-      @next_frame[slot] += 1
-      if edit @drag is some(dragging) {
-        dragging.advance(@media.timelines[video])
-        turn_to(dragging.under_way, edit @frames[video], edit @next_frame[video])
-      }
-    }
-  }
+  @frames[slot].put(buffer, if outcome is :interrupted { :front } else { :pool })
+  if outcome is :interrupted or frame.segment != @segment { return }
 
-  if @opening is :keeps_picture_if(needed) {
-    @opening = :keeps_picture
-    if @clock.is_running() { @clock.start(now) }  // The position has stood still until now.
-    if outcome != needed { @show_picture_after_all() }
+  @next_frame[slot] += 1
+  if edit @drag is some(dragging) {
+    dragging.advance(@media.timelines[video])
+    turn_to(dragging.under_way, edit @frames[video], edit @next_frame[video])
   }
 }
