@@ -84,7 +84,11 @@ fn Milestones.updated(self, pipeline: Pipeline) -> Milestones {
     } else {
       @last_arrived
     },
-    last_ended: if is_running and pipeline.presenter.has_ended() { flushes } else { @last_ended },
+    last_ended: if is_running and pipeline.presenter.end_state() is :noted {
+      flushes
+    } else {
+      @last_ended
+    },
   }
 }
 
@@ -305,7 +309,7 @@ internal fn Hub.stop(edit self) uses Clock, tasks {
 // Records an end that the clock has reached. A command that leaves the end behind does this first,
 // or it could take it from a waiting caller by coming before the presenter wakes.
 fn Hub.note_end(edit self) {
-  if not @pipeline.presenter.is_running_out() { return }
+  if @pipeline.presenter.end_state() is not :counting_down { return }
   @pipeline.note_end(Clock.monotonic())
   @wake_waiters()
 }

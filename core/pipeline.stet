@@ -67,7 +67,7 @@ pub type Pipeline {
     @feed.is_exhausted()
       and @is_drained()
       and @presenter.opening is :shows_picture
-      and not @presenter.is_running_out()
+      and @presenter.end_state() is not :counting_down
   }
   claim every pub method { @is_stopped or not old @is_stopped }
   claim every pub method { @shares() == (old self).shares() }
@@ -93,7 +93,7 @@ pub type Pipeline {
   claim every pub method {
     before = old @presenter
     is_undone = (before.has_arrived() and not @presenter.has_arrived())
-      or (before.has_ended() and not @presenter.has_ended())
+      or (before.end_state() is :noted and @presenter.end_state() is not :noted)
 
     @presenter.flushes() >= before.flushes() + Int(is_undone)
   }
@@ -316,7 +316,7 @@ pub fn Pipeline.has_job_for(self, stage: Stage) -> Bool {
     :splitter => @feed.can_split()
     :video_decoder => @can_decode(:video)
     :audio_decoder => @can_decode(:audio)
-    :presenter => @presenter.ready_frame() is not none or @presenter.is_running_out()
+    :presenter => @presenter.ready_frame() is not none or @presenter.end_state() is :counting_down
   }
 }
 
@@ -324,7 +324,7 @@ pub fn Pipeline.has_job_for(self, stage: Stage) -> Bool {
 // a drag that's yet to land.
 pub proof fn never_deadlocks(pipeline: Pipeline) {
   require not pipeline.is_stopped and pipeline.held_buffers() == 0
-  require (not pipeline.presenter.has_ended()
+  require (pipeline.presenter.end_state() is not :noted
       and not pipeline.presenter.is_paused
       and pipeline.presenter.drag is none)
     or not pipeline.presenter.has_arrived()

@@ -232,7 +232,8 @@ fn Rig.release(edit self) {
 fn Rig.check_drag_status(self) {
   dragging = @dragging else return
   presenter = @pipeline.presenter
-  expect presenter.has_arrived() == dragging.may_come.is_empty() and not presenter.has_ended()
+  expect presenter.has_arrived() == dragging.may_come.is_empty()
+    and presenter.end_state() is not :noted
   expect presenter.position(start_time + 1h) == @target and presenter.is_paused == @is_paused
 }
 

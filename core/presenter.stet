@@ -365,7 +365,7 @@ pub fn Presenter.position(self, now: MonotonicTime) -> Duration {
   claim if @drag is not none { result == @target }
 
   if @drag is not none or @opening.awaits_answer() { return @target }
-  if @options.is_paced and @has_ended() { return @media.duration() }
+  if @options.is_paced and @end_state() is :noted { return @media.duration() }
   min(@clock.read(now), if @upcoming() is some(frame) { @due(frame) } else { @media.duration() })
 }
 
@@ -459,43 +459,46 @@ pub fn Presenter.has_arrived(self) -> Bool {
   @is_primed and not (@upcoming_in(:video) is some(frame) and @is_preview(frame))
 }
 
-fn Presenter.has_presented_all(self) -> Bool {
-  if @drag is not none or @opening.awaits_answer() { return false }
-  @upcoming_in(:video) is none and @upcoming_in(:audio) is none
-}
-
-// Returns whether every frame has been presented and, with pacing, has had its time.
+// Returns whether every frame has been presented and, with pacing, has had its time. Ask this if
+// you know the time, and `end_state` if you don't.
 pub fn Presenter.has_ended_by(self, now: MonotonicTime) -> Bool {
   claim result
-    == (@drag is none
-      and not @opening.awaits_answer()
-      and not has_frames_left(@media, @next_frame)
-      and (not @options.is_paced or @position(now) == @media.duration()))
+    == (@has_presented_all() and (not @options.is_paced or @position(now) == @media.duration()))
 
-  @has_presented_all() and (not @options.is_paced or @position(now) == @media.duration())
+  match @end_state() {
+    :not_yet => false
+    :counting_down => @clock.read(now) >= @media.duration()
+    :noted => true
+  }
 }
 
-// Returns whether the end had come when the clock was last set, which is then final. `note_end`
-// brings that up to date.
-pub fn Presenter.has_ended(self) -> Bool {
-  claim result
-    == (@drag is none
-      and not @opening.awaits_answer()
-      and not has_frames_left(@media, @next_frame)
-      and (not @options.is_paced or @clock.position >= @media.duration()))
+// What's known of the end without reading the time.
+pub type EndState =
+  | not_yet        // There's more to present, or the clock is stopped short of the end.
+  | counting_down  // Only the passing of time stands between playback and its end.
+  | noted          // The end has come, and only a new segment undoes that.
 
-  @has_presented_all() and (not @options.is_paced or @clock.position >= @media.duration())
+pub fn Presenter.end_state(self) -> EndState {
+  claim (result is :noted)
+    == (@has_presented_all() and (not @options.is_paced or @clock.position >= @media.duration()))
+
+  if @drag is not none or @opening.awaits_answer() { return :not_yet }
+  if @upcoming_in(:video) is not none or @upcoming_in(:audio) is not none { return :not_yet }
+  if not @options.is_paced or @clock.position >= @media.duration() { return :noted }
+  if @clock.is_running() { :counting_down } else { :not_yet }
 }
 
-// Returns whether only the passing of time stands between playback and its end.
-pub fn Presenter.is_running_out(self) -> Bool {
-  @clock.is_running() and @has_presented_all() and not @has_ended()
-}
-
+// Ends the countdown if its time is up.
 pub fn Presenter.note_end(edit self, now: MonotonicTime) {
-  claim @has_ended() == (old @has_ended() or (old self).has_ended_by(now))
+  claim (@end_state() is :noted) == (old @end_state() is :noted or (old self).has_ended_by(now))
 
-  if @is_running_out() and @has_ended_by(now) { @clock.run_from(@media.duration(), now) }
+  if @end_state() is :counting_down and @has_ended_by(now) {
+    @clock.run_from(@media.duration(), now)
+  }
+}
+
+spec fn Presenter.has_presented_all(self) -> Bool {
+  @drag is none and not @opening.awaits_answer() and not has_frames_left(@media, @next_frame)
 }
 
 // Returns the next frame, if it's decoded and may be presented.
@@ -524,10 +527,10 @@ pub proof fn waits_with_room(presenter: Presenter) {
   require presenter.is_primed_in_time()
   require presenter.frames[video].in_use() == 0 and presenter.frames[audio].in_use() == 0
   require not (presenter.has_arrived()
-    and (presenter.is_paused or presenter.has_ended() or presenter.drag is not none))
+    and (presenter.is_paused or presenter.end_state() is :noted or presenter.drag is not none))
   require presenter.target >= 0s
   claim presenter.ready_frame() is not none
-    or presenter.is_running_out()
+    or presenter.end_state() is :counting_down
     or presenter.waits_for(:video)
     or presenter.waits_for(:audio)
 }
@@ -537,9 +540,9 @@ pub unique data Offer { frame: Frame, buffer: Buffer } must finish
 
 // Returns how long it is until the next frame or the end is due, or none if neither is ready.
 pub fn Presenter.time_until_due(self, now: MonotonicTime) -> Duration? {
-  claim (result is not none) == (@ready_frame() is not none or @is_running_out())
+  claim (result is not none) == (@ready_frame() is not none or @end_state() is :counting_down)
 
-  if @is_running_out() { return @media.duration() - @clock.read(now) }
+  if @end_state() is :counting_down { return @media.duration() - @clock.read(now) }
   frame = try @ready_frame()
   @time_until_retry(frame, now) else (@due(frame) - @clock.read(now))
 }
@@ -594,7 +597,8 @@ pub fn Presenter.start_offer(edit self, now: MonotonicTime) -> Offer? {
   }
 
   claim if result is none {
-    @ready_frame() == old @ready_frame() and @is_running_out() == old @is_running_out()
+    @ready_frame() == old @ready_frame()
+      and (@end_state() is :counting_down) == (old @end_state() is :counting_down)
   }
 
   // The frame's times are those in the index.
