@@ -1,5 +1,7 @@
 // The end of the pipeline: the lanes of decoded frames, and which frame is presented when.
 
+part presenter/dragging, presenter/releasing, presenter/ending
+
 import ./counter
 import ./drag { Drag, Progress }
 import ./lane { Buffer, Lane }
@@ -23,31 +25,6 @@ pub type Outcome = presented | interrupted
 const retry_delay = 1ms
 
 data Refusal { frame: Frame, at: MonotonicTime }
-
-// Whether a segment has to present the picture at its target.
-pub type Opening =
-  | shows_picture
-  | keeps_picture  // A drag left it on screen, so the pictures go on from the next one.
-  // The same, provided that this is what becomes of the drag's picture that the output still holds.
-  | keeps_picture_if(Outcome)
-
-// Returns whether a release awaits the output's answer. Until that comes, it doesn't know which
-// picture is first, so it decodes none, its position stands, and it hasn't arrived or ended.
-pub fn Opening.awaits_answer(self) -> Bool {
-  claim result == (self is not :shows_picture and self is not :keeps_picture)
-
-  self is :keeps_picture_if(_)
-}
-
-// Whether the picture is kept, once any that the output holds has had this outcome.
-pub spec fn Opening.keeps_after(self, outcome: Outcome) -> Bool {
-  self is :keeps_picture or self == :keeps_picture_if(outcome)
-}
-
-// Whether this outcome shows that the picture isn't on screen after all.
-pub spec fn Opening.is_overturned_by(self, outcome: Outcome) -> Bool {
-  self is :keeps_picture_if(needed) and outcome != needed
-}
 
 pub type Presenter {
   pub readonly media: Frozen<Media>,
@@ -143,11 +120,6 @@ pub spec fn Presenter.is_primed_in_time(self) -> Bool {
   @is_primed or @drag is not none or not @has_both_tracks()
 }
 
-spec fn has_frames_left(media: Media, next_frame: [Size; 2]) -> Bool {
-  next_frame[video] < media.timelines[video].frames.size
-    or next_frame[audio] < media.timelines[audio].frames.size
-}
-
 // Whether the tracks are still at the frames that a seek or a release at `target` starts them at.
 spec fn is_unplayed(
   media: Media,
@@ -160,20 +132,6 @@ spec fn is_unplayed(
     or (media.timelines[video].is_frame_at(picture, target)
       and next_frame[video] <= media.timelines[video].frames.size
       and media.timelines[audio].is_frame_at(next_frame[audio], target))
-}
-
-// Whether the last picture that the drag presents contains its time, if it ends now and any frame
-// that the output holds has this outcome.
-pub spec fn Presenter.leaves_target_on_screen(self, outcome: Outcome) -> Bool {
-  last: Size? = if @offered is some(frame) and frame.segment == @segment and outcome is :presented {
-    frame.number
-  } else {
-    @drag?.on_screen
-  }
-
-  last is some(number)
-    and @media.timelines[video].frames.get(number) is some(entry)
-    and entry.start <= @target < entry.end
 }
 
 // Whether the buffer that's out of a lane is that of the frame on offer, and is stale just if the
@@ -238,101 +196,10 @@ pub fn Presenter.restart(edit self, time: Duration) {
   @is_primed = @has_enough_to_start()
 }
 
-// Starts a new segment that has no sound and is never primed, so its clock stands still.
-pub fn Presenter.begin_drag(edit self, time: Duration) {
-  claim @segment == old @segment + 1 and @target == time
-  claim @drag is some(dragging)
-    and dragging.on_screen is none
-    and dragging.is_up_to_date(@media.timelines[video])
-  claim @frames[video].is_drained() and @frames[video].back == @next_frame[video]
-  claim if @drag?.under_way is none { @next_frame[video] == 0 }
-
-  @restart(time)
-  dragging = Drag.new(@media.timelines[video], time)
-  @drag = dragging
-  @is_primed = false
-  turn_to(dragging.under_way, edit @frames[video], edit @next_frame[video])
-  turn_to(@media.frame_count(:audio), edit @frames[audio], edit @next_frame[audio])
-}
-
-// Moves the drag. `next_packet` is the one that the video decoder gets next.
-pub fn Presenter.move_drag(edit self, time: Duration, next_packet: Size) {
-  claim old @drag is some(was)
-    and @drag is some(moved)
-    and moved.has_moved_from(
-      was,
-      @media.timelines[video],
-      if @offered is none { :decoding(next_packet) } else { :offered },
-    )
-
-  progress: Progress = if @offered is none { :decoding(next_packet) } else { :offered }
-  edit dragging = @drag else panic("there's a drag to move")
-  before = dragging.under_way
-  dragging.move(@media.timelines[video], time, progress)
-  @target = time
-  if dragging.under_way != before {
-    turn_to(dragging.under_way, edit @frames[video], edit @next_frame[video])
-  }
-}
-
-// Ends the drag as a seek to its newest time does, but keeps the picture there if it's on screen.
-pub fn Presenter.release(edit self, now: MonotonicTime) {
-  proved require @drag is not none and 0s <= @target <= @media.duration()
-  claim @segment == old @segment + 1 and @target == old @target and @drag is none
-  claim @frames[video].is_drained() and @frames[audio].is_drained()
-  claim is_unplayed(@media, @next_frame, @target, @opening)
-  claim @is_primed == @has_both_tracks()
-
-  // The position stays at the target, however long priming takes.
-  claim every later: MonotonicTime {
-    if later == now or @is_paused or not @is_primed { @position(later) == @target }
-  }
-
-  opening = @opening_after_drag()
-  @restart(@target)
-  if opening is :shows_picture { return }
-
-  @opening = opening
-  turn_to(@next_frame[video] + 1, edit @frames[video], edit @next_frame[video])
-  @is_primed = @has_enough_to_start()
-
-  // It's only primed already if there's nothing left, and then no frame will start the clock.
-  if @is_primed and not @is_paused { @clock.start(now) }
-}
-
-fn Presenter.opening_after_drag(self) -> Opening {
-  picture = @media.timelines[video].frame_at(@target)
-  held = if @offered?.segment == @segment { @offered?.number } else { none }
-  if held == picture { return :keeps_picture_if(:presented) }
-  if @drag?.on_screen != picture { return :shows_picture }
-  if held is none { :keeps_picture } else { :keeps_picture_if(:interrupted) }
-}
-
-// Gives a release the output's answer, if it awaits one. If its picture turns out not to be on
-// screen, it primes again from that one. It has offered nothing yet.
-fn Presenter.settle_release(edit self, outcome: Outcome, now: MonotonicTime) {
-  :keeps_picture_if(needed) = @opening else return
-  if outcome == needed {
-    @opening = :keeps_picture
-    if @clock.is_running() { @clock.start(now) }  // The position has stood still until now.
-  } else {
-    @opening = :shows_picture
-    @is_primed = false
-    @clock.stop_at(@target)
-    turn_to(@next_frame[video] - 1, edit @frames[video], edit @next_frame[video])
-    @frames[audio].flush(@next_frame[audio])
-  }
-}
-
 // Starts a track again at `frame`, if there is one. Any that it was decoding becomes stale.
 fn turn_to(frame: Size?, edit frames: Lane, edit next_frame: Size) {
   next_frame = frame else return
   frames.flush(next_frame)
-}
-
-// Returns the picture that a drag has under way, until the decoder has started on it.
-pub fn Presenter.picture_to_decode(self) -> Size? {
-  if @drag?.under_way == @frames[video].back { @frames[video].back } else { none }
 }
 
 // Returns whether a track's decoder may go on. In a drag it stops at the picture that's under way,
@@ -457,48 +324,6 @@ pub fn Presenter.has_arrived(self) -> Bool {
   if @drag is some(dragging) { return dragging.under_way is none }
   if @opening.awaits_answer() { return false }
   @is_primed and not (@upcoming_in(:video) is some(frame) and @is_preview(frame))
-}
-
-// Returns whether every frame has been presented and, with pacing, has had its time. Ask this if
-// you know the time, and `end_state` if you don't.
-pub fn Presenter.has_ended_by(self, now: MonotonicTime) -> Bool {
-  claim result
-    == (@has_presented_all() and (not @options.is_paced or @position(now) == @media.duration()))
-
-  match @end_state() {
-    :not_yet => false
-    :counting_down => @clock.read(now) >= @media.duration()
-    :noted => true
-  }
-}
-
-// What's known of the end without reading the time.
-pub type EndState =
-  | not_yet        // There's more to present, or the clock is stopped short of the end.
-  | counting_down  // Only the passing of time stands between playback and its end.
-  | noted          // The end has come, and only a new segment undoes that.
-
-pub fn Presenter.end_state(self) -> EndState {
-  claim (result is :noted)
-    == (@has_presented_all() and (not @options.is_paced or @clock.position >= @media.duration()))
-
-  if @drag is not none or @opening.awaits_answer() { return :not_yet }
-  if @upcoming_in(:video) is not none or @upcoming_in(:audio) is not none { return :not_yet }
-  if not @options.is_paced or @clock.position >= @media.duration() { return :noted }
-  if @clock.is_running() { :counting_down } else { :not_yet }
-}
-
-// Ends the countdown if its time is up.
-pub fn Presenter.note_end(edit self, now: MonotonicTime) {
-  claim (@end_state() is :noted) == (old @end_state() is :noted or (old self).has_ended_by(now))
-
-  if @end_state() is :counting_down and @has_ended_by(now) {
-    @clock.run_from(@media.duration(), now)
-  }
-}
-
-spec fn Presenter.has_presented_all(self) -> Bool {
-  @drag is none and not @opening.awaits_answer() and not has_frames_left(@media, @next_frame)
 }
 
 // Returns the next frame, if it's decoded and may be presented.
