@@ -1,5 +1,9 @@
 // The end of the pipeline: the lanes of decoded frames, and which frame is presented when.
+//
+// This file has the state and its rules, seeking, pausing and the order of frames. Each other
+// subject is a part in presenter/.
 
+part presenter/priming, presenter/offering, presenter/refusals
 part presenter/dragging, presenter/releasing, presenter/ending
 
 import ./counter
@@ -20,11 +24,6 @@ pub data Frame {
 // What became of a frame that was offered. One that was interrupted is offered again, unless a seek
 // or a stop has made it stale.
 pub type Outcome = presented | interrupted
-
-// How long a frame waits after the output has refused it, with no command to make it do so.
-const retry_delay = 1ms
-
-data Refusal { frame: Frame, at: MonotonicTime }
 
 pub type Presenter {
   pub readonly media: Frozen<Media>,
@@ -116,10 +115,6 @@ pub type Presenter {
   }
   claim every slot in 0..2 { @frames[slot].share >= @options.prime_frames }
 
-pub spec fn Presenter.is_primed_in_time(self) -> Bool {
-  @is_primed or @drag is not none or not @has_both_tracks()
-}
-
 // Whether the tracks are still at the frames that a seek or a release at `target` starts them at.
 spec fn is_unplayed(
   media: Media,
@@ -144,14 +139,6 @@ spec fn is_out_on_offer(frames: Lane, slot: Int, offered: Frame?, segment: Int) 
       and (label.flushes == frames.flushes) == (frame.segment == segment)
   } else {
     frames.emptying is none
-  }
-}
-
-spec fn Presenter.has_both_tracks(self) -> Bool {
-  every slot in 0..2 {
-    queued = @frames[slot].queued()
-    queued >= @options.prime_frames
-      or @next_frame[slot] + queued >= @media.timelines[slot].frames.size
   }
 }
 
@@ -202,14 +189,6 @@ fn turn_to(frame: Size?, edit frames: Lane, edit next_frame: Size) {
   frames.flush(next_frame)
 }
 
-// Returns whether a track's decoder may go on. In a drag it stops at the picture that's under way,
-// so that a move forward can go on from there. It also stays put until a release knows which
-// picture comes first, or it might pass that one.
-pub fn Presenter.has_room_for(self, track: Track) -> Bool {
-  if track is :video and @opening.awaits_answer() { return false }
-  @frames[Int(track)].free() > 0 and (@drag is none or @picture_to_decode() is not none)
-}
-
 pub fn Presenter.pause(edit self, now: MonotonicTime) {
   claim @is_paused
   claim every later: MonotonicTime { @position(later) == (old self).position(now) }
@@ -234,34 +213,6 @@ pub fn Presenter.position(self, now: MonotonicTime) -> Duration {
   if @drag is not none or @opening.awaits_answer() { return @target }
   if @options.is_paced and @end_state() is :noted { return @media.duration() }
   min(@clock.read(now), if @upcoming() is some(frame) { @due(frame) } else { @media.duration() })
-}
-
-// Hands a decoder the buffer for a frame. Frames before the target get none, since they're only
-// decoded for the sake of those that follow.
-pub fn Presenter.take_empty(edit self, track: Track, number: Size) -> Buffer? {
-  require @frames[Int(track)].free() > 0
-  proved require @frames[Int(track)].filling is none
-  proved require number < @next_frame[Int(track)] or number == @frames[Int(track)].back
-  proved require number < @media.frame_count(track)
-  proved require @drag is none or (track is :video and @picture_to_decode() is not none)
-  claim never panics
-
-  if number < @next_frame[Int(track)] { return none }
-  @frames[Int(track)].take_empty()
-}
-
-pub fn Presenter.add(edit self, track: Track, take frame: Buffer) {
-  proved require @is_primed_in_time()
-
-  @frames[Int(track)].put(frame, :back)
-  if @drag is none and @has_enough_to_start() { @is_primed = true }
-}
-
-fn Presenter.has_enough_to_start(self) -> Bool { @has_enough_of(:video) and @has_enough_of(:audio) }
-
-fn Presenter.has_enough_of(self, track: Track) -> Bool {
-  left = @media.frame_count(track) - @next_frame[Int(track)]
-  @frames[Int(track)].queued() >= min(@options.prime_frames, left)
 }
 
 // Returns the frame that comes next, whether or not it's decoded yet, or none at the end. A picture
@@ -324,185 +275,4 @@ pub fn Presenter.has_arrived(self) -> Bool {
   if @drag is some(dragging) { return dragging.under_way is none }
   if @opening.awaits_answer() { return false }
   @is_primed and not (@upcoming_in(:video) is some(frame) and @is_preview(frame))
-}
-
-// Returns the next frame, if it's decoded and may be presented.
-pub fn Presenter.ready_frame(self) -> Frame? {
-  if not (@is_primed or @drag is not none) or @offered is not none { return none }
-  frame = try @upcoming()
-  if @allows(frame) and @frames[Int(frame.track)].queued() > 0 { frame } else { none }
-}
-
-// Whether a track's next frame to decode is holding up a drag, priming or playback, and there's a
-// buffer for it.
-pub spec fn Presenter.waits_for(self, track: Track) -> Bool {
-  frames = @frames[Int(track)]
-  entry = @media.timelines[Int(track)].frames.get(frames.back) else return false
-  if frames.free() == 0 { return false }
-  if @drag is some(dragging) { return dragging.under_way == frames.back }
-  if not @is_primed { return frames.queued() < @options.prime_frames }
-
-  other = Int(track.other())
-  not (@media.timelines[other].frames.get(@next_frame[other]) is some(theirs)
-    and max(theirs.start, @target) < entry.start)
-}
-
-// The presenter only ever waits for the clock, or for a frame that it has room for.
-pub proof fn waits_with_room(presenter: Presenter) {
-  require presenter.is_primed_in_time()
-  require presenter.frames[video].in_use() == 0 and presenter.frames[audio].in_use() == 0
-  require not (presenter.has_arrived()
-    and (presenter.is_paused or presenter.end_state() is :noted or presenter.drag is not none))
-  require presenter.target >= 0s
-  claim presenter.ready_frame() is not none
-    or presenter.end_state() is :counting_down
-    or presenter.waits_for(:video)
-    or presenter.waits_for(:audio)
-}
-
-// The presentation stage's job is to offer a frame to the output.
-pub unique data Offer { frame: Frame, buffer: Buffer } must finish
-
-// Returns how long it is until the next frame or the end is due, or none if neither is ready.
-pub fn Presenter.time_until_due(self, now: MonotonicTime) -> Duration? {
-  claim (result is not none) == (@ready_frame() is not none or @end_state() is :counting_down)
-
-  if @end_state() is :counting_down { return @media.duration() - @clock.read(now) }
-  frame = try @ready_frame()
-  @time_until_retry(frame, now) else (@due(frame) - @clock.read(now))
-}
-
-// Returns how long a frame that was refused still has to wait, if it does.
-fn Presenter.time_until_retry(self, frame: Frame, now: MonotonicTime) -> Duration? {
-  refusal = try @refusal
-  waited = now - refusal.at
-  if refusal.frame == frame and waited < retry_delay { retry_delay - waited } else { none }
-}
-
-pub fn Presenter.start_offer(edit self, now: MonotonicTime) -> Offer? {
-  claim never panics
-  claim if result is some(offer) {
-    frame = offer.frame
-    @offered == frame
-      and frame.segment == @segment
-      and offer.buffer.flushes == @frames[Int(frame.track)].flushes
-      and offer.buffer.number == frame.number
-      and frame.number == @next_frame[Int(frame.track)]
-      and if @drag is some(dragging) {
-        frame.track is :video and dragging.under_way == frame.number
-      } else {
-        old @is_primed and (not @is_paused or (frame.track is :video and frame.start <= @target))
-      }
-  }
-
-  // A drag's picture is offered as soon as it's decoded and the output is free, unless it has just
-  // been refused.
-  claim if @drag is not none and old @offered is none and (old @frames)[video].queued() > 0 {
-    result is not none
-      or (@refusal is some(refusal) and refusal.frame == @upcoming() and now - refusal.at < 1ms)
-  }
-
-  claim if result is some(offer) and @refusal is some(refusal) and refusal.frame == offer.frame {
-    now - refusal.at >= 1ms
-  }
-
-  // A picture that a release kept isn't offered again, so nothing is while playback is paused.
-  claim if result is some(offer) and @opening is not :shows_picture {
-    not @is_paused and (offer.frame.track is :audio or offer.frame.start > @target)
-  }
-
-  // The tracks keep in step: no frame goes ahead of an earlier one, or if it's paced, of its time.
-  claim if result is some(offer) and @drag is none {
-    (not @options.is_paced or offer.frame.start <= max((old self).position(now), @target))
-      and every slot in 0..2 {
-        if @media.timelines[slot].frames.get(@next_frame[slot]) is some(entry) {
-          offer.frame.start <= max(entry.start, @target)
-        }
-      }
-  }
-
-  claim if result is none {
-    @ready_frame() == old @ready_frame()
-      and (@end_state() is :counting_down) == (old @end_state() is :counting_down)
-  }
-
-  // The frame's times are those in the index.
-  claim if result is some(offer) {
-    entry = @media.timelines[Int(offer.frame.track)].frames[offer.frame.number]
-    offer.frame.start == entry.start and offer.frame.end == entry.end
-  }
-
-  frame = try @ready_frame()
-  if @time_until_retry(frame, now) is not none { return none }
-  is_playing = not @is_paused and @drag is none
-  if is_playing and not @clock.pace(@due(frame), @options, now) { return none }
-
-  if @frames[Int(frame.track)].next_number() != frame.number { panic("frames are out of order") }
-  @offered = frame
-  Offer { frame, buffer: @frames[Int(frame.track)].take_next() }
-}
-
-pub fn Presenter.finish_offer(edit self, take job: Offer, outcome: Outcome, now: MonotonicTime) {
-  spec counts = outcome is :presented and (old job).frame.segment == old @segment
-  spec goes_back = (old @opening).is_overturned_by(outcome)
-  claim if old @drag is none {
-    every track: Track {
-      @next_frame[Int(track)]
-        == (old @next_frame)[Int(track)]
-          + Int(counts and track == old job.frame.track)
-          - Int(goes_back and track is :video)
-    }
-  }
-
-  claim if goes_back {
-    is_unplayed(@media, @next_frame, @target, @opening)
-      and @frames[video].is_drained()
-      and @frames[audio].is_drained()
-  }
-
-  // What a drag has on screen is what it last presented, and it then turns to the newest move.
-  claim if old @drag is not none and counts {
-    @drag is some(dragging)
-      and dragging.on_screen == (old job).frame.number
-      and dragging.is_up_to_date(@media.timelines[video])
-  } else {
-    @drag == old @drag
-  }
-
-  // A frame was refused if it wasn't presented, though no command was waiting for it.
-  claim if outcome is :interrupted and old @has_acknowledged() {
-    @refusal == Refusal { frame: (old job).frame, at: now }
-  } else {
-    @refusal == old @refusal
-  }
-
-  claim every slot in 0..2 { @frames[slot].filling == (old @frames)[slot].filling }
-  claim @target == old @target
-  claim @opening
-    == if (old @opening).keeps_after(outcome) { :keeps_picture } else { :shows_picture }
-
-  @settle_release(outcome, now)
-  @note_refusal(job.frame, outcome, now)
-  @take_back(job, outcome)
-}
-
-fn Presenter.note_refusal(edit self, frame: Frame, outcome: Outcome, now: MonotonicTime) {
-  if outcome is :interrupted and @allows(frame) { @refusal = Refusal { frame, at: now } }
-}
-
-// Takes the frame off offer. If it was presented, and is of this segment, its track moves on.
-fn Presenter.take_back(edit self, take job: Offer, outcome: Outcome) {
-  proved require not @opening.awaits_answer()
-
-  Offer { frame, buffer } = take job
-  if @offered.take() != frame { lane.wrong_job() }
-  slot = Int(frame.track)
-  @frames[slot].put(buffer, if outcome is :interrupted { :front } else { :pool })
-  if outcome is :interrupted or frame.segment != @segment { return }
-
-  @next_frame[slot] += 1
-  if edit @drag is some(dragging) {
-    dragging.advance(@media.timelines[video])
-    turn_to(dragging.under_way, edit @frames[video], edit @next_frame[video])
-  }
 }
