@@ -23,7 +23,7 @@ pub spec fn Drag.is_for(self, pictures: Timeline, time: Duration) -> Bool {
   wanted < count
     and (@under_way else wanted) < count
     and (@on_screen else wanted) < count
-    and (time < 0s or pictures.frames[wanted].start <= time)
+    and pictures.frames[wanted].start <= time
     and (time < pictures.frames[wanted].end or wanted == count - 1)
 }
 
@@ -58,6 +58,7 @@ pub spec fn Drag.has_moved_from(
 }
 
 pub fn Drag.new(pictures: Timeline, time: Duration) -> Drag {
+  proved require time >= 0s
   claim result.is_for(pictures, time) and result.is_up_to_date(pictures)
   claim result.on_screen is none
 
@@ -71,6 +72,7 @@ pub type Progress =
   | offered  // The output has it.
 
 pub fn Drag.move(edit self, pictures: Timeline, time: Duration, progress: Progress) {
+  proved require time >= 0s
   proved require if @wanted is some(wanted) { wanted < pictures.frames.size }
   proved require if @under_way is some(current) { current < pictures.frames.size }
   proved require if @on_screen is some(shown) { shown < pictures.frames.size }

@@ -147,13 +147,12 @@ pub fn Feed.new(take media: Frozen<Media>, options: Options) -> Feed {
 // Drops all that's queued, and starts each track again at the self-contained frame that it needs to
 // reach `time`.
 pub fn Feed.restart(edit self, time: Duration) {
+  proved require time >= 0s
   claim @blocks.queued() == 0 and @packets[video].queued() == 0 and @packets[audio].queued() == 0
   claim @flushes() == (old self).flushes() + 1
-  claim if time >= 0s { @starts_for(time) }
-  claim if time >= 0s {
-    every slot in 0..2 {
-      @media.timelines[slot].is_frame_at(@first_frames[slot], time)
-    }
+  claim @starts_for(time)
+  claim every slot in 0..2 {
+    @media.timelines[slot].is_frame_at(@first_frames[slot], time)
   }
 
   claim if time >= @media.duration() { @is_exhausted() }
@@ -190,6 +189,7 @@ pub fn Feed.head_for(edit self, picture: Size) {
 // A release never keeps the queue, so unlike `head_for` it judges by `last_picture`. A move may
 // have pointed the queue elsewhere, though the decoder has yet to get a packet from there.
 pub fn Feed.go_on_to(edit self, picture: Size, time: Duration) {
+  proved require time >= 0s
   proved require picture <= @media.timelines[video].frames.size
   claim @has_restarted_at(old self, @packets[video].front, @media.timelines[audio].key_for(time))
   claim @leads_to(picture)

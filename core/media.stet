@@ -64,7 +64,7 @@ pub fn Timeline.duration(self) -> Duration {
 // ended by then.
 pub fn Timeline.frame_at(self, time: Duration) -> Size {
   claim result <= @frames.size
-  claim if time >= 0s { @is_frame_at(result, time) }
+  claim if time >= 0s { @is_frame_at(result, time) }  // No frame contains an earlier time.
 
   @frames.partition_point(frame => frame.end <= time)
 }
@@ -88,8 +88,9 @@ pub fn Timeline.key_before(self, frame: Size) -> Size {
 // Returns the frame that decoding has to start at in order to reach `time`, or the number of frames
 // if the track has ended by then.
 pub fn Timeline.key_for(self, time: Duration) -> Size {
+  proved require time >= 0s
   claim result <= @frame_at(time)
-  claim if time >= 0s { @is_key_for(result, time) }
+  claim @is_key_for(result, time)
 
   frame = @frame_at(time)
   if frame < @frames.size { @key_before(frame) } else { frame }

@@ -38,6 +38,7 @@ pub type Pipeline {
 }
   claim identical(@feed.media, @media) and identical(@presenter.media, @media)
   claim @feed.options == @presenter.options
+  // Only a stop's target comes from the clock, which isn't known to run forward.
   claim @presenter.target <= @media.duration() and (@is_stopped or @presenter.target >= 0s)
   // A decoder only holds a frame together with a packet.
   claim every slot in 0..2 {

@@ -60,12 +60,14 @@ pub type Presenter {
   }
   // With no frame left to start it, the clock runs until the end.
   claim if @is_primed and not @is_paused and @clock.since is none {
-    @target < 0s or has_frames_left(@media, @next_frame) or @clock.position >= @media.duration()
+    is_before_media(@target)
+      or has_frames_left(@media, @next_frame)
+      or @clock.position >= @media.duration()
   }
   // Once a release has kept the picture at the target, only later ones are to come.
   claim if @opening is not :shows_picture {
     @drag is none
-      and @target >= 0s
+      and not is_before_media(@target)
       and not (@media.timelines[video].frames.get(@next_frame[video]) is some(next)
         and next.start <= @target)
   }
@@ -115,6 +117,11 @@ pub type Presenter {
   }
   claim every slot in 0..2 { @frames[slot].share >= @options.prime_frames }
 
+// Whether no frame contains `target`, because it's negative. Some claims have to excuse that, for
+// the sake of a stop. It restarts the presenter at the clock's position, and nothing tells the
+// prover that `now` never goes backward. `Pipeline` claims that no other target is negative.
+spec fn is_before_media(target: Duration) -> Bool { target < 0s }
+
 // Whether the tracks are still at the frames that a seek or a release at `target` starts them at.
 spec fn is_unplayed(
   media: Media,
@@ -123,7 +130,7 @@ spec fn is_unplayed(
   opening: Opening,
 ) -> Bool {
   picture = next_frame[video] - Int(opening is not :shows_picture)
-  target < 0s
+  is_before_media(target)
     or (media.timelines[video].is_frame_at(picture, target)
       and next_frame[video] <= media.timelines[video].frames.size
       and media.timelines[audio].is_frame_at(next_frame[audio], target))
@@ -161,7 +168,7 @@ pub fn Presenter.restart(edit self, time: Duration) {
   claim @segment == old @segment + 1 and @target == time and @drag is none
   claim @opening is :shows_picture
   claim @frames[video].is_drained() and @frames[audio].is_drained()
-  claim if time >= 0s {
+  claim if not is_before_media(time) {
     every slot in 0..2 { @media.timelines[slot].is_frame_at(@next_frame[slot], time) }
   }
 

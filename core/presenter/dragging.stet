@@ -4,6 +4,7 @@ part of presenter
 
 // Starts a new segment that has no sound and is never primed, so its clock stands still.
 pub fn Presenter.begin_drag(edit self, time: Duration) {
+  proved require time >= 0s
   claim @segment == old @segment + 1 and @target == time
   claim @drag is some(dragging)
     and dragging.on_screen is none
@@ -21,6 +22,7 @@ pub fn Presenter.begin_drag(edit self, time: Duration) {
 
 // Moves the drag. `next_packet` is the one that the video decoder gets next.
 pub fn Presenter.move_drag(edit self, time: Duration, next_packet: Size) {
+  proved require time >= 0s
   claim old @drag is some(was)
     and @drag is some(moved)
     and moved.has_moved_from(

@@ -70,7 +70,7 @@ pub proof fn waits_with_room(presenter: Presenter) {
   require presenter.frames[video].in_use() == 0 and presenter.frames[audio].in_use() == 0
   require not (presenter.has_arrived()
     and (presenter.is_paused or presenter.end_state() is :noted or presenter.drag is not none))
-  require presenter.target >= 0s
+  require not is_before_media(presenter.target)
   claim presenter.ready_frame() is not none
     or presenter.end_state() is :counting_down
     or presenter.waits_for(:video)
