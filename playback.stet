@@ -44,10 +44,14 @@ pub fn open(take media: Media, options: Options = Options {}) -> Hub uses tasks 
 // threads have ended and every buffer is back in its pool. Only `main`'s own task can call it.
 //
 // `present` is called on the presenter's thread with each frame and its bytes. It may wait, as for
-// a full sound card. A seek, pause or stop cancels its waits, as a drag's beginning or end does,
-// and it should then return promptly, with `:interrupted` if it didn't present the frame. A failure
-// after such a cancel counts as that. If it returns `:interrupted` with no cancel, as for a device
-// that's busy, the frame is offered again 1 ms later.
+// a full sound card. A seek, a stop, or a drag's beginning or end cancels its waits. So does a
+// pause, unless it holds the picture that a seek lands on, or a drag's. It should then return
+// promptly, with `:interrupted` if it didn't present the frame. A failure after such a cancel
+// counts as that. If it returns `:interrupted` with no cancel, as for a device that's busy, the
+// frame is offered again 1 ms later.
+//
+// A seek or a pause from inside `present` can fail with `:canceled`, and still takes effect. Ignore
+// that failure, and say what was presented.
 //
 // If either function fails, the pipeline stops, the other's waits are canceled, and this fails too.
 pub fn run<R: Owned, E: Copy>(
