@@ -41,6 +41,6 @@
 ### Releasing
 - With no drag, a release changes nothing, and returns the current number once that's acknowledged.
 - If the last picture that the decoder was given is the first one that the release has to present, it isn't decoded again, even if the release interrupts it at the output.
-- If the output holds one of the drag's pictures, what's on screen is settled by `present`'s answer. Until then a release that may keep its picture decodes no other, and hasn't arrived or reached the end.
+- If the output holds one of the drag's pictures, what's on screen is settled by `present`'s answer. Until then a release that may keep its picture gives the video decoder nothing, and hasn't arrived or reached the end.
 - A release that keeps its picture counts the pictures for priming from the next one.
 - If it leaves nothing to play, the position runs on to the end unless playback is paused. It starts from the release, or from the output's answer if that was awaited.
